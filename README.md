@@ -1,0 +1,3 @@
+# trends
+
+Ranks numeric series against a described shape, such as a slow rise, a plateau and then a sharp fall.
