@@ -2,3 +2,9 @@
 // fall, without needing an example curve.
 
 pub module
+
+import ./series
+
+pub type Series = series.Series
+pub type SeriesError = series.SeriesError
+pub type SeriesProblem = series.SeriesProblem
