@@ -1,0 +1,23 @@
+import ./trends { fall, flat, rise, wildcard }
+
+test "a shape keeps its parts in order, with their limits" {
+  shape = Shape.of([rise(:slow).at_least(3), flat().lasting(2, 9), fall().at_most(4).named("drop")])
+  expect shape.parts.map(part => part.trend) == [:rise(:slow), :flat, :fall(:any_pace)]
+  expect shape.parts.map(part => part.min_duration) == [3, 2, 0]
+  expect shape.parts.map(part => part.max_duration) == [Int.max_value(), 9, 4]
+  expect shape.parts[2].name == "drop"
+}
+
+test "a shape needs something to score" {
+  expect Shape.of([]) fails :nothing_to_score
+  expect Shape.of([wildcard(), wildcard()]) fails :nothing_to_score
+}
+
+test "limits that make no sense are refused" {
+  part = each(flat().lasting(5, 4), flat().at_most(0), flat().at_least(-1))
+  expect Shape.of([rise(), part]) fails :bad_duration(1)
+}
+
+test "a name belongs to one part" {
+  expect Shape.of([rise().named("a"), fall().named("a")]) fails :duplicate_name("a")
+}
