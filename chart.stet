@@ -1,0 +1,136 @@
+// A series as it would look on a chart that's 1 wide and 1 high, and the lines that fit it there.
+//
+// Scores are worked out from the chart alone. It measures each value from the series' lowest, which
+// is why adding a constant to a series doesn't change them.
+
+import ./series { Series }
+
+// The median distance of normal noise from its mean, in standard deviations.
+const median_deviation = 0.6745
+
+// Pure noise has about this standard deviation, as a share of its range. A series that seems to be
+// noisier is really zigzagging.
+const most_noise = 0.2
+
+// This many sharp corners are always taken to be real, so that a short series isn't taken for
+// noise.
+const real_corners = 8
+
+pub type Chart {
+  pub readonly times: [Int],
+  heights: List<F64>,
+  time_unit: F64,   // The chart's width, in the series' time.
+  value_unit: F64,  // The chart's height, in the series' values.
+  lowest: F64,
+  noise: F64,  // The standard deviation of a height.
+}
+
+// The least-squares line through a segment, in the chart's units. `scatter` is 12 times the
+// variance around the line, which makes it comparable with the square of the line's change.
+pub data Line { duration: F64, slope: F64, scatter: F64 }
+
+// The same line in the series' own units.
+pub data Fitted { slope: F64, start_value: F64, end_value: F64 }
+
+pub fn Chart.new(series: Series) -> Chart {
+  require series.size() >= 2
+
+  lowest = series.values.min() else panic("the series has readings")
+  highest = series.values.max() else panic("the series has readings")
+
+  // A constant series is level at any scale. A range that overflows gets a chart up to 2 high.
+  range = min(highest - lowest, F64.max_value())
+  value_unit = if range > 0.0 { range } else { 1.0 }
+  heights = series.values.map(value => height_of(value, lowest, value_unit))
+  Chart {
+    times: series.times,
+    time_unit: F64(series.times[series.size() - 1] - series.times[0]),
+    value_unit,
+    lowest,
+    noise: min(noise_of(series.times, heights), most_noise),
+    heights,
+  }
+}
+
+fn height_of(value: F64, lowest: F64, unit: F64) -> F64 {
+  above = value - lowest
+  if above.is_finite() { above / unit } else { value / unit - lowest / unit }
+}
+
+// Estimates the noise from how far a typical reading lies off the line between its neighbors.
+fn noise_of(times: [Int], heights: [F64]) -> F64 {
+  var deviations = List<F64>()
+  for at in 1..times.size - 1 {
+    after = F64(times[at] - times[at - 1]) / F64(times[at + 1] - times[at - 1])
+    before = 1.0 - after
+    off = heights[at] - before * heights[at - 1] - after * heights[at + 1]
+    deviations.push(off.abs() / (1.0 + before * before + after * after).sqrt())
+  }
+
+  if deviations.size <= real_corners { return 0.0 }
+  deviations.sort()
+  deviations[(deviations.size - real_corners) / 2] / median_deviation
+}
+
+// Sums over a segment's readings. They're measured from its first reading, and not taken as
+// differences of sums over the series, which would lose a short segment's digits.
+type Sums {
+  count: F64 = 1.0,
+  x: F64 = 0.0,
+  y: F64 = 0.0,
+  xx: F64 = 0.0,
+  xy: F64 = 0.0,
+  yy: F64 = 0.0,
+}
+
+inline fn Sums.add(edit self, x: F64, y: F64) {
+  @count += 1.0
+  @x += x
+  @y += y
+  @xx += x * x
+  @xy += x * y
+  @yy += y * y
+}
+
+inline fn Sums.line(self, duration: F64, noise: F64) -> Line {
+  share = 1.0 / @count
+  covariation = @xy - @x * @y * share
+  slope = covariation / (@xx - @x * @x * share)
+  residue = max(@yy - @y * @y * share - slope * covariation, 0.0)
+
+  // Fitting a line hides two readings' worth of noise. That's put back, or any two neighbors in a
+  // noisy series would make a perfect rise or fall.
+  Line { duration, slope, scatter: 12.0 * (residue + 2.0 * noise * noise) * share }
+}
+
+// Fits a line from the reading `first` to each later one, up to `last`. `lines[k]` ends at the
+// reading `first + 1 + k`.
+pub fn Chart.fit_from(self, first: Size, last: Size, edit lines: List<Line>) {
+  lines.clear()
+  per_time = 1.0 / @time_unit
+  var sums = Sums {}
+  for at in first + 1..last + 1 {
+    x = F64(@times[at] - @times[first]) * per_time
+    sums.add(x, @heights[at] - @heights[first])
+    lines.push(sums.line(x, @noise))
+  }
+}
+
+// The line through the readings from `first` to `last`, for showing to the user.
+pub fn Chart.fitted(self, first: Size, last: Size) -> Fitted {
+  require first < last
+
+  var sums = Sums {}
+  for at in first + 1..last + 1 {
+    sums.add(F64(@times[at] - @times[first]), @heights[at] - @heights[first])
+  }
+
+  duration = F64(@times[last] - @times[first])
+  slope = sums.line(duration, @noise).slope
+  start = @heights[first] + (sums.y - slope * sums.x) / sums.count
+  Fitted {
+    slope: slope * @value_unit,
+    start_value: start.mul_add(@value_unit, @lowest),
+    end_value: (start + slope * duration).mul_add(@value_unit, @lowest),
+  }
+}
