@@ -1,0 +1,63 @@
+// How well a fitted line satisfies a part of a shape, from 0 to 1.
+//
+// Every score has to be continuous in the series' values, with no thresholds, or else the rounding
+// that comes with adding a constant could make it jump.
+
+import ./chart { Line }
+import ./shape { Pace, Trend }
+
+// A rise or a fall counts in full once it covers this share of the chart's height, and a flat once
+// it covers this share of its width.
+const full_size = 0.1
+
+// Steepness is measured on the chart, whose diagonal has 1.
+const steepest_slow = 3.0
+const gentlest_sharp = 5.0
+
+// This share of a score goes on growing with size, so that all of a straight stretch beats a piece
+// of it.
+const size_bonus = 1e-4
+
+// Keeps a divisor away from 0.
+const tiny = 1e-12
+
+pub inline fn score(trend: Trend, line: Line) -> F64 {
+  match trend {
+    :rise(pace) => climb_score(line.slope, line, pace)
+    :fall(pace) => climb_score(-line.slope, line, pace)
+    :flat => flat_score(line)
+    :wildcard => 1.0
+  }
+}
+
+inline fn climb_score(slope: F64, line: Line, pace: Pace) -> F64 {
+  steepness = max(slope, 0.0)
+  change = steepness * line.duration
+  size_score(change) * clarity(change, line.scatter) * pace_score(steepness, pace)
+}
+
+// A longer flat may wander more, but never as much as half of the chart's height.
+inline fn flat_score(line: Line) -> F64 {
+  levelness = max(1.0 - line.slope.abs(), 0.0)
+  leeway = 0.5 * line.duration / (line.duration + 0.15)
+  size_score(line.duration) * clarity(leeway, line.scatter) * levelness
+}
+
+inline fn size_score(size: F64) -> F64 {
+  (1.0 - size_bonus) * min(size * (1.0 / full_size), 1.0) + size_bonus * size / (1.0 + size)
+}
+
+// How far a height stands out from the scatter. For a line's own change, this is close to its R².
+inline fn clarity(height: F64, scatter: F64) -> F64 {
+  height * height / (height * height + scatter + tiny)
+}
+
+inline fn pace_score(steepness: F64, pace: Pace) -> F64 {
+  ratio = match pace {
+    :any_pace => 1.0
+    :slow => steepest_slow / max(steepness, steepest_slow)
+    :sharp => min(steepness * (1.0 / gentlest_sharp), 1.0)
+  }
+
+  ratio * ratio
+}
