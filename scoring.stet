@@ -38,7 +38,8 @@ inline fn climb_score(slope: F64, line: Line, pace: Pace) -> F64 {
 
 // A longer flat may wander more, but never as much as half of the chart's height.
 inline fn flat_score(line: Line) -> F64 {
-  levelness = max(1.0 - line.slope.abs(), 0.0)
+  // The slope is squared so that it doesn't pay to move a breakpoint just to cancel a little noise.
+  levelness = max(1.0 - line.slope * line.slope, 0.0)
   leeway = 0.5 * line.duration / (line.duration + 0.15)
   size_score(line.duration) * clarity(leeway, line.scatter) * levelness
 }

@@ -1,0 +1,61 @@
+// The segments that may start at one reading, with their lines and scores.
+
+import ./chart { Chart, Line }
+import ./scoring
+import ./shape { Part, Trend }
+
+// A segment may end at the readings from `low` up to, but not including, `high`.
+pub data Ends { low: Size, high: Size }
+
+// One of these is reused for each starting point in turn, so that its lists are only allocated
+// once.
+pub type Candidates {
+  first: Size,
+  lines: List<Line>,
+  pub readonly ends: List<Ends>,  // For each part.
+  scores: List<List<F64>>,        // For each scored part, and each of its ends.
+}
+
+pub fn Candidates.new(parts: [Part]) -> Candidates {
+  Candidates { first: 0, lines: [], ends: [], scores: List.filled(parts.size, List<F64>()) }
+}
+
+// Works out the candidates that start at the reading `first`.
+pub fn Candidates.load(edit self, chart: Chart, parts: [Part], first: Size) {
+  @first = first
+  @ends.clear()
+  var last = first
+  for part in parts {
+    ends = allowed_ends(chart.times, first, part)
+    if part.is_scored() and ends.low < ends.high { last = max(last, ends.high - 1) }
+    @ends.push(ends)
+  }
+
+  chart.fit_from(first, last, edit @lines)
+  for at, part in parts {
+    Ends { low, high } = @ends[at]
+    @scores[at].clear()
+    if part.is_scored() and low < high {
+      score_all(part.trend, @lines[low - first - 1..high - first - 1], edit @scores[at])
+    }
+  }
+}
+
+// A scored part's score at each of its ends.
+pub fn Candidates.scores_of(self, part: Size) -> [F64] { @scores[part] }
+
+pub fn Candidates.score(self, part: Size, last: Size) -> F64 {
+  @scores[part][last - @ends[part].low]
+}
+
+fn allowed_ends(times: [Int], first: Size, part: Part) -> Ends {
+  later = times[first + 1..]
+  Ends {
+    low: first + 1 + later.partition_point(time => time - times[first] < part.min_duration),
+    high: first + 1 + later.partition_point(time => time - times[first] <= part.max_duration),
+  }
+}
+
+simd fn score_all(trend: Trend, lines: [Line], edit scores: List<F64>) {
+  for line in lines { scores.push(scoring.score(trend, line)) }
+}

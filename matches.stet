@@ -1,0 +1,24 @@
+// What a search returns.
+
+// A stretch of a series, matched with one of the shape's parts. It shares its last reading with the
+// next segment.
+pub data Segment {
+  part: Size,   // The part's position in the shape, from 0.
+  name: Text?,  // The part's name.
+  first: Size,  // The positions of the first and last readings.
+  last: Size,
+  start: Int,  // Their times.
+  end: Int,
+  slope: F64,        // The fitted line's change for each unit of time.
+  start_value: F64,  // Its values at `start` and `end`.
+  end_value: F64,
+  score: F64,  // From 0 to 1. A wildcard always has 1.
+}
+
+// The best division of one series. `score` is the mean score of the segments that aren't wildcards.
+pub data Match { score: F64, segments: List<Segment> }
+
+// The times at which the segments meet, with the first one's start and the last one's end.
+pub fn Match.breakpoints(self) -> List<Int> {
+  @segments.first_items(1).map(segment => segment.start) + @segments.map(segment => segment.end)
+}
