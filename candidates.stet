@@ -26,7 +26,7 @@ pub fn Candidates.load(edit self, chart: Chart, parts: [Part], first: Size) {
   @ends.clear()
   var last = first
   for part in parts {
-    ends = allowed_ends(chart.times, first, part)
+    ends = allowed_ends(chart.times[..chart.reach[first] + 1], first, part)
     if part.is_scored() and ends.low < ends.high { last = max(last, ends.high - 1) }
     @ends.push(ends)
   }

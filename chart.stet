@@ -3,6 +3,7 @@
 // Scores are worked out from the chart alone. It measures each value from the series' lowest, which
 // is why adding a constant to a series doesn't change them.
 
+import ./options { Options, SearchError }
 import ./series { Series }
 
 // The median distance of normal noise from its mean, in standard deviations.
@@ -16,8 +17,12 @@ const most_noise = 0.2
 // noise.
 const real_corners = 8
 
+// The most that a series' range may be, in chart heights. Sums of squares stay finite below this.
+const greatest_height = 1e100
+
 pub type Chart {
   pub readonly times: [Int],
+  pub readonly reach: List<Size>,  // For each reading, the last one before a gap that's too long.
   heights: List<F64>,
   time_unit: F64,   // The chart's width, in the series' time.
   value_unit: F64,  // The chart's height, in the series' values.
@@ -32,7 +37,7 @@ pub data Line { duration: F64, slope: F64, scatter: F64 }
 // The same line in the series' own units.
 pub data Fitted { slope: F64, start_value: F64, end_value: F64 }
 
-pub fn Chart.new(series: Series) -> Chart {
+pub fn Chart.new(series: Series, options: Options = Options {}) -> Chart fails SearchError {
   require series.size() >= 2
 
   lowest = series.values.min() else panic("the series has readings")
@@ -40,16 +45,30 @@ pub fn Chart.new(series: Series) -> Chart {
 
   // A constant series is level at any scale. A range that overflows gets a chart up to 2 high.
   range = min(highest - lowest, F64.max_value())
-  value_unit = if range > 0.0 { range } else { 1.0 }
+  value_unit = options.value_scale else (if range > 0.0 { range } else { 1.0 })
+  top = height_of(highest, lowest, value_unit)
+  if not (top <= greatest_height) { fail :scale_too_small(series.name) }
+
+  span = series.times[series.size() - 1] - series.times[0]
   heights = series.values.map(value => height_of(value, lowest, value_unit))
   Chart {
     times: series.times,
-    time_unit: F64(series.times[series.size() - 1] - series.times[0]),
+    reach: reach_of(series.times, options.max_gap),
+    time_unit: F64(options.time_scale else span),
     value_unit,
     lowest,
-    noise: min(noise_of(series.times, heights), most_noise),
+    noise: min(noise_of(series.times, heights), most_noise * top),
     heights,
   }
+}
+
+fn reach_of(times: [Int], max_gap: Int) -> List<Size> {
+  var reach = List.filled_by(times.size, at => Size(at))
+  for at in reverse 1..times.size {
+    if times[at] - times[at - 1] <= max_gap { reach[at - 1] = reach[at] }
+  }
+
+  reach
 }
 
 fn height_of(value: F64, lowest: F64, unit: F64) -> F64 {

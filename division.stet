@@ -2,6 +2,7 @@
 
 import ./candidates { Candidates, Ends }
 import ./chart { Chart }
+import ./options { Extent }
 import ./shape { Part, Shape }
 
 // The total of a division that can't be completed.
@@ -11,11 +12,13 @@ const impossible = -F64.infinity()
 pub data Piece { part: Size, first: Size, last: Size, score: F64 }
 
 // Returns none if the series can't fit.
-pub fn best_division(shape: Shape, chart: Chart) -> List<Piece>? {
-  outlook = Outlook.new(shape.parts, chart)
-  if outlook.from[0][0] == impossible { return none }
+pub fn best_division(shape: Shape, chart: Chart, extent: Extent) -> List<Piece>? {
+  outlook = Outlook.new(shape.parts, chart, extent)
+  starts = outlook.from[0].first_items(if extent is :whole { 1 } else { chart.times.size })
+  var first = try starts.find_max_by(total => total)
+  if starts[first] == impossible { return none }
 
-  var pieces = List<Piece>(), candidates = Candidates.new(shape.parts), first = 0
+  var pieces = List<Piece>(), candidates = Candidates.new(shape.parts)
   for at, part in shape.parts {
     candidates.load(chart, shape.parts, first)
     Ends { low, high } = candidates.ends[at]
@@ -44,10 +47,10 @@ pub fn mean_score(parts: [Part], pieces: [Piece]) -> F64 {
 // on.
 type Outlook { from: List<List<F64>> }
 
-fn Outlook.new(parts: [Part], chart: Chart) -> Outlook {
+fn Outlook.new(parts: [Part], chart: Chart, extent: Extent) -> Outlook {
   size = chart.times.size
   var from = List.filled(parts.size + 1, List.filled(size, impossible))
-  from[parts.size][size - 1] = 0.0
+  from[parts.size][if extent is :whole { size - 1 } else { 0 }..].fill(0.0)
 
   var candidates = Candidates.new(parts)
   for first in reverse 0..size - 1 {

@@ -6,6 +6,7 @@ pub module
 import ./chart { Chart }
 import ./division { Piece }
 import ./matches
+import ./options as settings
 import ./series as readings
 import ./shape as shapes
 
@@ -18,6 +19,10 @@ pub type Trend = shapes.Trend
 pub type Part = shapes.Part
 pub type Shape = shapes.Shape
 pub type ShapeError = shapes.ShapeError
+
+pub type Extent = settings.Extent
+pub type Options = settings.Options
+pub type SearchError = settings.SearchError
 
 pub type Segment = matches.Segment
 pub type Match = matches.Match
@@ -35,11 +40,13 @@ pub fn flat() -> Part { Part { trend: :flat } }
 pub fn wildcard() -> Part { Part { trend: :wildcard } }
 
 // Finds the division of one series that best satisfies the shape, or none if the series can't fit.
-pub fn best_match(shape: Shape, series: Series) -> Match? {
+pub fn best_match(shape: Shape, series: Series, options: Options = Options {}) -> Match?
+    fails SearchError {
+  options.check()
   if series.size() < 2 { return none }
 
-  chart = Chart.new(series)
-  pieces = try division.best_division(shape, chart)
+  chart = Chart.new(series, options)
+  pieces = try division.best_division(shape, chart, options.extent)
   Match {
     score: division.mean_score(shape.parts, pieces),
     segments: pieces.map(piece => segment_of(piece, shape, chart)),

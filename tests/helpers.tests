@@ -1,5 +1,5 @@
 import random
-import trends { Match, Series, Shape }
+import trends { Match, Options, Series, Shape }
 
 // Readings at the times 0, 1, 2 and so on, along straight lines between (time, value) corners.
 pub fn through(corners: [(Int, F64)], name: Str = "a") -> Series {
@@ -24,6 +24,6 @@ pub fn with_noise(series: Series, deviation: F64, seed: Int) -> Series {
   )
 }
 
-pub fn match_of(shape: Shape, series: Series) -> Match {
-  trends.best_match(shape, series) else panic("{series.name} should fit")
+pub fn match_of(shape: Shape, series: Series, options: Options = Options {}) -> Match {
+  trends.best_match(shape, series, options) else panic("{series.name} should fit")
 }
