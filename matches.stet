@@ -16,7 +16,12 @@ pub data Segment {
 }
 
 // The best division of one series. `score` is the mean score of the segments that aren't wildcards.
-pub data Match { score: F64, segments: List<Segment> }
+pub data Match {
+  index: Size,  // The series' position among those that were searched.
+  name: Text,   // The series' name.
+  score: F64,
+  segments: List<Segment>,
+}
 
 // The times at which the segments meet, with the first one's start and the last one's end.
 pub fn Match.breakpoints(self) -> List<Int> {

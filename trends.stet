@@ -39,15 +39,36 @@ pub fn flat() -> Part { Part { trend: :flat } }
 // A stretch that may do anything. Like any other part, it covers at least two readings.
 pub fn wildcard() -> Part { Part { trend: :wildcard } }
 
-// Finds the division of one series that best satisfies the shape, or none if the series can't fit.
+// Matches each series against the shape, and returns the matches from best to worst. Those that tie
+// stay in the order given. A series that can't fit is left out.
+pub fn search(shape: Shape, all_series: [Series], options: Options = Options {}) -> List<Match>
+    fails SearchError {
+  options.check()
+
+  var found = List<Match>()
+  for index, series in all_series {
+    if match_series(shape, series, index, options) is some(best) { found.push(best) }
+  }
+
+  found.sort_with((a, b) => a.score > b.score)
+  found
+}
+
+// Searches just one series, and returns none if it can't fit.
 pub fn best_match(shape: Shape, series: Series, options: Options = Options {}) -> Match?
     fails SearchError {
   options.check()
+  match_series(shape, series, 0, options)
+}
+
+fn match_series(shape: Shape, series: Series, index: Size, options: Options) -> Match? {
   if series.size() < 2 { return none }
 
   chart = Chart.new(series, options)
   pieces = try division.best_division(shape, chart, options.extent)
   Match {
+    index,
+    name: series.name,
     score: division.mean_score(shape.parts, pieces),
     segments: pieces.map(piece => segment_of(piece, shape, chart)),
   }
