@@ -44,8 +44,9 @@ pub fn Candidates.load(edit self, chart: Chart, parts: [Part], first: Size) {
 // A scored part's score at each of its ends.
 pub fn Candidates.scores_of(self, part: Size) -> [F64] { @scores[part] }
 
+// A wildcard has no list of scores, and always gets 1.
 pub fn Candidates.score(self, part: Size, last: Size) -> F64 {
-  @scores[part][last - @ends[part].low]
+  if @scores[part].is_empty() { 1.0 } else { @scores[part][last - @ends[part].low] }
 }
 
 fn allowed_ends(times: [Int], first: Size, part: Part) -> Ends {

@@ -1,91 +1,67 @@
-// Finds the division of a series that best satisfies a shape, by dynamic programming.
+// Finds the division of a series that best satisfies a shape.
 
 import ./candidates { Candidates, Ends }
 import ./chart { Chart }
-import ./options { Extent }
-import ./shape { Part, Shape }
-
-// The total of a division that can't be completed.
-const impossible = -F64.infinity()
+import ./outlook { Outlook, impossible }
+import ./plan { Plan }
+import ./shape { Part }
 
 // The readings from `first` to `last`, matched with one of the shape's parts.
 pub data Piece { part: Size, first: Size, last: Size, score: F64 }
 
-// Returns none if the series can't fit.
-pub fn best_division(shape: Shape, chart: Chart, extent: Extent) -> List<Piece>? {
-  outlook = Outlook.new(shape.parts, chart, extent)
-  starts = outlook.from[0].first_items(if extent is :whole { 1 } else { chart.times.size })
-  var first = try starts.find_max_by(total => total)
-  if starts[first] == impossible { return none }
+// `score` is the mean score of the pieces that aren't wildcards.
+pub data Division { pieces: List<Piece>, score: F64 }
 
-  var pieces = List<Piece>(), candidates = Candidates.new(shape.parts)
-  for at, part in shape.parts {
-    candidates.load(chart, shape.parts, first)
-    Ends { low, high } = candidates.ends[at]
-    var last = low, best = impossible
-    for end in low..high {
-      gain = if part.is_scored() { candidates.score(at, end) } else { 0.0 }
-      total = gain + outlook.from[at + 1][end]
-      if total > best { (last, best) = (end, total) }
-    }
-
-    score = if part.is_scored() { candidates.score(at, last) } else { 1.0 }
-    pieces.push(Piece { part: at, first, last, score })
-    first = last
-  }
-
-  pieces
-}
-
-// The mean score of the pieces that aren't wildcards.
-pub fn mean_score(parts: [Part], pieces: [Piece]) -> F64 {
+fn Division.new(parts: [Part], take pieces: List<Piece>) -> Division {
   scored = pieces.filter(piece => parts[piece.part].is_scored())
-  scored.sum(piece => piece.score) / F64(scored.size)
+  Division { score: scored.sum(piece => piece.score) / F64(scored.size), pieces }
 }
 
-// `from[part][at]` is the best total that the parts from `part` on can get from the reading `at`
-// on.
-type Outlook { from: List<List<F64>> }
+// Returns none if the series can't fit.
+pub fn best_division(plan: Plan, chart: Chart) -> Division? {
+  var best = try follow(Outlook.new(plan, chart, 1.0), plan, chart)
 
-fn Outlook.new(parts: [Part], chart: Chart, extent: Extent) -> Outlook {
-  size = chart.times.size
-  var from = List.filled(parts.size + 1, List.filled(size, impossible))
-  from[parts.size][if extent is :whole { size - 1 } else { 0 }..].fill(0.0)
-
-  var candidates = Candidates.new(parts)
-  for first in reverse 0..size - 1 {
-    candidates.load(chart, parts, first)
-    for at, part in parts {
-      Ends { low, high } = candidates.ends[at]
-      if low >= high { continue }
-
-      rest = from[at + 1][low..high]
-      best = if part.is_scored() { best_sum(candidates.scores_of(at), rest) } else { best_of(rest) }
-      from[at][first] = best
-    }
+  // If the number of pieces can vary, the best total needn't have the best mean. But a division
+  // with a better mean has a total above 0 when the target is the best mean so far. This is
+  // Dinkelbach's method, and it takes a few passes.
+  while plan.count_varies {
+    outlook = Outlook.new(plan, chart, best.score)
+    next =
+      follow(outlook, plan, chart) else panic("whether a series fits doesn't depend on the target")
+    if not (next.score > best.score) { break }
+    best = next
   }
 
-  Outlook { from }
-}
-
-fn best_of(totals: [F64]) -> F64 { totals.max() else impossible }
-
-// The greatest of `scores[k] + rest[k]`.
-simd fn best_sum(scores: [F64], rest: [F64]) -> F64 {
-  require scores.size == rest.size
-
-  var lanes = [impossible; 8], at: Size = 0
-  while at + 8 <= scores.size {
-    for k in 0..8 {
-      total = scores[at + k] + rest[at + k]
-      lanes[k] = if total > lanes[k] { total } else { lanes[k] }
-    }
-
-    at += 8
-  }
-
-  var best = impossible
-  for total in lanes { best = max(best, total) }
-  for k in at..scores.size { best = max(best, scores[k] + rest[k]) }
   best
+}
+
+// Goes through the series, taking the piece with the best outlook each time.
+fn follow(outlook: Outlook, plan: Plan, chart: Chart) -> Division? {
+  var first = try outlook.opening.find_max_by(total => total)
+  if outlook.opening[first] == impossible { return none }
+
+  var pieces = List<Piece>(), candidates = Candidates.new(plan.parts)
+  var choices = plan.starts[..], can_end = false
+  loop {
+    candidates.load(chart, plan.parts, first)
+    var best = if can_end { 0.0 } else { impossible }, chosen: (Size, Piece)? = none
+    for step in choices {
+      part = plan.steps[step].part
+      Ends { low, high } = candidates.ends[part]
+      for last in low..high {
+        score = candidates.score(part, last)
+        gain = if plan.parts[part].is_scored() { score - outlook.target } else { 0.0 }
+        total = gain + outlook.after[step][last]
+        if total > best {
+          (best, chosen) = (total, (step, Piece { part, first, last, score }))
+        }
+      }
+    }
+
+    (step, piece) = chosen else return Division.new(plan.parts, pieces)
+    pieces.push(piece)
+    first = piece.last
+    choices = plan.steps[step].next
+    can_end = plan.can_end(step, first)
+  }
 }

@@ -5,6 +5,7 @@
 pub data Segment {
   part: Size,   // The part's position in the shape, from 0.
   name: Text?,  // The part's name.
+  round: Size,  // Which repetition of the part's group this is, from 0.
   first: Size,  // The positions of the first and last readings.
   last: Size,
   start: Int,  // Their times.

@@ -1,4 +1,4 @@
-import ./trends { fall, flat, rise, wildcard }
+import ./trends { fall, flat, once, repeat, rise, wildcard }
 
 test "a shape keeps its parts in order, with their limits" {
   shape = Shape.of([rise(:slow).at_least(3), flat().lasting(2, 9), fall().at_most(4).named("drop")])
@@ -9,7 +9,8 @@ test "a shape keeps its parts in order, with their limits" {
 }
 
 test "a shape needs something to score" {
-  expect Shape.of([]) fails :nothing_to_score
+  expect Shape.new([]) fails :nothing_to_score
+  expect Shape.new([once([wildcard()]), repeat([rise()], 0, 3)]) fails :nothing_to_score
   expect Shape.of([wildcard(), wildcard()]) fails :nothing_to_score
 }
 
@@ -20,4 +21,10 @@ test "limits that make no sense are refused" {
 
 test "a name belongs to one part" {
   expect Shape.of([rise().named("a"), fall().named("a")]) fails :duplicate_name("a")
+}
+
+test "a group needs parts, and a count that makes sense" {
+  expect Shape.of([]) fails :empty_group(0)
+  (least, most) = each((-1, 2), (3, 2), (0, 0))
+  expect Shape.new([once([rise()]), repeat([fall()], least, most)]) fails :bad_rounds(1)
 }

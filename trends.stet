@@ -7,6 +7,7 @@ import ./chart { Chart }
 import ./division { Piece }
 import ./matches
 import ./options as settings
+import ./plan { Plan }
 import ./series as readings
 import ./shape as shapes
 
@@ -17,6 +18,7 @@ pub type SeriesProblem = readings.SeriesProblem
 pub type Pace = shapes.Pace
 pub type Trend = shapes.Trend
 pub type Part = shapes.Part
+pub type Group = shapes.Group
 pub type Shape = shapes.Shape
 pub type ShapeError = shapes.ShapeError
 
@@ -38,6 +40,14 @@ pub fn flat() -> Part { Part { trend: :flat } }
 
 // A stretch that may do anything. Like any other part, it covers at least two readings.
 pub fn wildcard() -> Part { Part { trend: :wildcard } }
+
+// Parts that come once, in order.
+pub fn once(parts: [Part]) -> Group { repeat(parts, 1, 1) }
+
+// Parts that come in order, several times over. With `at_least: 0`, they're optional.
+pub fn repeat(parts: [Part], at_least: Int, at_most: Int = Int.max_value()) -> Group {
+  Group { parts, min_rounds: at_least, max_rounds: at_most }
+}
 
 // Matches each series against the shape, and returns the matches from best to worst. Those that tie
 // stay in the order given. A series that can't fit is left out.
@@ -65,27 +75,36 @@ fn match_series(shape: Shape, series: Series, index: Size, options: Options) -> 
   if series.size() < 2 { return none }
 
   chart = Chart.new(series, options)
-  pieces = try division.best_division(shape, chart, options.extent)
+  plan = try Plan.new(shape, series.size(), options.extent)
+  best = try division.best_division(plan, chart)
   Match {
     index,
     name: series.name,
-    score: division.mean_score(shape.parts, pieces),
-    segments: pieces.map(piece => segment_of(piece, shape, chart)),
+    score: best.score,
+    segments: segments_of(best.pieces, shape, chart),
   }
 }
 
-fn segment_of(piece: Piece, shape: Shape, chart: Chart) -> Segment {
-  line = chart.fitted(piece.first, piece.last)
-  Segment {
-    part: piece.part,
-    name: shape.parts[piece.part].name,
-    first: piece.first,
-    last: piece.last,
-    start: chart.times[piece.first],
-    end: chart.times[piece.last],
-    slope: line.slope,
-    start_value: line.start_value,
-    end_value: line.end_value,
-    score: piece.score,
+fn segments_of(pieces: [Piece], shape: Shape, chart: Chart) -> List<Segment> {
+  var segments = List<Segment>(), rounds = List.filled(shape.parts.size, Size(0))
+  for piece in pieces {
+    line = chart.fitted(piece.first, piece.last)
+    segments.push(Segment {
+      part: piece.part,
+      name: shape.parts[piece.part].name,
+      round: rounds[piece.part],
+      first: piece.first,
+      last: piece.last,
+      start: chart.times[piece.first],
+      end: chart.times[piece.last],
+      slope: line.slope,
+      start_value: line.start_value,
+      end_value: line.end_value,
+      score: piece.score,
+    })
+
+    rounds[piece.part] += 1
   }
+
+  segments
 }

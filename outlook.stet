@@ -1,0 +1,72 @@
+// The best that the rest of a shape can do from each reading on, worked out from the series' end.
+//
+// A division's total is the sum of its scores, less a `target` for each one. So it's above 0 just
+// if the mean score is above the target.
+
+import ./candidates { Candidates, Ends }
+import ./chart { Chart }
+import ./plan { Plan }
+
+// The total of a division that can't be completed.
+pub const impossible = -F64.infinity()
+
+pub data Outlook {
+  target: F64,
+  opening: List<F64>,  // The best total of a division that starts at each reading.
+  // `after[step][at]` is the best total to come once the step ends at `at`.
+  after: List<List<F64>>,
+}
+
+pub fn Outlook.new(plan: Plan, chart: Chart, target: F64) -> Outlook {
+  var opening = List.filled(plan.size, impossible)
+  var after = List.filled_by(plan.steps.size, step => {
+    List.filled_by(plan.size, at => if plan.can_end(step, at) { 0.0 } else { impossible })
+  })
+
+  var candidates = Candidates.new(plan.parts), from_here = List.filled(plan.steps.size, impossible)
+  for first in reverse 0..plan.size - 1 {
+    candidates.load(chart, plan.parts, first)
+    for at, step in plan.steps {
+      Ends { low, high } = candidates.ends[step.part]
+      from_here[at] = if low >= high {
+        impossible
+      } else if plan.parts[step.part].is_scored() {
+        best_sum(candidates.scores_of(step.part), after[at][low..high]) - target
+      } else {
+        best_of(after[at][low..high])
+      }
+    }
+
+    for at, step in plan.steps {
+      for next in step.next { after[at][first] = max(after[at][first], from_here[next]) }
+    }
+
+    if plan.can_start(first) {
+      for step in plan.starts { opening[first] = max(opening[first], from_here[step]) }
+    }
+  }
+
+  Outlook { target, opening, after }
+}
+
+fn best_of(totals: [F64]) -> F64 { totals.max() else impossible }
+
+// The greatest of `scores[k] + rest[k]`.
+simd fn best_sum(scores: [F64], rest: [F64]) -> F64 {
+  require scores.size == rest.size
+
+  var lanes = [impossible; 8], at: Size = 0
+  while at + 8 <= scores.size {
+    for k in 0..8 {
+      total = scores[at + k] + rest[at + k]
+      lanes[k] = if total > lanes[k] { total } else { lanes[k] }
+    }
+
+    at += 8
+  }
+
+  var best = impossible
+  for total in lanes { best = max(best, total) }
+  for k in at..scores.size { best = max(best, scores[k] + rest[k]) }
+  best
+}
