@@ -22,7 +22,7 @@ pub data Match {
   name: Text,   // The series' name.
   score: F64,
   segments: List<Segment>,
-}
+} where 0.0 <= score <= 1.0
 
 // The times at which the segments meet, with the first one's start and the last one's end.
 pub fn Match.breakpoints(self) -> List<Int> {

@@ -8,6 +8,7 @@ import ./division { Piece }
 import ./matches
 import ./options as settings
 import ./plan { Plan }
+import ./rules
 import ./series as readings
 import ./shape as shapes
 
@@ -53,6 +54,17 @@ pub fn repeat(parts: [Part], at_least: Int, at_most: Int = Int.max_value()) -> G
 // stay in the order given. A series that can't fit is left out.
 pub fn search(shape: Shape, all_series: [Series], options: Options = Options {}) -> List<Match>
     fails SearchError {
+  claim if succeeds {
+    every best in result {
+      best.index < all_series.size
+        and rules.are_obeyed(best.segments, shape, all_series[best.index], options)
+    }
+  }
+
+  claim if succeeds {
+    every at in 1..result.size { result[at - 1].score >= result[at].score }
+  }
+
   options.check()
 
   var found = List<Match>()
@@ -67,22 +79,30 @@ pub fn search(shape: Shape, all_series: [Series], options: Options = Options {})
 // Searches just one series, and returns none if it can't fit.
 pub fn best_match(shape: Shape, series: Series, options: Options = Options {}) -> Match?
     fails SearchError {
+  claim if succeeds and result is some(best) {
+    rules.are_obeyed(best.segments, shape, series, options)
+  }
+
   options.check()
   match_series(shape, series, 0, options)
 }
 
 fn match_series(shape: Shape, series: Series, index: Size, options: Options) -> Match? {
+  claim if succeeds and result is some(best) {
+    best.index == index and rules.are_obeyed(best.segments, shape, series, options)
+  }
+
   if series.size() < 2 { return none }
 
   chart = Chart.new(series, options)
   plan = try Plan.new(shape, series.size(), options.extent)
   best = try division.best_division(plan, chart)
-  Match {
-    index,
-    name: series.name,
-    score: best.score,
-    segments: segments_of(best.pieces, shape, chart),
+  segments = segments_of(best.pieces, shape, chart)
+  if not rules.are_obeyed(segments, shape, series, options) {
+    panic("the search found a match that breaks the shape's rules")
   }
+
+  Match { index, name: series.name, score: best.score, segments }
 }
 
 fn segments_of(pieces: [Piece], shape: Shape, chart: Chart) -> List<Segment> {
