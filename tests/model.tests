@@ -1,0 +1,144 @@
+// A slow, plain search that tries every division, and scores it by the formulas in README.md. It
+// calls nothing of the package's.
+
+import trends { Group, Options, Part, Series }
+
+// The readings from `first` to `last`, matched with a part.
+pub data Cut { part: Part, first: Int, last: Int }
+
+// The best score of any division, or none if there's no division.
+pub fn best_score(groups: [Group], series: Series, options: Options) -> F64? {
+  size = series.times.size
+  if size < 2 { return none }
+
+  picture = Picture.new(series, options)
+  var scores = List<F64>()
+  for parts in orders(groups, size - 1) {
+    for first in 0..(if options.extent is :whole { 1 } else { size }) {
+      for cuts in divisions(parts, first, series, options) { scores.push(picture.score(cuts)) }
+    }
+  }
+
+  scores.max()
+}
+
+// Every order of at most `room` parts that the groups allow.
+fn orders(groups: [Group], room: Int) -> List<List<Part>> {
+  [group, ..] = groups else return [[]]
+  var found = List<List<Part>>(), repeated = List<Part>(), rounds = 0
+  while rounds <= group.max_rounds and repeated.size <= room {
+    if rounds >= group.min_rounds {
+      for rest in orders(groups[1..], room - repeated.size) { found.push(repeated + rest) }
+    }
+
+    repeated.extend(group.parts)
+    rounds += 1
+  }
+
+  found
+}
+
+fn divisions(parts: [Part], first: Int, series: Series, options: Options) -> List<List<Cut>> {
+  times = series.times
+  [part, ..] = parts else {
+    return if options.extent is :anywhere or first == times.size - 1 { [[]] } else { [] }
+  }
+
+  var found = List<List<Cut>>()
+  for last in first + 1..times.size - parts.size + 1 {
+    if times[last] - times[last - 1] > options.max_gap { break }
+    if not (part.min_duration <= times[last] - times[first] <= part.max_duration) { continue }
+    for rest in divisions(parts[1..], last, series, options) {
+      found.push([Cut { part, first, last }] + rest)
+    }
+  }
+
+  found
+}
+
+data Fit { width: F64, slope: F64, variance: F64 }
+
+// `fits[first][last]` is the line through those readings on the chart.
+pub type Picture { fits: List<List<Fit?>> }
+
+pub fn Picture.new(series: Series, options: Options) -> Picture {
+  size = series.times.size
+  low = series.values.min() else panic("no readings")
+  range = (series.values.max() else panic("no readings")) - low
+  width = options.time_scale else (series.times[size - 1] - series.times[0])
+  height = options.value_scale else (if range == 0.0 { 1.0 } else { range })
+  xs = series.times.map(time => F64(time - series.times[0]) / F64(width))
+  ys = series.values.map(value => (value - low) / height)
+  noise = min(noise_of(xs, ys), 0.2 * range / height)
+  Picture {
+    fits: List.filled_by(size, first => List.filled_by(size, last => {
+      if first < last { some(fit(xs[first..last + 1], ys[first..last + 1], noise)) } else { none }
+    })),
+  }
+}
+
+fn noise_of(xs: [F64], ys: [F64]) -> F64 {
+  if xs.size < 11 { return 0.0 }
+
+  offsets = List.filled_by(xs.size - 2, at => {
+    share = (xs[at + 1] - xs[at]) / (xs[at + 2] - xs[at])
+    between = ys[at] + share * (ys[at + 2] - ys[at])
+    (ys[at + 1] - between).abs() / (1.0 + share.powi(2) + (1.0 - share).powi(2)).sqrt()
+  })
+
+  padded = (List.filled(8, 0.0) + offsets).sorted()
+  padded[padded.size / 2] / 0.6745
+}
+
+fn fit(xs: [F64], ys: [F64], noise: F64) -> Fit {
+  count = F64(xs.size)
+  mean_x = xs.sum() / count
+  mean_y = ys.sum() / count
+  points = List.filled_by(xs.size, at => (xs[at] - mean_x, ys[at] - mean_y))
+  slope = points.sum(((x, y)) => x * y) / points.sum(((x, _)) => x * x)
+  squares = points.sum(((x, y)) => (y - slope * x).powi(2))
+  Fit { width: xs[xs.size - 1] - xs[0], slope, variance: (squares + 2.0 * noise * noise) / count }
+}
+
+fn Picture.fit_of(self, cut: Cut) -> Fit { @fits[cut.first][cut.last] else panic("an empty cut") }
+
+pub fn Picture.score(self, cuts: [Cut]) -> F64 {
+  var total = 0.0, count = 0.0
+  for at, cut in cuts {
+    if cut.part.trend is :wildcard { continue }
+    total += @score_of_last(cuts[..at + 1])
+    count += 1.0
+  }
+
+  total / count
+}
+
+pub fn Picture.score_of_last(self, cuts: [Cut]) -> F64 {
+  cut = cuts[cuts.size - 1]
+  Fit { width, slope, variance } = @fit_of(cut)
+  match cut.part.trend {
+    :wildcard => 1.0
+    :flat => {
+      size(width) * clarity(0.5 * width / (width + 0.15), variance) * max(0.0, 1.0 - slope.powi(2))
+    }
+    :rise(pace) | :fall(pace) => {
+      if (slope > 0.0) != (cut.part.trend is :rise(_)) or slope == 0.0 { return 0.0 }
+
+      speed = match pace {
+        :any_pace => 1.0
+        :slow => min(1.0, 3.0 / slope.abs()).powi(2)
+        :sharp => min(1.0, slope.abs() / 5.0).powi(2)
+      }
+
+      size(slope.abs() * width) * clarity(slope.abs() * width, variance) * speed
+    }
+  }
+}
+
+fn size(extent: F64) -> F64 {
+  0.9999 * min(1.0, extent / 0.1) + 0.0001 * extent / (1.0 + extent)
+}
+
+fn clarity(height: F64, variance: F64) -> F64 {
+  height.powi(2) / (height.powi(2) + 12.0 * variance + 1e-12)
+}
