@@ -1,11 +1,15 @@
 // The segments that may start at one reading, with their lines and scores.
 
 import ./chart { Chart, Line }
+import ./memory { Memory }
 import ./scoring
-import ./shape { Part, Trend }
+import ./shape { Link, Part, Trend }
 
 // A segment may end at the readings from `low` up to, but not including, `high`.
 pub data Ends { low: Size, high: Size }
+
+// The readings from `first` to `last`, matched with one of the shape's parts.
+pub data Piece { part: Size, first: Size, last: Size, score: F64, steepness: F64 }
 
 // One of these is reused for each starting point in turn, so that its lists are only allocated
 // once.
@@ -44,9 +48,17 @@ pub fn Candidates.load(edit self, chart: Chart, parts: [Part], first: Size) {
 // A scored part's score at each of its ends.
 pub fn Candidates.scores_of(self, part: Size) -> [F64] { @scores[part] }
 
-// A wildcard has no list of scores, and always gets 1.
+// A candidate's score before any comparisons. A wildcard has no list of scores, and always gets 1.
 pub fn Candidates.score(self, part: Size, last: Size) -> F64 {
   if @scores[part].is_empty() { 1.0 } else { @scores[part][last - @ends[part].low] }
+}
+
+// A candidate as the next piece of a division that has this memory.
+pub fn Candidates.piece(self, part: Size, last: Size, memory: Memory, links: [Link]) -> Piece {
+  // No comparison reads a wildcard's steepness, so its line may not have been fitted.
+  steepness = if @scores[part].is_empty() { 0.0 } else { @lines[last - @first - 1].slope.abs() }
+  score = @score(part, last) * memory.credit(links, part, steepness)
+  Piece { part, first: @first, last, score, steepness }
 }
 
 fn allowed_ends(times: [Int], first: Size, part: Part) -> Ends {

@@ -1,4 +1,5 @@
 // The best that the rest of a shape can do from each reading on, worked out from the series' end.
+// It ignores comparisons.
 //
 // A division's total is the sum of its scores, less a `target` for each one. So it's above 0 just
 // if the mean score is above the target.
@@ -6,6 +7,7 @@
 import ./candidates { Candidates, Ends }
 import ./chart { Chart }
 import ./plan { Plan }
+import ./shape { Part }
 
 // The total of a division that can't be completed.
 pub const impossible = -F64.infinity()
@@ -23,14 +25,15 @@ pub fn Outlook.new(plan: Plan, chart: Chart, target: F64) -> Outlook {
     List.filled_by(plan.size, at => if plan.can_end(step, at) { 0.0 } else { impossible })
   })
 
-  var candidates = Candidates.new(plan.parts), from_here = List.filled(plan.steps.size, impossible)
+  var candidates = Candidates.new(plan.shape.parts)
+  var from_here = List.filled(plan.steps.size, impossible)
   for first in reverse 0..plan.size - 1 {
-    candidates.load(chart, plan.parts, first)
+    candidates.load(chart, plan.shape.parts, first)
     for at, step in plan.steps {
       Ends { low, high } = candidates.ends[step.part]
       from_here[at] = if low >= high {
         impossible
-      } else if plan.parts[step.part].is_scored() {
+      } else if plan.shape.parts[step.part].is_scored() {
         best_sum(candidates.scores_of(step.part), after[at][low..high]) - target
       } else {
         best_of(after[at][low..high])
@@ -47,6 +50,11 @@ pub fn Outlook.new(plan: Plan, chart: Chart, target: F64) -> Outlook {
   }
 
   Outlook { target, opening, after }
+}
+
+// What a segment with this score adds to a division's total.
+pub fn Outlook.gain(self, part: Part, score: F64) -> F64 {
+  if part.is_scored() { score - @target } else { 0.0 }
 }
 
 fn best_of(totals: [F64]) -> F64 { totals.max() else impossible }

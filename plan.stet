@@ -2,13 +2,13 @@
 // is an order in which the parts may come.
 
 import ./options { Extent }
-import ./shape { Block, Part, Shape }
+import ./shape { Shape }
 
 // One of the shape's parts in one round, with the steps that may follow it.
 pub data Step { part: Size, next: List<Size>, is_final: Bool }
 
 pub data Plan {
-  parts: [Part],
+  shape: read Shape,
   size: Size,  // The number of readings.
   extent: Extent,
   steps: List<Step>,
@@ -55,7 +55,7 @@ pub fn Plan.new(shape: Shape, size: Size, extent: Extent) -> Plan? {
   }
 
   count_varies = shape.blocks.any(block => block.min_rounds != block.max_rounds)
-  Plan { parts: shape.parts, size, extent, steps, starts: ahead, count_varies }
+  Plan { shape, size, extent, steps, starts: ahead, count_varies }
 }
 
 // Whether a match may start at this reading.

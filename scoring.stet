@@ -4,7 +4,7 @@
 // that comes with adding a constant could make it jump.
 
 import ./chart { Line }
-import ./shape { Pace, Trend }
+import ./shape { Link, Pace, Trend }
 
 // A rise or a fall counts in full once it covers this share of the chart's height, and a flat once
 // it covers this share of its width.
@@ -17,6 +17,9 @@ const gentlest_sharp = 5.0
 // This share of a score goes on growing with size, so that all of a straight stretch beats a piece
 // of it.
 const size_bonus = 1e-4
+
+// Below this steepness, a line is too level to be called steeper than another.
+const least_steepness = 0.01
 
 // Keeps a divisor away from 0.
 const tiny = 1e-12
@@ -62,3 +65,17 @@ inline fn pace_score(steepness: F64, pace: Pace) -> F64 {
 
   ratio * ratio
 }
+
+// What a part's score is multiplied by for one comparison. It's 1 if the comparison is met.
+pub inline fn credit(link: Link, own: F64, other: F64) -> F64 {
+  (steep, gentle) = if link.relation is :steeper { (own, other) } else { (other, own) }
+  fourth_power(min(steep / max(link.times * gentle, least_steepness), 1.0))
+}
+
+// The most credit that can be lost by being compared with the steepness `other` and not `instead`.
+pub inline fn most_credit_lost(link: Link, other: F64, instead: F64) -> F64 {
+  (low, high) = if link.relation is :steeper { (instead, other) } else { (other, instead) }
+  if low < high { 1.0 - fourth_power(low / high) } else { 0.0 }
+}
+
+inline fn fourth_power(x: F64) -> F64 { (x * x) * (x * x) }

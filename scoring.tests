@@ -44,3 +44,19 @@ test "a score is from 0 to 1" (trend: Trend) {
 
   expect 0.0 <= score(trend, line) <= 1.0
 }
+
+test "a comparison gives full credit once it's met, and little if it's far off" {
+  steeper = Link { part: 1, other: 0, relation: :steeper, times: 2.0 }
+  expect [8.0, 4.0, 2.0].map(own => credit(steeper, own, 2.0)) == [1.0, 1.0, 0.0625]
+
+  gentler = Link { ..steeper, relation: :gentler }
+  expect [0.0, 1.0, 2.0].map(own => credit(gentler, own, 2.0)) == [1.0, 1.0, 0.0625]
+  expect credit(each(steeper, gentler), 0.0, 0.0) == 0.0
+}
+
+test "no more credit is lost than the search allows for" (own: u8, other: u8, instead: u8) {
+  link = Link { part: 1, other: 0, relation: each(:steeper, :gentler), times: each(0.8, 3.0) }
+  unit = each(0.001, 0.1)
+  (a, b, c) = (F64(own) * unit, F64(other) * unit, F64(instead) * unit)
+  expect credit(link, a, c) - credit(link, a, b) <= most_credit_lost(link, b, c) + 1e-12
+}

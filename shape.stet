@@ -3,6 +3,16 @@
 pub type Pace = any_pace | slow | sharp
 pub type Trend = rise(Pace) | fall(Pace) | flat | wildcard
 
+pub type Relation = steeper | gentler
+
+// Asks for a segment to be at least `times` times steeper or gentler than the latest earlier
+// segment of the part named `than`. Steepness ignores direction, so a fall can be compared with a
+// rise.
+pub data Comparison { relation: Relation, than: Text, times: F64 }
+
+// Slopes that differ by this factor are noticeably different.
+const noticeably = 1.25
+
 // One part of a shape, which is matched by one segment of a series. A segment's duration is its
 // last time minus its first, and both limits on it are inclusive.
 pub data Part {
@@ -10,9 +20,10 @@ pub data Part {
   name: Text? = none,
   min_duration: Int = 0,
   max_duration: Int = Int.max_value(),
+  comparisons: List<Comparison> = [],
 }
 
-// Names the part. Its segments carry the name.
+// Names the part. Its segments carry the name, and comparisons refer to it.
 pub fn Part.named(self, name: Str) -> Part { Part { ..self, name } }
 
 pub fn Part.at_least(self, duration: Int) -> Part { Part { ..self, min_duration: duration } }
@@ -21,6 +32,27 @@ pub fn Part.at_most(self, duration: Int) -> Part { Part { ..self, max_duration: 
 
 pub fn Part.lasting(self, at_least: Int, at_most: Int) -> Part {
   Part { ..self, min_duration: at_least, max_duration: at_most }
+}
+
+// Within a repeat, a part may name itself, and then each round is compared with the one before. A
+// comparison that's missed lowers the part's score, and one with no earlier segment is skipped.
+pub fn Part.steeper_than(self, name: Str, times: F64 = noticeably) -> Part {
+  Part {
+    ..self,
+    comparisons: @comparisons + [Comparison { relation: :steeper, than: name, times }],
+  }
+}
+
+pub fn Part.gentler_than(self, name: Str, times: F64 = noticeably) -> Part {
+  Part {
+    ..self,
+    comparisons: @comparisons + [Comparison { relation: :gentler, than: name, times }],
+  }
+}
+
+// Asks for the two to differ in steepness by no more than the factor `within`.
+pub fn Part.as_steep_as(self, name: Str, within: F64 = noticeably) -> Part {
+  @steeper_than(name, 1.0 / within).gentler_than(name, 1.0 / within)
 }
 
 // A wildcard takes up time, but has no say in a series' score.
@@ -32,17 +64,28 @@ pub data Group { parts: List<Part>, min_rounds: Int, max_rounds: Int }
 // A group within a shape, where it has the parts from `first` to `last`.
 internal data Block { first: Size, last: Size, min_rounds: Int, max_rounds: Int }
 
-// A description that has been checked. `blocks[at]` is the block that holds `parts[at]`.
-pub type Shape { pub readonly parts: List<Part>, internal readonly blocks: List<Block> }
+// A comparison of the part at `part` with the one at `other`.
+internal data Link { part: Size, other: Size, relation: Relation, times: F64 }
 
-// `empty_group` and `bad_rounds` hold a group's position, and `bad_duration` a part's position
-// among all of the shape's parts.
+// A description that has been checked. `blocks[at]` is the block that holds `parts[at]`.
+pub type Shape {
+  pub readonly parts: List<Part>,
+  internal readonly blocks: List<Block>,
+  internal readonly links: List<Link>,
+}
+
+// `empty_group` and `bad_rounds` hold a group's position, and the other numbers are a part's
+// position among all of the shape's parts.
 pub type ShapeError =
   | nothing_to_score
   | empty_group(Int)
   | bad_rounds(Int)
   | bad_duration(Int)
   | duplicate_name(Text)
+  | unknown_name(Text)
+  | compares_wildcard(Int)
+  | compares_with_later(Int)
+  | bad_factor(Int)
 
 ShapeError is Shown {
   fn text(self) -> Text {
@@ -53,6 +96,10 @@ ShapeError is Shown {
       :bad_duration(part) =>
         "part {part} needs 0 <= min_duration <= max_duration, and a max above 0"
       :duplicate_name(name) => "two parts are named {name}"
+      :unknown_name(name) => "no part is named {name}"
+      :compares_wildcard(part) => "part {part} has a comparison with a wildcard on one side"
+      :compares_with_later(part) => "part {part} is compared with a part that never comes before it"
+      :bad_factor(part) => "part {part} has a comparison whose factor isn't finite and above 0"
     }
   }
 }
@@ -77,7 +124,7 @@ pub fn Shape.new(groups: [Group]) -> Shape fails ShapeError {
     fail :nothing_to_score
   }
 
-  Shape { parts, blocks }
+  Shape { links: links_of(parts, blocks), parts, blocks }
 }
 
 // Makes a shape in which each part comes once, in the order given.
@@ -94,4 +141,22 @@ fn check_parts(parts: [Part]) fails ShapeError {
       fail :duplicate_name(name)
     }
   }
+}
+
+fn links_of(parts: [Part], blocks: [Block]) -> List<Link> fails ShapeError {
+  var links = List<Link>()
+  for at, part in parts {
+    for comparison in part.comparisons {
+      Comparison { relation, than, times } = comparison
+      other = parts.find_where(it => it.name == than) else fail :unknown_name(than)
+      if not (part.is_scored() and parts[other].is_scored()) { fail :compares_wildcard(at) }
+      if not (times.is_finite() and times > 0.0) { fail :bad_factor(at) }
+
+      comes_round_again = other <= blocks[at].last and blocks[at].max_rounds > 1
+      if not (other < at or comes_round_again) { fail :compares_with_later(at) }
+      links.push(Link { part: at, other, relation, times })
+    }
+  }
+
+  links
 }

@@ -28,3 +28,23 @@ test "a group needs parts, and a count that makes sense" {
   (least, most) = each((-1, 2), (3, 2), (0, 0))
   expect Shape.new([once([rise()]), repeat([fall()], least, most)]) fails :bad_rounds(1)
 }
+
+test "a comparison needs a part that can come earlier" {
+  expect Shape.of([rise().steeper_than("a")]) fails :unknown_name("a")
+
+  parts = [rise().steeper_than(each("a", "b")).named("a"), fall().named("b")]
+  expect Shape.of(parts) fails :compares_with_later(0)
+  expect Shape.new([repeat(parts, 1, 2)]).links.size == 1
+  expect Shape.new([
+    repeat([rise().steeper_than("b")], 1),
+    once([fall().named("b")]),
+  ]) fails :compares_with_later(0)
+}
+
+test "a comparison needs two lines and a factor" {
+  expect Shape.of([wildcard().named("a"), rise().steeper_than("a")]) fails :compares_wildcard(1)
+  expect Shape.of([rise().named("a"), wildcard().gentler_than("a")]) fails :compares_wildcard(1)
+
+  times = each(0.0, -2.0, F64.nan(), F64.infinity())
+  expect Shape.of([rise().named("a"), fall().steeper_than("a", times)]) fails :bad_factor(1)
+}

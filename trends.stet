@@ -3,8 +3,9 @@
 
 pub module
 
+import ./candidates { Piece }
 import ./chart { Chart }
-import ./division { Piece }
+import ./division
 import ./matches
 import ./options as settings
 import ./plan { Plan }
@@ -18,6 +19,8 @@ pub type SeriesProblem = readings.SeriesProblem
 
 pub type Pace = shapes.Pace
 pub type Trend = shapes.Trend
+pub type Relation = shapes.Relation
+pub type Comparison = shapes.Comparison
 pub type Part = shapes.Part
 pub type Group = shapes.Group
 pub type Shape = shapes.Shape

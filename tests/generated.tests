@@ -9,7 +9,7 @@ data Case { groups: List<Group>, series: Series, options: Options }
 fn random_case(seed: Int, most_readings: Int) -> Case {
   var rng = random.new(seed)
   Case {
-    groups: random_groups(edit rng),
+    groups: with_comparisons(random_groups(edit rng), edit rng),
     series: random_series(edit rng, most_readings),
     options: Options {
       max_gap: if rng.chance(0.3) { rng.between(1, 6) } else { Int.max_value() },
@@ -33,6 +33,33 @@ fn random_groups(edit rng: Rng) -> List<Group> {
       return groups
     }
   }
+}
+
+// Half of the shapes get up to three comparisons.
+fn with_comparisons(take groups: List<Group>, edit rng: Rng) -> List<Group> {
+  var places = List<(Size, Size)>()
+  for g, group in copy groups {
+    for p, part in group.parts {
+      groups[g].parts[p].name = "{g}.{p}"
+      if part.is_scored() { places.push((g, p)) }
+    }
+  }
+
+  for _ in 0..(if rng.chance(0.5) { 3 } else { 0 }) {
+    (g, p) = places[rng.below(places.size)]
+    other = places[rng.below(places.size)]
+    if not (other < (g, p) or (other.0 == g and groups[g].max_rounds > 1)) { continue }
+
+    name = "{other.0}.{other.1}"
+    edit part = groups[g].parts[p]
+    part = match rng.below(3) {
+      0 => part.steeper_than(name, 0.5 + 2.0 * rng.float())
+      1 => part.gentler_than(name, 0.5 + 2.0 * rng.float())
+      else => part.as_steep_as(name)
+    }
+  }
+
+  groups
 }
 
 fn random_part(edit rng: Rng) -> Part {

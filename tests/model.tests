@@ -115,6 +115,21 @@ pub fn Picture.score(self, cuts: [Cut]) -> F64 {
 
 pub fn Picture.score_of_last(self, cuts: [Cut]) -> F64 {
   cut = cuts[cuts.size - 1]
+  own = @fit_of(cut).slope.abs()
+  var score = @score_alone(cut)
+  for wish in cut.part.comparisons {
+    earlier = cuts[..cuts.size - 1].last_where(it => it.part.name == wish.than) else continue
+    other = @fit_of(earlier).slope.abs()
+    score *= match wish.relation {
+      :steeper => min(1.0, own / max(wish.times * other, 0.01)).powi(4)
+      :gentler => min(1.0, other / max(wish.times * own, 0.01)).powi(4)
+    }
+  }
+
+  score
+}
+
+fn Picture.score_alone(self, cut: Cut) -> F64 {
   Fit { width, slope, variance } = @fit_of(cut)
   match cut.part.trend {
     :wildcard => 1.0

@@ -1,0 +1,132 @@
+// The search for a shape with comparisons.
+//
+// A comparison makes a segment's score depend on an earlier segment, so it's no longer enough to
+// know the best way to reach each step at each reading. This goes through the series and keeps a
+// frontier of partial divisions there instead. It drops one only if it can't win:
+// - Comparisons only lower scores, so the outlook, which ignores them, is a limit on what's to
+//   come.
+// - Another on the same frontier may be so far ahead that no comparison could close the gap.
+
+import ./candidates { Candidates, Ends, Piece }
+import ./chart { Chart }
+import ./memory { Memory }
+import ./outlook { Outlook }
+import ./plan { Plan }
+
+// Where a trail is kept: `frontiers[step][at][index]`.
+data Address { step: Size, at: Size, index: Size }
+
+// The last piece of a partial division, and the way back to the rest.
+data Trail { total: F64, memory: Memory, piece: Piece, previous: Address? }
+
+type Search {
+  plan: read Plan,
+  outlook: read Outlook,
+  uses: List<List<F64>>,  // For each part and each link, how often the memory may still be read.
+  frontiers: List<List<List<Trail>>>,  // Each is in order of total, with the highest first.
+  bar: F64,  // The total to beat.
+  winner: Trail? = none,
+  scratch: Memory,
+}
+
+// Returns the division with the best total, if that's above `bar`. Unless `is_exact`, each frontier
+// keeps just its leader, which is quick, but may miss the best.
+pub fn beat(bar: F64, outlook: Outlook, plan: Plan, chart: Chart, is_exact: Bool) -> List<Piece>? {
+  shape = plan.shape
+  var search = Search {
+    plan,
+    outlook,
+    uses: List.filled_by(shape.parts.size, part => {
+      shape.links.map(link => if is_exact { F64(memory.most_uses(shape, link, part)) } else { 0.0 })
+    }),
+    frontiers: List.filled(plan.steps.size, List.filled(plan.size, List<Trail>())),
+    bar,
+    scratch: Memory.new(shape.links),
+  }
+
+  var candidates = Candidates.new(shape.parts)
+  for first in 0..plan.size - 1 {
+    can_open = outlook.opening[first] > search.bar
+    if not can_open and search.frontiers.all(row => row[first].is_empty()) { continue }
+
+    candidates.load(chart, shape.parts, first)
+    if can_open { search.open(candidates) }
+    for step in 0..plan.steps.size { search.extend(step, first, candidates) }
+  }
+
+  search.pieces()
+}
+
+// Starts divisions with each of the candidates.
+fn Search.open(edit self, candidates: Candidates) {
+  blank = Memory.new(@plan.shape.links)
+  for step in @plan.starts {
+    Ends { low, high } = candidates.ends[@plan.steps[step].part]
+    for last in low..high { @offer(candidates, step, last, 0.0, blank, none) }
+  }
+}
+
+// Adds each of the candidates to each trail that has finished `step` at the reading `at`.
+fn Search.extend(edit self, step: Size, at: Size, candidates: Candidates) {
+  if @frontiers[step][at].is_empty() { return }
+
+  trails = replace(edit @frontiers[step][at], [])
+  for next in @plan.steps[step].next {
+    part = @plan.steps[next].part
+    Ends { low, high } = candidates.ends[part]
+    for last in low..high {
+      hope = @outlook.gain(@plan.shape.parts[part], candidates.score(part, last))
+        + @outlook.after[next][last]
+      for index, trail in trails {
+        if trail.total + hope <= @bar { break }
+        @offer(candidates, next, last, trail.total, trail.memory, Address { step, at, index })
+      }
+    }
+  }
+
+  @frontiers[step][at] = trails
+}
+
+// Adds one candidate to a partial division, and keeps the result unless it can't win.
+fn Search.offer(
+  edit self,
+  candidates: Candidates,
+  step: Size,
+  last: Size,
+  so_far: F64,
+  earlier: Memory,
+  previous: Address?,
+) {
+  links = @plan.shape.links
+  part = @plan.steps[step].part
+  piece = candidates.piece(part, last, earlier, links)
+  total = so_far + @outlook.gain(@plan.shape.parts[part], piece.score)
+  if total + @outlook.after[step][last] <= @bar { return }
+
+  @scratch.record(earlier, links, part, piece.steepness)
+  uses = @uses[part]
+  edit frontier = @frontiers[step][last]
+  var place = 0
+  for rival in frontier {
+    if rival.total < total { break }
+    if rival.total - rival.memory.handicap(@scratch, links, uses) >= total { return }
+    place += 1
+  }
+
+  trail = Trail { total, memory: @scratch, piece, previous }
+  frontier.retain(rival => total - trail.memory.handicap(rival.memory, links, uses) <= rival.total)
+  if total > @bar and @plan.can_end(step, last) { (@bar, @winner) = (total, some(trail)) }
+  frontier.insert(place, trail)
+}
+
+fn Search.pieces(self) -> List<Piece>? {
+  winner = try @winner
+  var pieces: List<Piece> = [winner.piece], previous = winner.previous
+  while previous is some(address) {
+    trail = @frontiers[address.step][address.at][address.index]
+    pieces.push(trail.piece)
+    previous = trail.previous
+  }
+
+  pieces.reversed()
+}
