@@ -3,7 +3,7 @@
 import ./chart { Chart, Line }
 import ./memory { Memory }
 import ./scoring
-import ./shape { Link, Part, Trend }
+import ./shape { Link, Part }
 
 // A segment may end at the readings from `low` up to, but not including, `high`.
 pub data Ends { low: Size, high: Size }
@@ -40,7 +40,8 @@ pub fn Candidates.load(edit self, chart: Chart, parts: [Part], first: Size) {
     Ends { low, high } = @ends[at]
     @scores[at].clear()
     if part.is_scored() and low < high {
-      score_all(part.trend, @lines[low - first - 1..high - first - 1], edit @scores[at])
+      @scores[at].grow_to(high - low, 0.0)
+      scoring.score_all(part.trend, @lines[low - first - 1..high - first - 1], edit @scores[at])
     }
   }
 }
@@ -67,8 +68,4 @@ fn allowed_ends(times: [Int], first: Size, part: Part) -> Ends {
     low: first + 1 + later.partition_point(time => time - times[first] < part.min_duration),
     high: first + 1 + later.partition_point(time => time - times[first] <= part.max_duration),
   }
-}
-
-simd fn score_all(trend: Trend, lines: [Line], edit scores: List<F64>) {
-  for line in lines { scores.push(scoring.score(trend, line)) }
 }

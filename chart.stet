@@ -115,7 +115,8 @@ inline fn Sums.line(self, duration: F64, noise: F64) -> Line {
   share = 1.0 / @count
   covariation = @xy - @x * @y * share
   slope = covariation / (@xx - @x * @x * share)
-  residue = max(@yy - @y * @y * share - slope * covariation, 0.0)
+  unexplained = @yy - @y * @y * share - slope * covariation
+  residue = if unexplained > 0.0 { unexplained } else { 0.0 }  // Rounding can make it negative.
 
   // Fitting a line hides two readings' worth of noise. That's put back, or any two neighbors in a
   // noisy series would make a perfect rise or fall.

@@ -24,7 +24,7 @@ const least_steepness = 0.01
 // Keeps a divisor away from 0.
 const tiny = 1e-12
 
-pub inline fn score(trend: Trend, line: Line) -> F64 {
+inline fn score(trend: Trend, line: Line) -> F64 {
   match trend {
     :rise(pace) => climb_score(line.slope, line, pace)
     :fall(pace) => climb_score(-line.slope, line, pace)
@@ -33,8 +33,31 @@ pub inline fn score(trend: Trend, line: Line) -> F64 {
   }
 }
 
+// Scores many lines at once. Each trend has a loop of its own,
+// so that it can be vectorized.
+pub simd fn score_all(trend: Trend, lines: [Line], edit scores: [F64]) {
+  require scores.size == lines.size
+
+  match trend {
+    :rise(:any_pace) => score_each(:rise(:any_pace), lines, edit scores)
+    :rise(:slow) => score_each(:rise(:slow), lines, edit scores)
+    :rise(:sharp) => score_each(:rise(:sharp), lines, edit scores)
+    :fall(:any_pace) => score_each(:fall(:any_pace), lines, edit scores)
+    :fall(:slow) => score_each(:fall(:slow), lines, edit scores)
+    :fall(:sharp) => score_each(:fall(:sharp), lines, edit scores)
+    :flat => score_each(:flat, lines, edit scores)
+    :wildcard => score_each(:wildcard, lines, edit scores)
+  }
+}
+
+inline fn score_each(trend: Trend, lines: [Line], edit scores: [F64]) {
+  require scores.size == lines.size
+
+  for at in 0..lines.size { scores[at] = score(trend, lines[at]) }
+}
+
 inline fn climb_score(slope: F64, line: Line, pace: Pace) -> F64 {
-  steepness = max(slope, 0.0)
+  steepness = greater(slope, 0.0)
   change = steepness * line.duration
   size_score(change) * clarity(change, line.scatter) * pace_score(steepness, pace)
 }
@@ -42,13 +65,13 @@ inline fn climb_score(slope: F64, line: Line, pace: Pace) -> F64 {
 // A longer flat may wander more, but never as much as half of the chart's height.
 inline fn flat_score(line: Line) -> F64 {
   // The slope is squared so that it doesn't pay to move a breakpoint just to cancel a little noise.
-  levelness = max(1.0 - line.slope * line.slope, 0.0)
+  levelness = greater(1.0 - line.slope * line.slope, 0.0)
   leeway = 0.5 * line.duration / (line.duration + 0.15)
   size_score(line.duration) * clarity(leeway, line.scatter) * levelness
 }
 
 inline fn size_score(size: F64) -> F64 {
-  (1.0 - size_bonus) * min(size * (1.0 / full_size), 1.0) + size_bonus * size / (1.0 + size)
+  (1.0 - size_bonus) * lesser(size * (1.0 / full_size), 1.0) + size_bonus * size / (1.0 + size)
 }
 
 // How far a height stands out from the scatter. For a line's own change, this is close to its R².
@@ -59,8 +82,8 @@ inline fn clarity(height: F64, scatter: F64) -> F64 {
 inline fn pace_score(steepness: F64, pace: Pace) -> F64 {
   ratio = match pace {
     :any_pace => 1.0
-    :slow => steepest_slow / max(steepness, steepest_slow)
-    :sharp => min(steepness * (1.0 / gentlest_sharp), 1.0)
+    :slow => steepest_slow / greater(steepness, steepest_slow)
+    :sharp => lesser(steepness * (1.0 / gentlest_sharp), 1.0)
   }
 
   ratio * ratio
@@ -69,7 +92,7 @@ inline fn pace_score(steepness: F64, pace: Pace) -> F64 {
 // What a part's score is multiplied by for one comparison. It's 1 if the comparison is met.
 pub inline fn credit(link: Link, own: F64, other: F64) -> F64 {
   (steep, gentle) = if link.relation is :steeper { (own, other) } else { (other, own) }
-  fourth_power(min(steep / max(link.times * gentle, least_steepness), 1.0))
+  fourth_power(lesser(steep / greater(link.times * gentle, least_steepness), 1.0))
 }
 
 // The most credit that can be lost by being compared with the steepness `other` and not `instead`.
@@ -79,3 +102,12 @@ pub inline fn most_credit_lost(link: Link, other: F64, instead: F64) -> F64 {
 }
 
 inline fn fourth_power(x: F64) -> F64 { (x * x) * (x * x) }
+
+// These are quicker than `min` and `max`, which also handle NaNs.
+inline fn lesser(a: F64, b: F64) -> F64 {
+  if a < b { a } else { b }
+}
+
+inline fn greater(a: F64, b: F64) -> F64 {
+  if a > b { a } else { b }
+}

@@ -1,0 +1,51 @@
+// Times searches of random walks, which fit no shape well and so leave the least to prune.
+
+import random
+import trends { Group, Options, Series, Shape, fall, flat, once, repeat, rise, wildcard }
+
+fn walks(count: Size, size: Size) -> List<Series> {
+  var rng = random.new(1), found = List<Series>()
+  for at in 0..count {
+    var values: List<F64> = [0.0]
+    while values.size < size { values.push(values[values.size - 1] + rng.normal()) }
+    found.push(Series.evenly_spaced("walk {at}", values))
+  }
+
+  found
+}
+
+fn time(title: Str, shape: Shape, count: Size, size: Size, options: Options = Options {}) {
+  all_series = walks(count, size)
+  start = Clock.monotonic()
+  found = trends.search(shape, all_series, options)
+  elapsed = Clock.monotonic() - start
+  total = found.sum(best => best.score).to_fixed(9)
+  Console.print("{title}: {count} x {size} in {elapsed.ms()} ms ({found.size} fit, total {total})")
+  _ = Stdout.flush()
+}
+
+fn main() {
+  mesa = Shape.of([rise(:slow), flat(), fall(:sharp)])
+  time("three parts", mesa, 1000, 365)
+  time("three parts", mesa, 1, 20_000)
+  time("any number of peaks", Shape.new([repeat([rise(), fall()], 2)]), 1000, 365)
+
+  bursts = Shape.of([rise().at_most(100), wildcard(), fall().at_most(100)])
+  time("short parts and a wildcard", bursts, 1, 100_000, Options { extent: :anywhere })
+
+  up = rise().named("up")
+  down = fall().named("down")
+  compared: List<(Str, List<Group>)> = [
+    ("one comparison", [once([up, flat(), fall().steeper_than("up", 2.0)])]),
+    ("as steep, inside", [once([wildcard(), up, flat(), fall().as_steep_as("up"), wildcard()])]),
+    ("two at once", [once([up, down, rise().steeper_than("up"), fall().gentler_than("down")])]),
+    ("ever steeper", [repeat([up.steeper_than("up"), fall()], 2, 5)]),
+    ("both ever steeper", [repeat([up.steeper_than("up"), down.steeper_than("down")], 4, 4)]),
+    ("all like the first", [once([up]), repeat([fall(), rise().as_steep_as("up")], 2)]),
+  ]
+
+  for (title, groups) in compared {
+    time(title, Shape.new(groups), 20, 365)
+    time(title, Shape.new(groups), 2, 1000)
+  }
+}
