@@ -12,6 +12,7 @@ import ./chart { Chart }
 import ./memory { Memory }
 import ./outlook { Outlook }
 import ./plan { Plan }
+import ./shape { Link }
 
 // Where a trail is kept: `frontiers[step][at][index]`.
 data Address { step: Size, at: Size, index: Size }
@@ -23,7 +24,7 @@ type Search {
   plan: read Plan,
   outlook: read Outlook,
   uses: List<List<F64>>,  // For each part and each link, how often the memory may still be read.
-  frontiers: List<List<List<Trail>>>,  // Each is in order of total, with the highest first.
+  frontiers: List<List<List<Trail>>>,  // Each is sorted by memory until it's extended.
   bar: F64,  // The total to beat.
   winner: Trail? = none,
   scratch: Memory,
@@ -70,7 +71,11 @@ fn Search.open(edit self, candidates: Candidates) {
 fn Search.extend(edit self, step: Size, at: Size, candidates: Candidates) {
   if @frontiers[step][at].is_empty() { return }
 
-  trails = replace(edit @frontiers[step][at], [])
+  trails = thinned(
+    replace(edit @frontiers[step][at], []),
+    @plan.shape.links,
+    @uses[@plan.steps[step].part],
+  )
   for next in @plan.steps[step].next {
     part = @plan.steps[next].part
     Ends { low, high } = candidates.ends[part]
@@ -104,19 +109,44 @@ fn Search.offer(
   if total + @outlook.after[step][last] <= @bar { return }
 
   @scratch.record(earlier, links, part, piece.steepness)
+  if total > @bar and @plan.can_end(step, last) {
+    (@bar, @winner) = (total, some(Trail { total, memory: @scratch, piece, previous }))
+  }
+
+  // Only the trails with the most similar memories are looked at here. `thinned` does the rest.
   uses = @uses[part]
   edit frontier = @frontiers[step][last]
-  var place = 0
-  for rival in frontier {
-    if rival.total < total { break }
+  place = frontier.partition_point(rival => rival.memory.sorts_before(@scratch, uses))
+  for rival in frontier[max(place - 1, 0)..min(place + 1, frontier.size)] {
     if rival.total - rival.memory.handicap(@scratch, links, uses) >= total { return }
-    place += 1
   }
 
   trail = Trail { total, memory: @scratch, piece, previous }
-  frontier.retain(rival => total - trail.memory.handicap(rival.memory, links, uses) <= rival.total)
-  if total > @bar and @plan.can_end(step, last) { (@bar, @winner) = (total, some(trail)) }
-  frontier.insert(place, trail)
+  var low = place, high = place
+  while low > 0 and trail.outdoes(frontier[low - 1], links, uses) { low -= 1 }
+  while high < frontier.size and trail.outdoes(frontier[high], links, uses) { high += 1 }
+  if low == high {
+    frontier.insert(low, trail)
+  } else {
+    frontier[low] = trail
+    frontier.remove_range(low + 1, high)
+  }
+}
+
+// Whether this trail does at least as well as the rival, however the two go on.
+fn Trail.outdoes(self, rival: Trail, links: [Link], uses: [F64]) -> Bool {
+  @total >= rival.total and @total - @memory.handicap(rival.memory, links, uses) >= rival.total
+}
+
+// The trails that no other outdoes, with the highest total first.
+fn thinned(take trails: List<Trail>, links: [Link], uses: [F64]) -> List<Trail> {
+  trails.sort_by(trail => -trail.total)
+  var kept = List<Trail>()
+  for trail in take trails {
+    if not kept.any(leader => leader.outdoes(trail, links, uses)) { kept.push(trail) }
+  }
+
+  kept
 }
 
 fn Search.pieces(self) -> List<Piece>? {

@@ -47,8 +47,20 @@ pub fn Memory.handicap(self, instead: Memory, links: [Link], uses: [F64]) -> F64
   total
 }
 
+// An order that puts similar memories together, and ignores what won't be read again.
+pub fn Memory.sorts_before(self, other: Memory, uses: [F64]) -> Bool {
+  for at, count in uses {
+    if count == 0.0 { continue }
+    (mine, theirs) = (@steepness[at] else -1.0, other.steepness[at] else -1.0)
+    if mine != theirs { return mine < theirs }
+  }
+
+  false
+}
+
 // The most times that a link can read what's remembered after a segment of `part`, before that's
-// replaced. It may be too high, which only costs time.
+// replaced. It's 0 while nothing can have been remembered. It may be too high, which only costs
+// time.
 pub fn most_uses(shape: Shape, link: Link, part: Size) -> Int {
   block = shape.blocks[link.part]
   if part < block.first and link.other >= block.first or part > block.last { return 0 }

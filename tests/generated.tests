@@ -1,7 +1,9 @@
 // Random shapes and series, compared with the model and with themselves.
 
 import random { Rng }
-import trends { Group, Options, Part, Series, Shape, best_match, fall, flat, rise, wildcard }
+import trends {
+  Group, Options, Part, Series, Shape, best_match, fall, flat, once, repeat, rise, wildcard,
+}
 import ./model { Cut, Picture }
 
 data Case { groups: List<Group>, series: Series, options: Options }
@@ -93,8 +95,8 @@ fn changed(series: Series, change: fn(F64) -> F64) -> Series {
   Series.new(series.name, series.times, series.values.map(value => change(value)))
 }
 
-fn expect_same_as_model(seed: Int, most_readings: Int) {
-  Case { groups, series, options } = random_case(seed, most_readings)
+fn expect_same_as_model(example: Case) {
+  Case { groups, series, options } = example
   found = best_match(Shape.new(groups), series, options)
   expected = model.best_score(groups, series, options)
   expect (found is none) == (expected is none)
@@ -112,11 +114,30 @@ fn expect_same_as_model(seed: Int, most_readings: Int) {
 }
 
 test "the match is the best of all divisions, and is missing only if there are none" (seed: Int) {
-  expect_same_as_model(seed, 8)
+  expect_same_as_model(random_case(seed, 8))
 }
 
 test "that also holds of series that are long enough to have noise" {
-  for seed in 0..60 { expect_same_as_model(seed, 13) }
+  for seed in 0..60 { expect_same_as_model(random_case(seed, 13)) }
+}
+
+// These have enough readings for many partial divisions to compete on one frontier.
+test "that also holds where comparisons pull against the best division without them" {
+  up = rise().named("up")
+  down = fall().named("down")
+  groups: List<Group> = each(
+    [once([up, wildcard(), fall().steeper_than("up", 3.0)])],
+    [once([up, flat(), fall().as_steep_as("up")])],
+    [once([up, down, rise().gentler_than("up", 2.0), fall().steeper_than("down", 2.0)])],
+    [repeat([up.steeper_than("up", 2.0), down.gentler_than("down")], 1, 2)],
+    [repeat([up.gentler_than("down", 2.0), down], 2, 2)],
+    [once([up]), repeat([fall().as_steep_as("up")], 1, 4)],
+  )
+
+  var rng = random.new(7)
+  for _ in 0..25 {
+    expect_same_as_model(Case { groups, series: random_series(edit rng, 18), options: Options {} })
+  }
 }
 
 test "adding a constant without rounding changes no score or breakpoint" (seed: Int, shift: i32) {
