@@ -21,7 +21,12 @@ pub type Candidates {
 }
 
 pub fn Candidates.new(parts: [Part]) -> Candidates {
-  Candidates { first: 0, lines: [], ends: [], scores: List.filled(parts.size, List<F64>()) }
+  Candidates {
+    first: 0,
+    lines: [],
+    ends: List.filled(parts.size, Ends { low: 0, high: 0 }),
+    scores: List.filled(parts.size, List<F64>()),
+  }
 }
 
 // Works out the candidates that start at the reading `first`.

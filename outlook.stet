@@ -28,6 +28,7 @@ pub fn Outlook.new(plan: Plan, chart: Chart, target: F64) -> Outlook {
   var candidates = Candidates.new(plan.shape.parts)
   var from_here = List.filled(plan.steps.size, impossible)
   for first in reverse 0..plan.size - 1 {
+    last_ends = copy candidates.ends
     candidates.load(chart, plan.shape.parts, first)
     for at, step in plan.steps {
       Ends { low, high } = candidates.ends[step.part]
@@ -36,7 +37,14 @@ pub fn Outlook.new(plan: Plan, chart: Chart, target: F64) -> Outlook {
       } else if plan.shape.parts[step.part].is_scored() {
         best_sum(candidates.scores_of(step.part), after[at][low..high]) - target
       } else {
-        best_of(after[at][low..high])
+        // A wildcard's ends often include all that it had from the next reading, whose best is
+        // known. Otherwise one with no limit would take quadratic time.
+        known = last_ends[step.part]
+        if known.high == high {
+          max(from_here[at], best_of(after[at][low..known.low]))
+        } else {
+          best_of(after[at][low..high])
+        }
       }
     }
 

@@ -31,7 +31,7 @@ fn main() {
   time("any number of peaks", Shape.new([repeat([rise(), fall()], 2)]), 1000, 365)
 
   bursts = Shape.of([rise().at_most(100), wildcard(), fall().at_most(100)])
-  time("short parts and a wildcard", bursts, 1, 100_000, Options { extent: :anywhere })
+  time("short parts and a wildcard", bursts, 1, 1_000_000, Options { extent: :anywhere })
 
   up = rise().named("up")
   down = fall().named("down")
