@@ -67,7 +67,18 @@ pub fn Candidates.piece(self, part: Size, last: Size, memory: Memory, links: [Li
   Piece { part, first: @first, last, score, steepness }
 }
 
+// `times` has to stop before the next gap that's too long.
 fn allowed_ends(times: [Int], first: Size, part: Part) -> Ends {
+  // No segment that obeys the limits is overlooked, and no other is tried.
+  claim if every i in 0..times.size {
+    every j in 0..i { times[j] < times[i] }
+  } {
+    every last in 0..times.size {
+      (result.low <= last < result.high)
+        == (last > first and part.min_duration <= times[last] - times[first] <= part.max_duration)
+    }
+  }
+
   later = times[first + 1..]
   Ends {
     low: first + 1 + later.partition_point(time => time - times[first] < part.min_duration),
