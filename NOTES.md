@@ -11,3 +11,15 @@
 4. A series is left out if it can't fit, and only then.
 5. No other division of a series scores better than the one that I'm given, and better series come first.
 6. Adding a constant to a series doesn't change its score beyond rounding.
+
+## Other rules
+- Repeats don't nest. To repeat a part a fixed number of times inside a repeat, list it that many times.
+- A shape has to require at least one rise, fall or flat, since a match of only wildcards would have no score.
+- A wildcard can't be empty. To make one optional, write `repeat([wildcard()], 0, 1)`.
+- A comparison is written on the later of its two parts, and neither may be a wildcard.
+- Where a comparison is missed, the best division may move its breakpoints off the corners to come closer to meeting it.
+- A repeat takes the number of rounds with the best mean score, and not the most. With `:anywhere`, that's often its minimum.
+- Series that tie stay in the order given. Where a series' divisions tie, rounding may decide which is returned.
+- A series with fewer than two readings is left out.
+- Any variation fills the chart unless `value_scale` is set, even one that's only rounding error. If a constant is so large that adding it rounds the variation away, it makes a different series, with a different score.
+- A series whose range is over 1e100 times `value_scale` fails the search, since its sums would overflow.

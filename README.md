@@ -1,3 +1,100 @@
 # trends
 
-Ranks numeric series against a described shape, such as a slow rise, a plateau and then a sharp fall.
+Ranks numeric series against a described shape, such as a slow rise, a plateau and then a sharp fall, without needing an example curve. It finds the best division of each series, and returns the breakpoints, the fitted lines and a score for every part.
+
+Add it to a project with `stet add DIR local/trends`, where DIR is this folder.
+
+```stet
+import local/trends { Series, Shape, fall, flat, rise }
+
+fn main() {
+  all_series = [
+    Series.evenly_spaced("kettles", [1.0, 2.0, 3.0, 4.0, 5.0, 6.0, 7.0, 8.0, 9.0]),
+    Series.evenly_spaced("yo-yos", [1.0, 2.0, 3.0, 4.0, 5.0, 5.0, 5.0, 5.0, 1.0]),
+    Series.evenly_spaced("too short", [1.0, 2.0, 1.0]),
+  ]
+
+  shape = Shape.of([rise(:slow), flat().at_least(2), fall(:sharp)])
+  for found in trends.search(shape, all_series) {
+    parts = found.segments.map(segment => segment.score.to_fixed(2)).join(" ")
+    Console.print("{found.name}: {found.score.to_fixed(2)} at {found.breakpoints()} ({parts})")
+  }
+}
+```
+```text
+yo-yos: 1.00 at [0, 4, 7, 8] (1.00 1.00 1.00)
+kettles: 0.33 at [0, 5, 7, 8] (1.00 0.00 0.00)
+```
+demo/main.stet is a longer program, with noise, a gap and a comparison.
+
+## Series
+`Series.new(name, times, values)` takes increasing whole-number times in any unit, and finite values. Leave out a reading that's missing. `Series.evenly_spaced(name, values)` uses the times 0, 1, 2 and so on. Durations and gaps are in the same unit as the times.
+
+## Shapes
+| Write | For |
+|-|-|
+| `rise()`, `fall()` | A move at any pace. Pass `:slow` or `:sharp` to say which |
+| `flat()` | A level stretch |
+| `wildcard()` | A stretch that may do anything |
+| `.at_least(5)`, `.at_most(20)`, `.lasting(5, 20)` | Inclusive limits on a part's duration |
+| `.named("up")` | A name, for the results and for comparisons |
+| `.steeper_than("up")`, `.gentler_than("up", 2.0)` | At least that many times steeper or gentler, by default 1.25 |
+| `.as_steep_as("up")` | As steep, to within a factor that's 1.25 by default |
+| `Shape.of([…])` | Parts that each come once |
+| `Shape.new([once([…]), repeat([…], 2, 4)])` | Groups of parts. Leave out the 4 for "2 or more", or start from 0 for an optional group |
+
+A comparison ignores direction, and is with the latest earlier segment of the named part. If there's none, it's skipped. So this is two to four climbs, each steeper than the last, and then a fall:
+```stet
+Shape.new([repeat([rise().named("up").steeper_than("up"), flat()], 2, 4), once([fall()])])
+```
+A shape that makes no sense, such as one with a minimum above its maximum, fails with a `ShapeError`.
+
+## Searching
+`search(shape, all_series, options)` returns a `Match` for each series that can fit, best first. `best_match(shape, series, options)` does one series. The options may be left out.
+
+| In `Options { … }` | Default | Meaning |
+|-|-|-|
+| `max_gap` | No limit | The longest time between neighboring readings of any segment, even a wildcard |
+| `extent` | `:whole` | The shape covers the series, so a longer gap leaves it out. With `:anywhere`, it covers the best stretch |
+| `time_scale`, `value_scale` | The series' span and range | The width and height of the chart that it's judged on (see below) |
+
+A `Match` has the series' `index` and `name`, a `score`, `breakpoints()` and `segments`. Each `Segment` has its `part`, `name` and `round`, its `first` and `last` readings, their times `start` and `end`, its line's `slope`, `start_value` and `end_value`, and a `score`. A segment has at least two readings, and shares its last with the next one.
+
+## Scores
+Scores run from 0 to 1. A match's score is the mean over its segments, leaving out wildcards, which always show 1. A series that has room for the shape but looks nothing like it gets a low score, and isn't left out.
+
+Each series is judged as it would look on a chart that's 1 wide and 1 high, so the diagonal has a slope of 1. By default it fills the chart. **To look for a short event in a long series, set `time_scale`** to about the event's length. To keep small wiggles from counting as much as another series' big moves, set `value_scale`.
+
+A segment's least-squares line has a width `w`, a steepness `s` and a variance `v` around it. The variance includes an allowance for the series' noise, so that a stray reading doesn't make a perfect rise.
+
+| Part | Score |
+|-|-|
+| Rise or fall | `size(s·w) · clarity(s·w)`, or 0 if it goes the other way |
+| `:slow`, `:sharp` | That times `min(1, 3/s)²`, or times `min(1, s/5)²` |
+| Flat | `size(w) · clarity(0.5·w / (w + 0.15)) · max(0, 1 − s²)` |
+| Each comparison | The part's score times `min(1, steeper / max(factor · gentler, 0.01))⁴` |
+
+Here `size(x)` is about `min(1, x/0.1)`, and `clarity(h)` is about `h² / (h² + 12·v)`. tests/model.tests has the exact forms.
+
+## Speed
+The search is exact. Its time grows with the number of readings times the longest that a rise, fall or flat may be, so it's quadratic unless you give them limits. Time and memory also grow with the number of parts, where a repeat counts once for each round up to its maximum, or up to its minimum if it has no maximum. These are from bench/main.stet, on one core:
+
+| Shape | Random walks | Time |
+|-|-|-|
+| Three parts | 1,000 of 365 readings | 0.5 s |
+| Three parts | One of 20,000 | 1.3 s |
+| Any number of peaks | 1,000 of 365 | 1.6 s |
+| Two parts of at most 100, around a wildcard | One of 1,000,000 | 0.7 s |
+| One or two comparisons | Each of 365 | 1 to 6 ms |
+| A repeat with two comparisons, or one with a part outside it | Each of 365 | 0.1 to 0.3 s |
+
+That last kind can take several seconds on a series of 365 that goes against its comparisons, and far longer on a longer one. Give its parts limits on duration.
+
+## What's proved, checked and tested
+**Proved:** `search` returns its matches in order of score.
+
+**Checked on every call:** a match's segments are consecutive, follow the shape's order and counts, obey every duration limit and bridge no gap that's too long. It's proved that no match is returned without passing that check (rules.stet), and one that failed it would be a panic. The check itself, and `Shape.new`'s reading of your groups, are only tested.
+
+**Only tested:**
+- The match is the best of all divisions, its scores follow the formulas above, and a series is left out only if it can't fit. These are compared with a search that tries every division, on random shapes and series of up to 18 readings.
+- Adding a constant to a series changes its score by no more than rounding, and not at all if the additions are exact.

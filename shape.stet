@@ -50,7 +50,7 @@ pub fn Part.gentler_than(self, name: Str, times: F64 = noticeably) -> Part {
   }
 }
 
-// Asks for the two to differ in steepness by no more than the factor `within`.
+// Asks for the two to differ in steepness by no more than the factor `within`, which is 1 or more.
 pub fn Part.as_steep_as(self, name: Str, within: F64 = noticeably) -> Part {
   @steeper_than(name, 1.0 / within).gentler_than(name, 1.0 / within)
 }

@@ -1,4 +1,4 @@
-// Times searches of random walks, which fit no shape well and so leave the least to prune.
+// Times searches of random walks, for the figures in README.md.
 
 import random
 import trends { Group, Options, Series, Shape, fall, flat, once, repeat, rise, wildcard }
