@@ -86,7 +86,7 @@ The search is exact. Its time grows with the number of readings times the longes
 | Any number of peaks | 1,000 of 365 | 1.6 s |
 | Two parts of at most 100, around a wildcard | One of 1,000,000 | 0.7 s |
 | One or two comparisons | Each of 365 | 1 to 6 ms |
-| A repeat with two comparisons, or one with a part outside it | Each of 365 | 0.1 to 0.3 s |
+| A repeat that has two comparisons, or compares with a part outside it | Each of 365 | 0.1 to 0.3 s |
 
 That last kind can take several seconds on a series of 365 that goes against its comparisons, and far longer on a longer one. Give its parts limits on duration.
 
