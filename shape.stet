@@ -24,19 +24,47 @@ pub data Part {
 }
 
 // Names the part. Its segments carry the name, and comparisons refer to it.
-pub fn Part.named(self, name: Str) -> Part { Part { ..self, name } }
+pub fn Part.named(self, name: Str) -> Part {
+  claim result.name == name
+  claim identical(Part { ..result, name: @name }, self)
 
-pub fn Part.at_least(self, duration: Int) -> Part { Part { ..self, min_duration: duration } }
+  Part { ..self, name }
+}
 
-pub fn Part.at_most(self, duration: Int) -> Part { Part { ..self, max_duration: duration } }
+// Sets the lower limit on duration, and keeps the upper one.
+pub fn Part.at_least(self, duration: Int) -> Part {
+  claim has_limits(result, self, duration, @max_duration)
+
+  Part { ..self, min_duration: duration }
+}
+
+// Sets the upper limit on duration, and keeps the lower one.
+pub fn Part.at_most(self, duration: Int) -> Part {
+  claim has_limits(result, self, @min_duration, duration)
+
+  Part { ..self, max_duration: duration }
+}
 
 pub fn Part.lasting(self, at_least: Int, at_most: Int) -> Part {
+  claim has_limits(result, self, at_least, at_most)
+
   Part { ..self, min_duration: at_least, max_duration: at_most }
+}
+
+// Whether `part` has these limits, and is otherwise the same as `original`.
+spec fn has_limits(part: Part, original: Part, least: Int, most: Int) -> Bool {
+  part.min_duration == least
+    and part.max_duration == most
+    and part.trend == original.trend
+    and part.name == original.name
+    and identical(part.comparisons, original.comparisons)
 }
 
 // Within a repeat, a part may name itself, and then each round is compared with the one before. A
 // comparison that's missed lowers the part's score, and one with no earlier segment is skipped.
 pub fn Part.steeper_than(self, name: Str, times: F64 = noticeably) -> Part {
+  claim also_asks(result, self, [Comparison { relation: :steeper, than: name, times }])
+
   Part {
     ..self,
     comparisons: @comparisons + [Comparison { relation: :steeper, than: name, times }],
@@ -44,6 +72,8 @@ pub fn Part.steeper_than(self, name: Str, times: F64 = noticeably) -> Part {
 }
 
 pub fn Part.gentler_than(self, name: Str, times: F64 = noticeably) -> Part {
+  claim also_asks(result, self, [Comparison { relation: :gentler, than: name, times }])
+
   Part {
     ..self,
     comparisons: @comparisons + [Comparison { relation: :gentler, than: name, times }],
@@ -52,7 +82,18 @@ pub fn Part.gentler_than(self, name: Str, times: F64 = noticeably) -> Part {
 
 // Asks for the two to differ in steepness by no more than the factor `within`, which is 1 or more.
 pub fn Part.as_steep_as(self, name: Str, within: F64 = noticeably) -> Part {
+  claim also_asks(result, self, [
+    Comparison { relation: :steeper, than: name, times: 1.0 / within },
+    Comparison { relation: :gentler, than: name, times: 1.0 / within },
+  ])
+
   @steeper_than(name, 1.0 / within).gentler_than(name, 1.0 / within)
+}
+
+// Whether `part` is `original` with these comparisons after its own.
+spec fn also_asks(part: Part, original: Part, added: [Comparison]) -> Bool {
+  identical(part.comparisons, original.comparisons + added)
+    and identical(Part { ..part, comparisons: original.comparisons }, original)
 }
 
 // A wildcard takes up time, but has no say in a series' score.

@@ -34,22 +34,54 @@ pub type Segment = matches.Segment
 pub type Match = matches.Match
 
 // A stretch that goes up. Its pace may be `:slow` or `:sharp`.
-pub fn rise(pace: Pace = :any_pace) -> Part { Part { trend: :rise(pace) } }
+pub fn rise(pace: Pace = :any_pace) -> Part {
+  claim asks_only(result, :rise(pace))
+
+  Part { trend: :rise(pace) }
+}
 
 // A stretch that goes down. Its pace may be `:slow` or `:sharp`.
-pub fn fall(pace: Pace = :any_pace) -> Part { Part { trend: :fall(pace) } }
+pub fn fall(pace: Pace = :any_pace) -> Part {
+  claim asks_only(result, :fall(pace))
+
+  Part { trend: :fall(pace) }
+}
 
 // A stretch that stays level.
-pub fn flat() -> Part { Part { trend: :flat } }
+pub fn flat() -> Part {
+  claim asks_only(result, :flat)
+
+  Part { trend: :flat }
+}
 
 // A stretch that may do anything. Like any other part, it covers at least two readings.
-pub fn wildcard() -> Part { Part { trend: :wildcard } }
+pub fn wildcard() -> Part {
+  claim asks_only(result, :wildcard)
+
+  Part { trend: :wildcard }
+}
+
+// Whether a part has this trend, and no name, limit or comparison.
+spec fn asks_only(part: Part, trend: Trend) -> Bool {
+  part.trend == trend
+    and part.name is none
+    and part.min_duration == 0
+    and part.max_duration == Int.max_value()
+    and part.comparisons.is_empty()
+}
 
 // Parts that come once, in order.
-pub fn once(parts: [Part]) -> Group { repeat(parts, 1, 1) }
+pub fn once(parts: [Part]) -> Group {
+  claim identical(result.parts[..], parts) and result.min_rounds == 1 and result.max_rounds == 1
+
+  repeat(parts, 1, 1)
+}
 
 // Parts that come in order, several times over. With `at_least: 0`, they're optional.
 pub fn repeat(parts: [Part], at_least: Int, at_most: Int = Int.max_value()) -> Group {
+  claim identical(result.parts[..], parts)
+  claim result.min_rounds == at_least and result.max_rounds == at_most
+
   Group { parts, min_rounds: at_least, max_rounds: at_most }
 }
 

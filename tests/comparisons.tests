@@ -1,4 +1,4 @@
-import trends { Series, Shape, fall, flat, once, repeat, rise, search }
+import trends { Part, Series, Shape, fall, flat, once, repeat, rise, search }
 import ./helpers { match_of, through }
 
 // A peak that takes `up` to rise and `down` to fall.
@@ -49,4 +49,42 @@ test "each round can be compared with the one before" {
 test "a comparison with an optional part that's absent is skipped" {
   shape = Shape.new([repeat([fall().named("dip")], 0, 1), once([rise().gentler_than("dip", 9.0)])])
   expect match_of(shape, through([(0, 0.0), (9, 1.0)])).score > 0.999
+}
+
+// The share of its score that a fall keeps when it's `ratio` times as steep as the rise before it.
+fn credit_of(down: Part, ratio: F64) -> F64 {
+  series = Series.evenly_spaced("a", [0.0, 1.0, 1.0 - ratio])
+  compared = match_of(Shape.of([rise().named("up"), down]), series)
+  alone = match_of(Shape.of([rise(), fall()]), series)
+  compared.segments[1].score / alone.segments[1].score
+}
+
+test "a comparison is met up to the factor that was written, or else 1.25, and no further" {
+  (down, limit, outward) = each(
+    (fall().steeper_than("up"), 1.25, 0.99),
+    (fall().steeper_than("up", 3.0), 3.0, 0.99),
+    (fall().gentler_than("up"), 0.8, 1.01),
+    (fall().gentler_than("up", 4.0), 0.25, 1.01),
+    (fall().as_steep_as("up"), 0.8, 0.99),
+    (fall().as_steep_as("up"), 1.25, 1.01),
+    (fall().as_steep_as("up", 2.0), 0.5, 0.99),
+    (fall().as_steep_as("up", 2.0), 2.0, 1.01),
+  )
+
+  expect credit_of(down, limit / outward) == 1.0
+  expect credit_of(down, limit).is_near(1.0, 1e-9)
+  expect credit_of(down, limit * outward).is_near(0.96, 0.002)
+}
+
+test "each of a part's comparisons counts, whatever is written after it" {
+  // On a peak with equal sides, a factor of 2 is missed by half, which leaves a sixteenth.
+  missed = fall().gentler_than("up", 2.0)
+  (down, expected) = each(
+    (missed.steeper_than("up", 2.0), 1.0 / 256.0),
+    (missed.gentler_than("up", 2.0), 1.0 / 256.0),
+    (missed.as_steep_as("up"), 1.0 / 16.0),
+    (missed.named("down").at_least(1).at_most(1).lasting(1, 1), 1.0 / 16.0),
+  )
+
+  expect credit_of(down, 1.0).is_near(expected, 1e-9)
 }

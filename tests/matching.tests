@@ -66,3 +66,16 @@ test "a constant series is flat, and doesn't rise" {
   expect match_of(Shape.of([flat()]), constant).score > 0.999
   expect match_of(Shape.of([rise()]), constant).score == 0.0
 }
+
+test "a part obeys both of its limits, whichever was written first" {
+  up = each(rise().at_least(4).at_most(6), rise().at_most(6).at_least(4), rise().lasting(4, 6))
+  for span in 1..10 {
+    found = best_match(Shape.of([up]), through([(0, 0.0), (span, 1.0)]))
+    expect (found is not none) == (4 <= span <= 6)
+  }
+}
+
+test "a part with no limits may last any time" {
+  series = Series.new("a", [0, each(1, Int.max_value())], [0.0, 1.0])
+  expect best_match(Shape.of([each(rise(), fall(), flat())]), series) is not none
+}

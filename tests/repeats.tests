@@ -38,3 +38,9 @@ test "a series that's too short for the rounds can't fit" {
   expect best_match(peaks_then_flat(14), peaks(1)) is not none
   expect best_match(peaks_then_flat(each(15, Int.max_value())), peaks(1)) is none
 }
+
+test "a repeat with no maximum may have any number of rounds" {
+  shape = Shape.new([repeat([rise().at_most(1), fall().at_most(1)], 1)])
+  zigzag = Series.evenly_spaced("a", List.filled_by(4001, at => F64(at % 2)))
+  expect match_of(shape, zigzag).segments.size == 4000
+}
