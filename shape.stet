@@ -114,6 +114,9 @@ pub type Shape {
   internal readonly blocks: List<Block>,
   internal readonly links: List<Link>,
 }
+  claim @blocks.size == @parts.size
+  // Each comparison has one link, to the one part that has its name, and there are no other links.
+  claim are_links_of(@links, @parts) and have_distinct_names(@parts)
 
 // `empty_group` and `bad_rounds` hold a group's position, and the other numbers are a part's
 // position among all of the shape's parts.
@@ -147,8 +150,17 @@ ShapeError is Shown {
 
 // Makes a shape from groups of parts, which follow each other in the order given.
 pub fn Shape.new(groups: [Group]) -> Shape fails ShapeError {
+  // The shape has just the groups' parts, and each group has a block with its counts.
+  claim if succeeds {
+    identical(result.parts[..], groups.flat_map(group => group.parts))
+      and are_blocks_of(result.blocks, groups)
+  }
+
   var parts = List<Part>(), blocks = List<Block>()
   for at, group in groups {
+    invariant identical(parts[..], groups[..at].flat_map(earlier => earlier.parts))
+    invariant blocks.size == parts.size and are_blocks_of(blocks, groups[..at])
+
     Group { min_rounds, max_rounds, .. } = group
     if group.parts.is_empty() { fail :empty_group(at) }
     if not is_range(min_rounds, max_rounds) { fail :bad_rounds(at) }
@@ -168,14 +180,44 @@ pub fn Shape.new(groups: [Group]) -> Shape fails ShapeError {
   Shape { links: links_of(parts, blocks), parts, blocks }
 }
 
+// Whether each group's parts in turn have a block that spans just them, and has the group's counts.
+spec fn are_blocks_of(blocks: [Block], groups: [Group]) -> Bool {
+  group = groups.last() else return blocks.is_empty()
+  first = blocks.size - group.parts.size
+  first >= 0
+    and are_blocks_of(blocks[..first], groups[..groups.size - 1])
+    and every block in blocks[first..] {
+      block.first == first
+        and block.last == blocks.size - 1
+        and block.min_rounds == group.min_rounds
+        and block.max_rounds == group.max_rounds
+    }
+}
+
 // Makes a shape in which each part comes once, in the order given.
 pub fn Shape.of(parts: [Part]) -> Shape fails ShapeError {
+  claim if succeeds {
+    identical(result.parts[..], parts)
+      and every block in result.blocks { block.min_rounds == 1 and block.max_rounds == 1 }
+  }
+
   Shape.new([Group { parts, min_rounds: 1, max_rounds: 1 }])
 }
 
 fn is_range(least: Int, most: Int) -> Bool { 0 <= least <= most and most > 0 }
 
+spec fn have_distinct_names(parts: [Part]) -> Bool {
+  every j in 0..parts.size {
+    every i in 0..j { parts[j].name is none or parts[i].name != parts[j].name }
+  }
+}
+
 fn check_parts(parts: [Part]) fails ShapeError {
+  claim succeeds
+    == (have_distinct_names(parts) and every part in parts {
+      0 <= part.min_duration <= part.max_duration and part.max_duration > 0
+    })
+
   for at, part in parts {
     if not is_range(part.min_duration, part.max_duration) { fail :bad_duration(at) }
     if part.name is some(name) and parts[..at].any(other => other.name == name) {
@@ -185,9 +227,18 @@ fn check_parts(parts: [Part]) fails ShapeError {
 }
 
 fn links_of(parts: [Part], blocks: [Block]) -> List<Link> fails ShapeError {
+  claim if succeeds { are_links_of(result, parts) }
+
   var links = List<Link>()
   for at, part in parts {
-    for comparison in part.comparisons {
+    invariant identical(links.map(link => wish_of(link, parts)), wishes(parts, at))
+
+    for done, comparison in part.comparisons {
+      invariant identical(
+        links.map(link => wish_of(link, parts)),
+        wishes(parts, at) + wishes_at(at, part.comparisons[..done]),
+      )
+
       Comparison { relation, than, times } = comparison
       other = parts.find_where(it => it.name == than) else fail :unknown_name(than)
       if not (part.is_scored() and parts[other].is_scored()) { fail :compares_wildcard(at) }
@@ -200,4 +251,26 @@ fn links_of(parts: [Part], blocks: [Block]) -> List<Link> fails ShapeError {
   }
 
   links
+}
+
+spec fn are_links_of(links: [Link], parts: [Part]) -> Bool {
+  identical(links.map(link => wish_of(link, parts)), wishes(parts, parts.size))
+}
+
+// A comparison, and the position of the part that asks for it.
+spec data Wish { part: Int, relation: Relation, than: Text?, times: F64 }
+
+spec fn wish_of(link: Link, parts: [Part]) -> Wish {
+  than = if link.other < parts.size { parts[link.other].name } else { none }
+  Wish { part: link.part, relation: link.relation, than, times: link.times }
+}
+
+// The comparisons of the first `count` parts.
+spec fn wishes(parts: [Part], count: Int) -> [Wish] {
+  if not (0 < count <= parts.size) { return [] }
+  wishes(parts, count - 1) + wishes_at(count - 1, parts[count - 1].comparisons)
+}
+
+spec fn wishes_at(part: Int, comparisons: [Comparison]) -> [Wish] {
+  comparisons.map(it => Wish { part, relation: it.relation, than: it.than, times: it.times })
 }
