@@ -96,37 +96,68 @@ pub fn search(shape: Shape, all_series: [Series], options: Options = Options {})
     }
   }
 
+  // Better series come first, and those that tie stay in the order given.
   claim if succeeds {
-    every at in 1..result.size { result[at - 1].score >= result[at].score }
+    every j in 0..result.size {
+      every i in 0..j { ranks_above(result[i], result[j]) }
+    }
   }
 
-  options.check()
+  // Each match is the one that `best_match` finds for its series, with the same options.
+  claim if succeeds {
+    every best in result {
+      identical(best_match(shape, all_series[best.index], options), Match { ..best, index: 0 })
+    }
+  }
+
+  // A series is left out only if `best_match` finds nothing in it.
+  claim if succeeds {
+    every index, series in all_series {
+      best_match(shape, series, options) is none or any best in result { best.index == index }
+    }
+  }
+
+  // It fails only where `best_match` would.
+  claim if options.check() succeeds
+      and every series in all_series { best_match(shape, series, options) succeeds } {
+    succeeds
+  }
+
+  options.check()  // Even if there are no series.
 
   var found = List<Match>()
   for index, series in all_series {
-    if match_series(shape, series, index, options) is some(best) { found.push(best) }
+    invariant every best in found { best.index < index }
+    invariant every j in 0..found.size {
+      every i in 0..j { found[i].index < found[j].index }
+    }
+
+    invariant every earlier in 0..index {
+      best_match(shape, all_series[earlier], options) is none
+        or any best in found { best.index == earlier }
+    }
+
+    if best_match(shape, series, options) is some(best) { found.push(Match { ..best, index }) }
   }
 
   found.sort_with((a, b) => a.score > b.score)
   found
 }
 
+spec fn ranks_above(a: Match, b: Match) -> Bool {
+  a.score > b.score or (a.score == b.score and a.index < b.index)
+}
+
 // Searches just one series, and returns none if it can't fit.
 pub fn best_match(shape: Shape, series: Series, options: Options = Options {}) -> Match?
     fails SearchError {
   claim if succeeds and result is some(best) {
-    rules.are_obeyed(best.segments, shape, series, options)
+    best.index == 0
+      and best.name == series.name
+      and rules.are_obeyed(best.segments, shape, series, options)
   }
 
   options.check()
-  match_series(shape, series, 0, options)
-}
-
-fn match_series(shape: Shape, series: Series, index: Size, options: Options) -> Match? {
-  claim if succeeds and result is some(best) {
-    best.index == index and rules.are_obeyed(best.segments, shape, series, options)
-  }
-
   if series.size() < 2 { return none }
 
   chart = Chart.new(series, options)
@@ -137,7 +168,7 @@ fn match_series(shape: Shape, series: Series, index: Size, options: Options) -> 
     panic("the search found a match that breaks the shape's rules")
   }
 
-  Match { index, name: series.name, score: best.score, segments }
+  Match { index: 0, name: series.name, score: best.score, segments }
 }
 
 fn segments_of(pieces: [Piece], shape: Shape, chart: Chart) -> List<Segment> {

@@ -37,3 +37,36 @@ test "a search of nothing finds nothing, but still checks its options" {
   expect search(Shape.of([rise()]), []).is_empty()
   expect search(Shape.of([rise()]), [], Options { max_gap: -1 }) fails :bad_max_gap
 }
+
+test "every series that fits is returned, however many there are and however badly they score" {
+  // Of each three, one rises, one falls and one is too short.
+  all_series = List.filled_by(3000, at => {
+    through([(0, 0.0), (if at % 3 == 2 { 5 } else { 12 }, if at % 3 == 1 { -1.0 } else { 1.0 })])
+  })
+
+  found = search(Shape.of([rise().at_least(6)]), all_series)
+  rising = List.filled_by(1000, at => Size(3 * at))
+  expect found.map(best => best.index) == rising + rising.map(index => Size(index + 1))
+  expect found[999].score > 0.999 and found[1000].score == 0.0
+}
+
+test "the scales decide the ranking" {
+  sharp = Shape.of([rise(:sharp)])
+  all_series = [
+    through([(0, 0.0), (40, 1.0)], "plain"),
+    through([(0, 0.0), (5, 1.0)], "quick"),
+    through([(0, 0.0), (40, 9.0)], "tall"),
+  ]
+
+  (options, expected) =
+    each((Options { time_scale: 40 }, "quick"), (Options { value_scale: 1.0 }, "tall"))
+
+  found = search(sharp, all_series, options)
+  expect found[0].name == expected and found[0].score > 0.999 and found[1].score < 0.05
+}
+
+test "a series that can't be charted fails the search, and isn't just left out" {
+  all_series = [through([(0, 0.0), (5, 1.0)]), through([(0, 0.0), (5, 1e200)], "huge")]
+  options = Options { value_scale: 1.0 }
+  expect search(Shape.of([rise()]), all_series, options) fails :scale_too_small("huge")
+}
