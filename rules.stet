@@ -4,13 +4,72 @@
 import ./matches { Segment }
 import ./options { Options }
 import ./series { Series }
-import ./shape { Shape }
+import ./shape { Block, Shape }
 
 pub fn are_obeyed(segments: [Segment], shape: Shape, series: Series, options: Options) -> Bool {
+  // These say again what the check is for, without calling any of its code.
+  claim if result { not segments.is_empty() }
+
+  // Each segment starts where the one before it ends.
+  claim if result {
+    every at in 1..segments.size { segments[at].first == segments[at - 1].last }
+  }
+
+  // Unless the match may be anywhere, no reading is left over.
+  claim if result and options.extent is :whole {
+    segments[0].first == 0 and segments[segments.size - 1].last == series.times.size - 1
+  }
+
+  // Each lies between the readings that it says, and keeps its part's limits.
+  claim if result {
+    every segment in segments {
+      segment.first < segment.last < series.times.size
+        and segment.start == series.times[segment.first]
+        and segment.end == series.times[segment.last]
+        and segment.part < shape.parts.size
+        and segment.end - segment.start >= shape.parts[segment.part].min_duration
+        and segment.end - segment.start <= shape.parts[segment.part].max_duration
+    }
+  }
+
+  claim if result {
+    every segment in segments { has_no_gap(segment, series.times, options.max_gap) }
+  }
+
+  claim if result {
+    are_in_order(segments, shape.blocks) and have_counts(segments, shape.blocks)
+  }
+
   are_consecutive(segments, series, options)
     and follow_order(segments, shape)
     and obey_durations(segments, shape)
     and bridge_no_gap(segments, series, options.max_gap)
+}
+
+spec fn has_no_gap(segment: Segment, times: [Int], max_gap: Int) -> Bool {
+  every at in 1..times.size {
+    if segment.first < at <= segment.last { times[at] - times[at - 1] <= max_gap }
+  }
+}
+
+// Whether the segments are sorted by group, then by round and then by part, with none twice.
+spec fn are_in_order(segments: [Segment], blocks: [Block]) -> Bool {
+  (every segment in segments { segment.part < blocks.size }) and every at in 1..segments.size {
+    (a, b) = (segments[at - 1], segments[at])
+    (blocks[a.part].first, a.round, a.part) < (blocks[b.part].first, b.round, b.part)
+  }
+}
+
+// Whether each part comes as often as its group allows, and as often as the group's last part.
+spec fn have_counts(segments: [Segment], blocks: [Block]) -> Bool {
+  every part, block in blocks {
+    block.min_rounds <= count_of(segments, part) <= block.max_rounds
+      and count_of(segments, part) == count_of(segments, block.last)
+  }
+}
+
+spec fn count_of(segments: [Segment], part: Int) -> Int {
+  segments.count(segment => segment.part == part)
 }
 
 // Each segment runs from a reading to a later one, where the next segment starts. Unless the match
@@ -31,6 +90,11 @@ fn lies_in(segment: Segment, series: Series) -> Bool {
 }
 
 pub fn follow_order(segments: [Segment], shape: Shape) -> Bool {
+  claim if result { are_in_order(segments, shape.blocks) }
+  claim if result { have_counts(segments, shape.blocks) } by {
+    counts_so_far(segments, shape, segments.size - 1)
+  }
+
   not segments.is_empty()
     and segments.all(segment => segment.part < shape.blocks.size)
     and opens_group(segments[0], shape, 0)
@@ -78,7 +142,36 @@ pub fn obey_durations(segments: [Segment], shape: Shape) -> Bool {
 }
 
 pub fn bridge_no_gap(segments: [Segment], series: Series, max_gap: Int) -> Bool {
+  claim if result {
+    every segment in segments { has_no_gap(segment, series.times, max_gap) }
+  }
+
   segments.all(segment => {
     every at in segment.first..segment.last { series.times[at + 1] - series.times[at] <= max_gap }
   })
+}
+
+// How often each part has come, up to and including the segment at `at`.
+proof fn counts_so_far(segments: [Segment], shape: Shape, at: Int) {
+  require 0 <= at < segments.size
+  require every segment in segments { segment.part < shape.blocks.size }
+  require opens_group(segments[0], shape, 0)
+  require every i in 1..segments.size { may_follow(segments[i - 1], segments[i], shape) }
+  decreases at
+
+  spec latest = segments[at]
+  claim latest.round < shape.blocks[latest.part].max_rounds
+  claim every part, block in shape.blocks {
+    count = count_of(segments[..at + 1], part)
+    if block.last < latest.part {
+      block.min_rounds <= count <= block.max_rounds
+        and count == count_of(segments[..at + 1], block.last)
+    } else if block.first > latest.part {
+      count == 0
+    } else {
+      count == latest.round + (if part <= latest.part { 1 } else { 0 })
+    }
+  }
+
+  if at > 0 { counts_so_far(segments, shape, at - 1) }
 }

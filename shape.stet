@@ -114,7 +114,7 @@ pub type Shape {
   internal readonly blocks: List<Block>,
   internal readonly links: List<Link>,
 }
-  claim @blocks.size == @parts.size
+  claim @blocks.size == @parts.size and are_well_formed(@blocks)
   // Each comparison has one link, to the one part that has its name, and there are no other links.
   claim are_links_of(@links, @parts) and have_distinct_names(@parts)
 
@@ -160,6 +160,7 @@ pub fn Shape.new(groups: [Group]) -> Shape fails ShapeError {
   for at, group in groups {
     invariant identical(parts[..], groups[..at].flat_map(earlier => earlier.parts))
     invariant blocks.size == parts.size and are_blocks_of(blocks, groups[..at])
+    invariant are_well_formed(blocks)
 
     Group { min_rounds, max_rounds, .. } = group
     if group.parts.is_empty() { fail :empty_group(at) }
@@ -192,6 +193,16 @@ spec fn are_blocks_of(blocks: [Block], groups: [Group]) -> Bool {
         and block.min_rounds == group.min_rounds
         and block.max_rounds == group.max_rounds
     }
+}
+
+// Whether each part lies inside its block, and shares it with the block's other parts.
+internal spec fn are_well_formed(blocks: [Block]) -> Bool {
+  every at, block in blocks {
+    block.first <= at <= block.last < blocks.size
+      and 0 <= block.min_rounds <= block.max_rounds
+      and block.max_rounds > 0
+      and every other in block.first..block.last + 1 { blocks[other] == block }
+  }
 }
 
 // Makes a shape in which each part comes once, in the order given.
