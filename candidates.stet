@@ -3,6 +3,7 @@
 import ./chart { Chart, Line }
 import ./memory { Memory }
 import ./scoring
+import ./series { are_increasing }
 import ./shape { Link, Part }
 
 // A segment may end at the readings from `low` up to, but not including, `high`.
@@ -31,6 +32,15 @@ pub fn Candidates.new(parts: [Part]) -> Candidates {
 
 // Works out the candidates that start at the reading `first`.
 pub fn Candidates.load(edit self, chart: Chart, parts: [Part], first: Size) {
+  // A part's candidates are all the segments that obey its limits and bridge no gap, however long.
+  claim @first == first and @ends.size == parts.size
+  claim every at, part in parts {
+    every last in 0..chart.times.size {
+      (@ends[at].low <= last < @ends[at].high)
+        == (first < last <= chart.reach[first] and lasts_as_allowed(chart.times, first, last, part))
+    }
+  }
+
   @first = first
   @ends.clear()
   var last = first
@@ -70,18 +80,22 @@ pub fn Candidates.piece(self, part: Size, last: Size, memory: Memory, links: [Li
 // `times` has to stop before the next gap that's too long.
 fn allowed_ends(times: [Int], first: Size, part: Part) -> Ends {
   // No segment that obeys the limits is overlooked, and no other is tried.
-  claim if every i in 0..times.size {
-    every j in 0..i { times[j] < times[i] }
-  } {
+  claim if are_increasing(times) {
     every last in 0..times.size {
       (result.low <= last < result.high)
-        == (last > first and part.min_duration <= times[last] - times[first] <= part.max_duration)
+        == (last > first and lasts_as_allowed(times, first, last, part))
     }
   }
+
+  claim result.high <= times.size
 
   later = times[first + 1..]
   Ends {
     low: first + 1 + later.partition_point(time => time - times[first] < part.min_duration),
     high: first + 1 + later.partition_point(time => time - times[first] <= part.max_duration),
   }
+}
+
+spec fn lasts_as_allowed(times: [Int], first: Int, last: Int, part: Part) -> Bool {
+  part.min_duration <= times[last] - times[first] <= part.max_duration
 }

@@ -4,7 +4,7 @@
 // is why adding a constant to a series doesn't change them.
 
 import ./options { Options, SearchError }
-import ./series { Series }
+import ./series { Series, are_increasing }
 
 // The median distance of normal noise from its mean, in standard deviations.
 const median_deviation = 0.6745
@@ -29,6 +29,8 @@ pub type Chart {
   lowest: F64,
   noise: F64,  // The standard deviation of a height.
 }
+  claim are_increasing(@times) and @reach.size == @times.size
+  claim every at, last in @reach { at <= last < @times.size }
 
 // The least-squares line through a segment, in the chart's units. `scatter` is 12 times the
 // variance around the line, which makes it comparable with the square of the line's change.
@@ -39,6 +41,11 @@ pub data Fitted { slope: F64, start_value: F64, end_value: F64 }
 
 pub fn Chart.new(series: Series, options: Options = Options {}) -> Chart fails SearchError {
   require series.size() >= 2
+
+  claim if succeeds {
+    result.times == series.times
+      and every at, last in result.reach { stops_at_gap(series.times, at, last, options.max_gap) }
+  }
 
   lowest = series.values.min() else panic("the series has readings")
   highest = series.values.max() else panic("the series has readings")
@@ -62,9 +69,24 @@ pub fn Chart.new(series: Series, options: Options = Options {}) -> Chart fails S
   }
 }
 
+// Whether no gap from `first` to `last` is too long, and the next one is, if there's a next one.
+spec fn stops_at_gap(times: [Int], first: Int, last: Int, max_gap: Int) -> Bool {
+  0 <= first <= last < times.size
+    and (every at in first..last { times[at + 1] - times[at] <= max_gap })
+    and (last == times.size - 1 or times[last + 1] - times[last] > max_gap)
+}
+
 fn reach_of(times: [Int], max_gap: Int) -> List<Size> {
+  claim result.size == times.size
+  claim every at, last in result { stops_at_gap(times, at, last, max_gap) }
+
   var reach = List.filled_by(times.size, at => Size(at))
   for at in reverse 1..times.size {
+    invariant reach.size == times.size
+    invariant every i, last in reach {
+      if i >= at - 1 { stops_at_gap(times, i, last, max_gap) } else { last == i }
+    }
+
     if times[at] - times[at - 1] <= max_gap { reach[at - 1] = reach[at] }
   }
 

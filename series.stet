@@ -8,7 +8,13 @@ pub type Series {
   pub readonly values: List<F64>,
 }
   claim @times.size == @values.size
-  claim every i in 1..@times.size { @times[i - 1] < @times[i] }
+  claim are_increasing(@times)
+
+internal spec fn are_increasing(times: [Int]) -> Bool {
+  every j in 0..times.size {
+    every i in 0..j { times[i] < times[j] }
+  }
+}
 
 pub data SeriesError { name: Text, problem: SeriesProblem }
 
@@ -32,8 +38,15 @@ SeriesError is Shown {
 // out both its time and its value.
 pub fn Series.new(name: Str, times: [Int], values: [F64]) -> Series fails SeriesError {
   claim if succeeds {
-    result.times == times and identical(result.values[..], values)
+    result.name == name and result.times == times and identical(result.values[..], values)
   }
+
+  // Just the readings that the type describes are accepted.
+  claim succeeds
+    == (times.size == values.size
+      and values.all(value => value.is_finite())
+      and are_increasing(times)
+      and (times.is_empty() or times[times.size - 1] - times[0] <= Int.max_value()))
 
   if times.size != values.size { fail SeriesError { name, problem: :sizes_differ } }
   if values.find_where(value => not value.is_finite()) is some(at) {
@@ -53,6 +66,13 @@ pub fn Series.new(name: Str, times: [Int], values: [F64]) -> Series fails Series
 
 // Makes a series whose times are 0, 1, 2 and so on.
 pub fn Series.evenly_spaced(name: Str, values: [F64]) -> Series fails SeriesError {
+  claim succeeds == values.all(value => value.is_finite())
+  claim if succeeds {
+    result.name == name
+      and identical(result.values[..], values)
+      and every at, time in result.times { time == at }
+  }
+
   Series.new(name, List.filled_by(values.size, at => at), values)
 }
 
