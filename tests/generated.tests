@@ -110,6 +110,12 @@ fn expect_same_as_model(example: Case) {
   expect best.score.is_near(picture.score(cuts), 1e-9)
   for at, segment in best.segments {
     expect segment.score.is_near(picture.score_of_last(cuts[..at + 1]), 1e-9)
+    expect segment.name == parts[segment.part].name
+
+    line = model.line_through(series, segment.first, segment.last)
+    expect segment.slope.is_near(line.slope, 1e-9)
+    expect segment.start_value.is_near(line.start_value, 1e-9)
+    expect segment.end_value.is_near(line.end_value, 1e-9)
   }
 }
 
@@ -140,12 +146,17 @@ test "that also holds where comparisons pull against the best division without t
   }
 }
 
-test "adding a constant without rounding changes no score or breakpoint" (seed: Int, shift: i32) {
+test "adding a constant without rounding changes no score, breakpoint or slope" (
+  seed: Int,
+  shift: i32,
+) {
   Case { groups, series, options } = random_case(seed, 24)
   before = best_match(Shape.new(groups), series, options)
   after = best_match(Shape.new(groups), changed(series, value => value + F64(shift)), options)
   expect before?.score == after?.score
   expect before?.breakpoints() == after?.breakpoints()
+  expect before.map(best => best.segments.map(segment => segment.slope))
+    == after.map(best => best.segments.map(segment => segment.slope))
 }
 
 test "adding any constant changes a score by no more than rounding" (seed: Int, tenths: i16) {

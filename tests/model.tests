@@ -56,6 +56,17 @@ fn divisions(parts: [Part], first: Int, series: Series, options: Options) -> Lis
   found
 }
 
+// A least-squares line in the series' own units, with its values at its first and last times.
+pub data Line { slope: F64, start_value: F64, end_value: F64 }
+
+pub fn line_through(series: Series, first: Int, last: Int) -> Line {
+  xs = series.times[first..last + 1].map(time => F64(time - series.times[first]))
+  ys = series.values[first..last + 1]
+  Fit { width, slope, .. } = fit(xs, ys, 0.0)
+  start_value = (ys.sum() - slope * xs.sum()) / F64(xs.size)
+  Line { slope, start_value, end_value: start_value + slope * width }
+}
+
 data Fit { width: F64, slope: F64, variance: F64 }
 
 // `fits[first][last]` is the line through those readings on the chart.

@@ -53,3 +53,12 @@ test "options that make no sense are refused" {
   value_scale = each(0.0, -1.0, F64.nan(), F64.infinity())
   expect best_match(shape, interrupted(), Options { value_scale }) fails :bad_value_scale
 }
+
+test "a line is in the series' own units whatever the scales, even a wildcard's" {
+  series = Series.new("a", [0, 100, 102, 104, 106], [-50.0, 1.0, 3.0, 2.0, 6.0])
+  options = Options { time_scale: each(none, 1, 5000), value_scale: each(none, 0.01, 56.0, 900.0) }
+  second = each(rise(), fall(), flat(), wildcard())
+  segment = match_of(Shape.of([rise().at_most(100), second]), series, options).segments[1]
+  expect segment.slope.is_near(0.7, 1e-12)
+  expect segment.start_value.is_near(0.9, 1e-12) and segment.end_value.is_near(5.1, 1e-12)
+}
