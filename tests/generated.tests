@@ -44,6 +44,13 @@ test "that also holds where comparisons pull against the best division without t
   }
 }
 
+test "the model for long series agrees with the one that tries every division" (seed: Int) {
+  Case { groups, series, options } = random_case(seed, 9)
+  by_parts = model.best_score_by_parts(groups, series, options)
+  expected = model.best_score(groups, series, options)
+  expect (by_parts else -1.0).is_near(expected else -1.0, 1e-12)
+}
+
 test "adding a constant without rounding changes no score, breakpoint or slope" (
   seed: Int,
   shift: i32,

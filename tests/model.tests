@@ -1,12 +1,12 @@
-// A slow, plain search that tries every division, and scores it by the formulas in README.md. It
-// calls nothing of the package's.
+// Two slow, plain searches, which score a division by the formulas in README.md. They call nothing
+// of the package's.
 
-import trends { Group, Options, Part, Series }
+import trends { Comparison, Group, Options, Part, Series, Trend }
 
 // The readings from `first` to `last`, matched with a part.
 pub data Cut { part: Part, first: Int, last: Int }
 
-// The best score of any division, or none if there's no division.
+// The best score of any division, or none if there's no division. It tries every one.
 pub fn best_score(groups: [Group], series: Series, options: Options) -> F64? {
   size = series.times.size
   if size < 2 { return none }
@@ -20,6 +20,74 @@ pub fn best_score(groups: [Group], series: Series, options: Options) -> F64? {
   }
 
   scores.max()
+}
+
+// The same, for a series that has too many divisions to try. It takes each order of parts in turn,
+// and adds a part at a time.
+pub fn best_score_by_parts(groups: [Group], series: Series, options: Options) -> F64? {
+  size = series.times.size
+  if size < 2 { return none }
+
+  picture = Picture.new(series, options)
+  span = series.times[size - 1] - series.times[0]
+  possible = orders(groups, size - 1).filter(parts => parts.sum(part => part.min_duration) <= span)
+  possible.filter_map(parts => best_in_order(parts, picture, series, options)).max()
+}
+
+// All that the rest of a division depends on: where it has got to, and the earlier segments that
+// are still to be compared with.
+data Progress { reading: Int, recalled: List<Recalled> }
+data Recalled { position: Int, first: Int, last: Int }
+
+fn best_in_order(parts: [Part], picture: Picture, series: Series, options: Options) -> F64? {
+  times = series.times
+  var totals = Map<Progress, F64>()
+  for reading in 0..(if options.extent is :whole { 1 } else { times.size }) {
+    totals[Progress { reading, recalled: [] }] = 0.0
+  }
+
+  for at, part in parts {
+    wishes = part.comparisons.filter_map(wish => (wish, try compared_with(parts, at, wish)))
+    needed = List.filled_by(parts.size, later => later)[at + 1..].flat_map(later => {
+      parts[later].comparisons.filter_map(wish => compared_with(parts, later, wish))
+    })
+
+    var next = Map<Progress, F64>()
+    for progress, total in totals {
+      first = progress.reading
+      kept = progress.recalled.filter(earlier => needed.has(earlier.position))
+      for last in first + 1..times.size {
+        if times[last] - times[last - 1] > options.max_gap { break }
+        if not (part.min_duration <= times[last] - times[first] <= part.max_duration) { continue }
+
+        line = picture.fit_of(first, last)
+        var score = if part.trend is :wildcard { 0.0 } else { score_alone(part.trend, line) }
+        for (wish, other) in wishes {
+          earlier = progress.recalled.first_where(it => it.position == other) else panic("not kept")
+          score *= credit(wish, line, picture.fit_of(earlier.first, earlier.last))
+        }
+
+        recalled = if needed.has(at) {
+          kept + [Recalled { position: at, first, last }]
+        } else {
+          kept
+        }
+
+        edit best = next.get_or_insert(Progress { reading: last, recalled }, 0.0)
+        best = max(best, total + score)
+      }
+    }
+
+    totals = next
+  }
+
+  totals.retain((progress, _) => options.extent is :anywhere or progress.reading == times.size - 1)
+  (try totals.values().max()) / F64(parts.count(part => part.trend is not :wildcard))
+}
+
+// The position of the segment that the one at `at` is compared with.
+fn compared_with(parts: [Part], at: Int, wish: Comparison) -> Int? {
+  parts[..at].find_last_where(part => part.name == wish.than)
 }
 
 // Every order of at most `room` parts that the groups allow.
@@ -111,7 +179,9 @@ fn fit(xs: [F64], ys: [F64], noise: F64) -> Fit {
   Fit { width: xs[xs.size - 1] - xs[0], slope, variance: (squares + 2.0 * noise * noise) / count }
 }
 
-fn Picture.fit_of(self, cut: Cut) -> Fit { @fits[cut.first][cut.last] else panic("an empty cut") }
+fn Picture.fit_of(self, first: Int, last: Int) -> Fit {
+  @fits[first][last] else panic("no segment")
+}
 
 pub fn Picture.score(self, cuts: [Cut]) -> F64 {
   var total = 0.0, count = 0.0
@@ -126,29 +196,33 @@ pub fn Picture.score(self, cuts: [Cut]) -> F64 {
 
 pub fn Picture.score_of_last(self, cuts: [Cut]) -> F64 {
   cut = cuts[cuts.size - 1]
-  own = @fit_of(cut).slope.abs()
-  var score = @score_alone(cut)
+  line = @fit_of(cut.first, cut.last)
+  var score = score_alone(cut.part.trend, line)
   for wish in cut.part.comparisons {
     earlier = cuts[..cuts.size - 1].last_where(it => it.part.name == wish.than) else continue
-    other = @fit_of(earlier).slope.abs()
-    score *= match wish.relation {
-      :steeper => min(1.0, own / max(wish.times * other, 0.01)).powi(4)
-      :gentler => min(1.0, other / max(wish.times * own, 0.01)).powi(4)
-    }
+    score *= credit(wish, line, @fit_of(earlier.first, earlier.last))
   }
 
   score
 }
 
-fn Picture.score_alone(self, cut: Cut) -> F64 {
-  Fit { width, slope, variance } = @fit_of(cut)
-  match cut.part.trend {
+fn credit(wish: Comparison, line: Fit, earlier: Fit) -> F64 {
+  (own, other) = (line.slope.abs(), earlier.slope.abs())
+  match wish.relation {
+    :steeper => min(1.0, own / max(wish.times * other, 0.01)).powi(4)
+    :gentler => min(1.0, other / max(wish.times * own, 0.01)).powi(4)
+  }
+}
+
+fn score_alone(trend: Trend, line: Fit) -> F64 {
+  Fit { width, slope, variance } = line
+  match trend {
     :wildcard => 1.0
     :flat => {
       size(width) * clarity(0.5 * width / (width + 0.15), variance) * max(0.0, 1.0 - slope.powi(2))
     }
     :rise(pace) | :fall(pace) => {
-      if (slope > 0.0) != (cut.part.trend is :rise(_)) or slope == 0.0 { return 0.0 }
+      if (slope > 0.0) != (trend is :rise(_)) or slope == 0.0 { return 0.0 }
 
       speed = match pace {
         :any_pace => 1.0

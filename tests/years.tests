@@ -1,0 +1,94 @@
+// Series of an ordinary length, a year of days, compared with the model.
+
+import random
+import trends { Group, Options, Part, Series, Shape, fall, flat, once, repeat, rise, wildcard }
+import ./cases { Case, expect_best, random_case }
+import ./helpers { match_of, through, with_noise }
+import ./model
+
+// Its best divisions have a segment that takes most of the year.
+fn late_crash() -> Series {
+  with_noise(through([(0, 0.0), (290, 40.0), (340, 40.0), (364, 5.0)]), 1.0, 1)
+}
+
+// A random walk with no readings at weekends, or for the three weeks from day 100.
+fn working_days() -> Series {
+  var rng = random.new(2), values: List<F64> = [0.0]
+  days = List.filled_by(365, day => day).filter(day => day % 7 < 5 and not (100 <= day < 121))
+  while values.size < days.size { values.push(values[values.size - 1] + rng.normal()) }
+  Series.new("a", days, values)
+}
+
+fn expect_same_as_model(groups: [Group], series: Series, options: Options = Options {}) {
+  expect_best(Case { groups, series, options }, model.best_score_by_parts(groups, series, options))
+}
+
+test "a year's match is the best of all divisions" {
+  groups: List<Group> = each(
+    [once([rise(:slow), flat(), fall(:sharp)])],
+    [once([wildcard(), fall(), wildcard().at_most(20)])],
+    [repeat([fall().at_least(30)], 0, 1), repeat([rise().at_least(70), flat().at_least(20)], 1)],
+  )
+
+  expect_same_as_model(groups, each(late_crash(), working_days()))
+}
+
+test "that also holds anywhere between gaps, and on a chart of another size" {
+  options = each(
+    Options { extent: :anywhere },
+    Options { extent: :anywhere, max_gap: 3 },
+    Options { extent: :anywhere, max_gap: 3, time_scale: 40, value_scale: 8.0 },
+    Options { max_gap: 3 },
+  )
+
+  groups: List<Group> = [repeat([rise(), wildcard().at_most(30), fall(:sharp)], 1, 2)]
+  expect_same_as_model(groups, working_days(), options)
+}
+
+// The limits keep the model quick.
+test "that also holds with comparisons" {
+  up = rise().named("up")
+  down = fall().named("down")
+  groups: List<Group> = each(
+    [once([up, fall().as_steep_as("up")])],
+    [once([up.at_least(210), flat(), fall().gentler_than("up", 2.0)])],
+    [once([up.at_most(30), wildcard(), fall().steeper_than("up", 3.0).at_most(40)])],
+    [once([up.at_most(20)]), repeat([down.as_steep_as("up").at_least(100)], 1)],
+    [
+      repeat(
+        [up.steeper_than("up").lasting(100, 110), down.gentler_than("down").lasting(72, 82)],
+        2,
+      ),
+    ],
+  )
+
+  expect_same_as_model(groups, each(late_crash(), working_days()))
+}
+
+test "that also holds of random shapes, on series of up to 120 readings" (seed: Int) {
+  Case { groups, series, options } = random_case(seed, 120)
+
+  // Comparisons and long repeats would make the model too slow here.
+  plain = groups.map(group => Group {
+    parts: group.parts.map(part => Part { ..part, comparisons: [] }),
+    min_rounds: group.min_rounds,
+    max_rounds: min(group.max_rounds, 2),
+  })
+
+  expect_same_as_model(plain, series, options)
+}
+
+test "adding a constant changes a year's score by no more than rounding" {
+  shape = each(
+    Shape.of([rise(:slow), flat(), fall(:sharp)]),
+    Shape.new([repeat([rise().named("up").steeper_than("up"), fall()], 1, 3)]),
+  )
+
+  series = each(late_crash(), working_days())
+  options = Options { value_scale: each(none, 25.0) }
+  before = match_of(shape, series, options).score
+  for shift in [-273.15, 0.1, 1e6] {
+    shifted = Series.new("a", series.times, series.values.map(value => value + shift))
+    expect match_of(shape, shifted, options).score.is_near(before, 1e-9)
+  }
+}
