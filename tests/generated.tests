@@ -44,6 +44,11 @@ test "that also holds where comparisons pull against the best division without t
   }
 }
 
+test "that also holds of comparisons in a random shape, on up to 14 readings" (seed: Int) {
+  example = random_case(seed, 14)
+  expect_best(example, model.best_score_by_parts(example.groups, example.series, example.options))
+}
+
 test "the model for long series agrees with the one that tries every division" (seed: Int) {
   Case { groups, series, options } = random_case(seed, 9)
   by_parts = model.best_score_by_parts(groups, series, options)
@@ -83,6 +88,36 @@ test "any finite readings can be searched" (seed: Int, readings: List<(Int, F64)
   series = Series.new("a", kept.map(reading => reading.0), kept.map(reading => reading.1))
   Case { groups, options, .. } = random_case(seed, 0)
   found = best_match(Shape.new(groups), series, Options { ..options, value_scale: none })
+  if found is some(best) {
+    expect best.segments.all(segment => 0.0 <= segment.score <= 1.0)
+  }
+}
+
+// A score that came out as a NaN would lose every comparison, and so hide a division that fits.
+test "whether a series fits doesn't depend on its values, the scales or the factors" (seed: Int) {
+  Case { groups, series, options } = random_case(seed, 12)
+  fits = best_match(Shape.new(groups), series, options) is not none
+
+  var rng = random.new(seed)
+  sizes = [F64.from_bits(1), 1e-300, 1e-99, 1e-9, 1.0, 1e9, 1e99, 1e300, F64.max_value()]
+  values = series.values.map(_ => F64(rng.below(3) - 1) * sizes[rng.below(sizes.size)])
+  var extreme = copy groups
+  for edit group in extreme {
+    for edit part in group.parts {
+      for edit wish in part.comparisons { wish.times = sizes[rng.below(sizes.size)] }
+    }
+  }
+
+  // The smallest scale is just enough for the search to accept.
+  largest = max(values.map(value => value.abs()).max() else 0.0, 1e-200)
+  scaled = Options {
+    ..options,
+    time_scale: each(none, 1, Int.max_value()),
+    value_scale: each(none, largest / 4e99, F64.max_value()),
+  }
+
+  found = best_match(Shape.new(extreme), Series.new("a", series.times, values), scaled)
+  expect (found is not none) == fits
   if found is some(best) {
     expect best.segments.all(segment => 0.0 <= segment.score <= 1.0)
   }
