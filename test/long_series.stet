@@ -1,0 +1,62 @@
+// Searches series as long as the longest that README.md gives a time for. They're too long for the
+// model, so each is drawn with corners that are known.
+
+import trends { Match, Options, Series, Shape, fall, flat, once, repeat, rise, wildcard }
+
+// Readings at the times 0, 1, 2 and so on, along straight lines between (time, value) corners.
+fn through(corners: [(Int, F64)]) -> Series {
+  var values: List<F64> = [corners[0].1]
+  for at in 1..corners.size {
+    (start, from) = corners[at - 1]
+    (end, to) = corners[at]
+    for step in 1..=end - start {
+      values.push(from + (to - from) * F64(step) / F64(end - start))
+    }
+  }
+
+  Series.evenly_spaced("a", values)
+}
+
+fn only_match(shape: Shape, series: Series, options: Options = Options {}) -> Match {
+  [found] = trends.search(shape, [series], options) else panic("the series should fit")
+  found
+}
+
+fn expect_breakpoints(found: Match, expected: [Int]) {
+  if found.breakpoints() != expected { panic("divided at {found.breakpoints()}, not {expected}") }
+}
+
+// The best division may be a few readings off the corners, but can't score less than they do.
+fn long_segments() {
+  mesa = through([(0, 0.0), (15_000, 1.0), (19_000, 1.0), (20_000, 0.0)])
+  up = rise(:slow).named("up")
+  down = fall(:sharp).steeper_than("up", 14.0)
+  at_corners =
+    only_match(Shape.of([up.lasting(15_000, 15_000), flat().lasting(4000, 4000), down]), mesa)
+  expect_breakpoints(at_corners, [0, 15_000, 19_000, 20_000])
+
+  best = only_match(Shape.of([up, flat(), down]), mesa)
+  if not (best.score >= at_corners.score > 0.999) {
+    panic("scored {best.score}, and {at_corners.score} at the corners")
+  }
+}
+
+fn many_readings() {
+  series =
+    through([(0, 0.0), (1000, 0.0), (1100, 1.0), (990_000, 1.0), (990_100, 0.0), (1_000_000, 0.0)])
+  shape = Shape.of([rise().at_most(100), wildcard(), fall().at_most(100)])
+  found = only_match(shape, series, Options { extent: :anywhere })
+  expect_breakpoints(found, [1000, 1100, 990_000, 990_100])
+}
+
+fn many_rounds() {
+  corners = List.filled_by(601, at => (10 * at, F64(at % 2)))
+  shape = Shape.new([repeat([rise().at_most(40), fall().at_most(40)], 1, 300)])
+  expect_breakpoints(only_match(shape, through(corners)), corners.map(corner => corner.0))
+}
+
+fn main() {
+  long_segments()
+  many_readings()
+  many_rounds()
+}
