@@ -20,6 +20,9 @@ pub data Plan {
 pub fn Plan.new(shape: Shape, size: Size, extent: Extent) -> Plan? {
   require size >= 2
 
+  claim (result is none)
+    == any block in shape.blocks { block.min_rounds * (block.last + 1 - block.first) > size - 1 }
+
   // The graph is built from its end, so `ahead` is the steps that can begin what's been laid out,
   // and `is_final` says whether all of that is optional.
   var steps = List<Step>(), ahead = List<Size>(), is_final = true

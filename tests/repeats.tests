@@ -44,3 +44,15 @@ test "a repeat with no maximum may have any number of rounds" {
   zigzag = Series.evenly_spaced("a", List.filled_by(4001, at => F64(at % 2)))
   expect match_of(shape, zigzag).segments.size == 4000
 }
+
+test "the limits on rounds are exact, however high they are" {
+  (least, most) = each((1, 3), (4, 4), (25, 40), (300, 301), (70, Int.max_value()))
+  shape = Shape.new([repeat([rise().at_most(1), fall().at_most(1)], least, most)])
+
+  // Each part takes one step, so the series' length settles the number of rounds.
+  top = min(most, 500)
+  for rounds in [least - 1, least, top, top + 1] {
+    zigzag = Series.evenly_spaced("a", List.filled_by(2 * rounds + 1, at => F64(at % 2)))
+    expect (best_match(shape, zigzag) is not none) == (least <= rounds <= most)
+  }
+}
