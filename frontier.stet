@@ -113,23 +113,62 @@ fn Search.offer(
     (@bar, @winner) = (total, some(Trail { total, memory: @scratch, piece, previous }))
   }
 
-  // Only the trails with the most similar memories are looked at here. `thinned` does the rest.
-  uses = @uses[part]
-  edit frontier = @frontiers[step][last]
-  place = frontier.partition_point(rival => rival.memory.sorts_before(@scratch, uses))
-  for rival in frontier[max(place - 1, 0)..min(place + 1, frontier.size)] {
-    if rival.total - rival.memory.handicap(@scratch, links, uses) >= total { return }
+  admit(edit @frontiers[step][last], total, @scratch, piece, previous, links, @uses[part])
+}
+
+// Puts a trail on a frontier. It takes the trail's fields, so that the memory is only copied if the
+// trail is kept.
+inline fn admit(
+  edit frontier: List<Trail>,
+  total: F64,
+  own: Memory,
+  piece: Piece,
+  previous: Address?,
+  links: [Link],
+  uses: [F64],
+) {
+  // No trail is turned away or pushed out unless one that stays is too far ahead of it.
+  claim if uses.size == links.size
+      and own.is_for(links)
+      and every trail in old frontier { trail.memory.is_for(links) } {
+    is_covered(total, own, frontier, links, uses)
+      and are_covered(old frontier, frontier, links, uses)
   }
 
-  trail = Trail { total, memory: @scratch, piece, previous }
+  // Only the trails with the most similar memories are looked at here. `thinned` does the rest.
+  place = frontier.partition_point(rival => rival.memory.sorts_before(own, uses))
+  for rival in frontier[max(place - 1, 0)..min(place + 1, frontier.size)] {
+    if rival.total - rival.memory.handicap(own, links, uses) >= total { return }
+  }
+
+  trail = Trail { total, memory: own, piece, previous }
   var low = place, high = place
-  while low > 0 and trail.outdoes(frontier[low - 1], links, uses) { low -= 1 }
-  while high < frontier.size and trail.outdoes(frontier[high], links, uses) { high += 1 }
+  while low > 0 and trail.outdoes(frontier[low - 1], links, uses) {
+    invariant low <= place and every at in low..place {
+      total - own.handicap(frontier[at].memory, links, uses) >= frontier[at].total
+    }
+
+    low -= 1
+  }
+
+  while high < frontier.size and trail.outdoes(frontier[high], links, uses) {
+    invariant place <= high <= frontier.size and every at in low..high {
+      total - own.handicap(frontier[at].memory, links, uses) >= frontier[at].total
+    }
+
+    high += 1
+  }
+
   if low == high {
     frontier.insert(low, trail)
   } else {
     frontier[low] = trail
     frontier.remove_range(low + 1, high)
+    prove identical(frontier[low].total, total) and identical(frontier[low].memory, own)
+    prove every at in 0..low { identical(frontier[at], (old frontier)[at]) }
+    prove every at in high..(old frontier).size {
+      identical(frontier[at + low + 1 - high], (old frontier)[at])
+    }
   }
 }
 
@@ -138,8 +177,24 @@ fn Trail.outdoes(self, rival: Trail, links: [Link], uses: [F64]) -> Bool {
   @total >= rival.total and @total - @memory.handicap(rival.memory, links, uses) >= rival.total
 }
 
+// Whether each of the trails is on the frontier, or else couldn't overtake one that is.
+spec fn are_covered(trails: [Trail], frontier: [Trail], links: [Link], uses: [F64]) -> Bool {
+  every trail in trails { is_covered(trail.total, trail.memory, frontier, links, uses) }
+}
+
+spec fn is_covered(total: F64, own: Memory, frontier: [Trail], links: [Link], uses: [F64]) -> Bool {
+  any leader in frontier {
+    (identical(leader.total, total) and identical(leader.memory, own))
+      or leader.total - leader.memory.handicap(own, links, uses) >= total
+  }
+}
+
 // The trails that no other outdoes, with the highest total first.
 fn thinned(take trails: List<Trail>, links: [Link], uses: [F64]) -> List<Trail> {
+  claim if uses.size == links.size and every trail in old trails { trail.memory.is_for(links) } {
+    are_covered(old trails, result, links, uses)
+  }
+
   trails.sort_by(trail => -trail.total)
   var kept = List<Trail>()
   for trail in take trails {

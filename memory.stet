@@ -9,6 +9,8 @@ pub type Memory { steepness: List<F64?> }
 
 pub fn Memory.new(links: [Link]) -> Memory { Memory { steepness: List.filled(links.size, none) } }
 
+pub spec fn Memory.is_for(self, links: [Link]) -> Bool { @steepness.size == links.size }
+
 // What a part's score is multiplied by, if its segment has the steepness `own`.
 pub fn Memory.credit(self, links: [Link], part: Size, own: F64) -> F64 {
   var product = 1.0
