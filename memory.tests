@@ -1,3 +1,4 @@
+import random
 import ./trends { fall, once, repeat, rise }
 
 test "a link never reads a memory more often than `most_uses` says" {
@@ -21,5 +22,44 @@ test "a link never reads a memory more often than `most_uses` says" {
     replaced = later.find(asked) else (later.size - 1)
     uses = later[..replaced + 1].count(next => next == asker)
     expect uses <= most_uses(shape, shape.links[0], part)
+  }
+}
+
+test "a repeat reads an earlier part's memory once in every round" {
+  rounds = each(2, 7, 1000)
+  later = repeat([fall().steeper_than("up")], 1, rounds)
+  shape = Shape.new([once([rise().named("up")]), later])
+  expect most_uses(shape, shape.links[0], 0) >= rounds
+  expect most_uses(shape, shape.links[0], 1) >= rounds - 1
+}
+
+// Parts 0 and 1 are remembered. Part 2 compares with both, and part 3 with the second.
+test "the rest of a division can't lose more than a memory's handicap" (seed: Int) {
+  var rng = random.new(seed)
+  links = [(2, 0), (2, 1), (3, 1)].map(((part, other)) => Link {
+    part,
+    other,
+    relation: if rng.chance(0.5) { :steeper } else { :gentler },
+    times: 0.5 + 2.0 * rng.float(),
+  })
+
+  memories = List.filled_by(2, _ => {
+    var memory = Memory.new(links)
+    for part in 0..2 {
+      if rng.chance(0.9) { memory.record(copy memory, links, part, 1.0 + rng.float()) }
+    }
+
+    memory
+  })
+
+  var lost = 0.0, uses = List.filled(links.size, 0.0)
+  for _ in 0..1 + rng.below(6) {
+    (part, own) = (2 + rng.below(2), 0.5 + 3.0 * rng.float())
+    lost += memories[1].credit(links, part, own) - memories[0].credit(links, part, own)
+    for at, link in links {
+      if link.part == part { uses[at] += 1.0 }
+    }
+
+    expect lost <= memories[0].handicap(memories[1], links, uses) + 1e-12
   }
 }

@@ -54,6 +54,11 @@ test "a comparison gives full credit once it's met, and little if it's far off" 
   expect credit(each(steeper, gentler), 0.0, 0.0) == 0.0
 }
 
+test "a line needs a steepness of 0.01 to be steeper than a level one" {
+  steeper = Link { part: 1, other: 0, relation: :steeper, times: 2.0 }
+  expect [0.01, 0.005].map(own => credit(steeper, own, 0.0)) == [1.0, 0.0625]
+}
+
 test "no more credit is lost than the search allows for" (own: u8, other: u8, instead: u8) {
   link = Link { part: 1, other: 0, relation: each(:steeper, :gentler), times: each(0.8, 3.0) }
   unit = each(0.001, 0.1)

@@ -65,6 +65,14 @@ test "that also holds with comparisons" {
   expect_same_as_model(groups, each(late_crash(), working_days()))
 }
 
+test "that also holds with comparisons, anywhere in the year" {
+  up = rise().named("up").at_most(25)
+  down = each(fall().steeper_than("up", 3.0), fall().gentler_than("up", 3.0))
+  options = Options { extent: :anywhere, max_gap: 3, time_scale: each(none, 40) }
+  groups: List<Group> = [once([up, down.at_most(25)])]
+  expect_same_as_model(groups, each(late_crash(), working_days()), options)
+}
+
 test "that also holds of random shapes, on series of up to 120 readings" (seed: Int) {
   Case { groups, series, options } = random_case(seed, 120)
 
