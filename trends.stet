@@ -127,7 +127,14 @@ pub fn search(shape: Shape, all_series: [Series], options: Options = Options {})
 
   var found = List<Match>()
   for index, series in all_series {
-    invariant every best in found { best.index < index }
+    // What's been found so far. Without this, the proof takes a long search.
+    invariant every best in found {
+      best.index < index and identical(best_match(shape, all_series[best.index], options), Match {
+        ..best,
+        index: 0,
+      })
+    }
+
     invariant every j in 0..found.size {
       every i in 0..j { found[i].index < found[j].index }
     }
