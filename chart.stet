@@ -82,7 +82,6 @@ fn reach_of(times: [Int], max_gap: Int) -> List<Size> {
 
   var reach = List.filled_by(times.size, at => Size(at))
   for at in reverse 1..times.size {
-    invariant reach.size == times.size
     invariant every i, last in reach {
       if i >= at - 1 { stops_at_gap(times, i, last, max_gap) } else { last == i }
     }

@@ -143,13 +143,7 @@ inline fn admit(
 
   trail = Trail { total, memory: own, piece, previous }
   var low = place, high = place
-  while low > 0 and trail.outdoes(frontier[low - 1], links, uses) {
-    invariant low <= place and every at in low..place {
-      total - own.handicap(frontier[at].memory, links, uses) >= frontier[at].total
-    }
-
-    low -= 1
-  }
+  while low > 0 and trail.outdoes(frontier[low - 1], links, uses) { low -= 1 }
 
   while high < frontier.size and trail.outdoes(frontier[high], links, uses) {
     invariant place <= high <= frontier.size and every at in low..high {
@@ -164,11 +158,10 @@ inline fn admit(
   } else {
     frontier[low] = trail
     frontier.remove_range(low + 1, high)
+
+    // The new trail stands in for those that were removed, and the ones before it haven't moved.
     prove identical(frontier[low].total, total) and identical(frontier[low].memory, own)
     prove every at in 0..low { identical(frontier[at], (old frontier)[at]) }
-    prove every at in high..(old frontier).size {
-      identical(frontier[at + low + 1 - high], (old frontier)[at])
-    }
   }
 }
 

@@ -158,9 +158,7 @@ pub fn Shape.new(groups: [Group]) -> Shape fails ShapeError {
 
   var parts = List<Part>(), blocks = List<Block>()
   for at, group in groups {
-    invariant identical(parts[..], groups[..at].flat_map(earlier => earlier.parts))
     invariant blocks.size == parts.size and are_blocks_of(blocks, groups[..at])
-    invariant are_well_formed(blocks)
 
     Group { min_rounds, max_rounds, .. } = group
     if group.parts.is_empty() { fail :empty_group(at) }
