@@ -37,7 +37,9 @@ pub fn are_obeyed(segments: [Segment], shape: Shape, series: Series, options: Op
   }
 
   claim if result {
-    are_in_order(segments, shape.blocks) and have_counts(segments, shape.blocks)
+    are_in_order(segments, shape.blocks)
+      and count_rounds(segments)
+      and have_counts(segments, shape.blocks)
   }
 
   are_consecutive(segments, series, options)
@@ -57,6 +59,13 @@ spec fn are_in_order(segments: [Segment], blocks: [Block]) -> Bool {
   (every segment in segments { segment.part < blocks.size }) and every at in 1..segments.size {
     (a, b) = (segments[at - 1], segments[at])
     (blocks[a.part].first, a.round, a.part) < (blocks[b.part].first, b.round, b.part)
+  }
+}
+
+// Whether each segment's round is the number of earlier segments of its part.
+spec fn count_rounds(segments: [Segment]) -> Bool {
+  every at, segment in segments {
+    count_of(segments[..at + 1], segment.part) == segment.round + 1
   }
 }
 
@@ -91,6 +100,14 @@ fn lies_in(segment: Segment, series: Series) -> Bool {
 
 pub fn follow_order(segments: [Segment], shape: Shape) -> Bool {
   claim if result { are_in_order(segments, shape.blocks) }
+  claim if result { count_rounds(segments) } by {
+    prove every at, segment in segments {
+      count_of(segments[..at + 1], segment.part) == segment.round + 1
+    } by {
+      counts_so_far(segments, shape, at)
+    }
+  }
+
   claim if result { have_counts(segments, shape.blocks) } by {
     counts_so_far(segments, shape, segments.size - 1)
   }
