@@ -23,11 +23,11 @@ const greatest_height = 1e100
 pub type Chart {
   pub readonly times: [Int],
   pub readonly reach: List<Size>,  // For each reading, the last one before a gap that's too long.
+  values: [F64],
   heights: List<F64>,
   time_unit: F64,   // The chart's width, in the series' time.
   value_unit: F64,  // The chart's height, in the series' values.
-  lowest: F64,
-  noise: F64,  // The standard deviation of a height.
+  noise: F64,       // The standard deviation of a height.
 }
   claim are_increasing(@times) and @reach.size == @times.size
   claim every at, last in @reach { at <= last < @times.size }
@@ -63,7 +63,7 @@ pub fn Chart.new(series: Series, options: Options = Options {}) -> Chart fails S
     reach: reach_of(series.times, options.max_gap),
     time_unit: F64(options.time_scale else span),
     value_unit,
-    lowest,
+    values: series.values,
     noise: min(noise_of(series.times, heights), most_noise * top),
     heights,
   }
@@ -92,9 +92,9 @@ fn reach_of(times: [Int], max_gap: Int) -> List<Size> {
   reach
 }
 
-fn height_of(value: F64, lowest: F64, unit: F64) -> F64 {
-  above = value - lowest
-  if above.is_finite() { above / unit } else { value / unit - lowest / unit }
+fn height_of(value: F64, base: F64, unit: F64) -> F64 {
+  above = value - base
+  if above.is_finite() { above / unit } else { value / unit - base / unit }
 }
 
 // Estimates the noise from how far a typical reading lies off the line between its neighbors.
@@ -161,17 +161,19 @@ pub fn Chart.fit_from(self, first: Size, last: Size, edit lines: List<Line>) {
 pub fn Chart.fitted(self, first: Size, last: Size) -> Fitted {
   require first < last
 
+  // The heights won't do here, since one very low reading rounds away the differences between them.
+  base = @values[first]
   var sums = Sums {}
   for at in first + 1..last + 1 {
-    sums.add(F64(@times[at] - @times[first]), @heights[at] - @heights[first])
+    sums.add(F64(@times[at] - @times[first]), height_of(@values[at], base, @value_unit))
   }
 
   duration = F64(@times[last] - @times[first])
   slope = sums.line(duration, @noise).slope
-  start = @heights[first] + (sums.y - slope * sums.x) / sums.count
+  start = (sums.y - slope * sums.x) / sums.count
   Fitted {
     slope: slope * @value_unit,
-    start_value: start.mul_add(@value_unit, @lowest),
-    end_value: (start + slope * duration).mul_add(@value_unit, @lowest),
+    start_value: start.mul_add(@value_unit, base),
+    end_value: (start + slope * duration).mul_add(@value_unit, base),
   }
 }

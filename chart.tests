@@ -52,3 +52,16 @@ test "noise is told apart from corners" {
   chart = Chart.new(series)
   expect 18.0 < chart.noise * chart.value_unit < 22.0
 }
+
+test "a fitted line keeps its digits when another reading is far below it" {
+  series = Series.evenly_spaced("a", [each(-1e12, -1e20, -3.4e38), 1.1, 2.2, 3.3])
+  fitted = Chart.new(series).fitted(1, 3)
+  expect fitted.slope.is_near(1.1, 1e-12)
+  expect fitted.start_value.is_near(1.1, 1e-12) and fitted.end_value.is_near(3.3, 1e-12)
+}
+
+test "a line can be fitted from the lowest value to the highest" {
+  top = F64.max_value()
+  fitted = Chart.new(Series.new("a", [0, 4], [-top, top])).fitted(0, 1)
+  expect fitted == Fitted { slope: top / 2.0, start_value: -top, end_value: top }
+}
