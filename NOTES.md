@@ -3,6 +3,7 @@
 ## Open questions
 - **Does a shape describe the whole series, or a stretch of it?** The spec says "the division of each series", so by default it's the whole. A series with a gap that's too long is then left out, since some segment would have to bridge it. `extent: :anywhere` looks for the shape in any stretch instead.
 - **Is a comparison of steepness a limit or a preference?** Here it's a preference, which lowers a part's score. The spec doesn't list it among the things that a match has to obey. And if it were a limit, rounding could tip a near tie, so that adding a constant would drop a series from the results.
+- **Should `as_steep_as` refuse a factor below 1?** Here it's accepted, and can never be met, so someone who writes 0.1 for "within 10%" gets a score near 0 and no error. The same goes for any two comparisons that contradict each other.
 
 ## Rules that must always hold
 1. A match's segments are consecutive, and come in the order that I described, each repeated as often as I allowed.
@@ -11,15 +12,19 @@
 4. A series is left out if it can't fit, and only then.
 5. No other division of a series scores better than the one that I'm given, and better series come first.
 6. Adding a constant to a series doesn't change its score beyond rounding.
+7. Comparisons are as I wrote them, with my factors, and every one counts.
+8. Each segment's line is the least-squares line through its readings, in the series' own units.
 
 ## Other rules
 - Repeats don't nest. To repeat a part a fixed number of times inside a repeat, list it that many times.
 - A shape has to require at least one rise, fall or flat, since a match of only wildcards would have no score.
 - A wildcard can't be empty. To make one optional, write `repeat([wildcard()], 0, 1)`.
 - A comparison is written on the later of its two parts, and neither may be a wildcard.
+- Two level segments miss every comparison with each other, even `as_steep_as`.
 - Where a comparison is missed, the best division may move its breakpoints off the corners to come closer to meeting it.
 - A repeat takes the number of rounds with the best mean score, and not the most. With `:anywhere`, that's often its minimum.
 - Series that tie stay in the order given. Where a series' divisions tie, rounding may decide which is returned.
 - A series with fewer than two readings is left out.
 - Any variation fills the chart unless `value_scale` is set, even one that's only rounding error. If a constant is so large that adding it rounds the variation away, it makes a different series, with a different score.
 - A series whose range is over 1e100 times `value_scale` fails the search, since its sums would overflow.
+- Scores are worked out from heights above the series' lowest reading. So one that's some 1e16 times `value_scale` below the others makes them all score as level, though their lines are still right.

@@ -39,7 +39,7 @@ demo/main.stet is a longer program, with noise, a gap and a comparison.
 | `.at_least(5)`, `.at_most(20)`, `.lasting(5, 20)` | Inclusive limits on a part's duration |
 | `.named("up")` | A name, for the results and for comparisons |
 | `.steeper_than("up")`, `.gentler_than("up", 2.0)` | At least that many times steeper or gentler, by default 1.25 |
-| `.as_steep_as("up")` | As steep, to within a factor that's 1.25 by default |
+| `.as_steep_as("up")` | As steep, to within a factor of 1 or more, by default 1.25 |
 | `Shape.of([…])` | Parts that each come once |
 | `Shape.new([once([…]), repeat([…], 2, 4)])` | Groups of parts. Leave out the 4 for "2 or more", or start from 0 for an optional group |
 
@@ -91,10 +91,18 @@ The search is exact. Its time grows with the number of readings times the longes
 That last kind can take several seconds on a series of 365 that goes against its comparisons, and far longer on a longer one. Give its parts limits on duration.
 
 ## What's proved, checked and tested
-**Proved:** `search` returns its matches in order of score.
+The proofs are about calls that return. They don't rule out a panic, or show that a search ends.
 
-**Checked on every call:** a match's segments are consecutive, follow the shape's order and counts, obey every duration limit and bridge no gap that's too long. It's proved that no match is returned without passing that check (rules.stet), and one that failed it would be a panic. The check itself, and `Shape.new`'s reading of your groups, are only tested.
+**Proved:**
+- **A shape is what you wrote.** Each of `.named`, `.at_least`, `.at_most`, `.lasting` and the comparisons sets what it says and keeps the rest, and a shape has just your parts, counts and comparisons. The arguments' defaults, and which shapes are refused, are only tested.
+- **A series is what you gave.** It keeps its name, times and values, and every valid one is accepted.
+- **`search` returns just what `best_match` finds** in each series with the same options, so it drops, changes and repeats nothing, and fails only where `best_match` would. Better scores come first, and ties stay in the order given. Whether `best_match` finds what it should is only tested.
+- **Two steps inside the search lose nothing.** A part's candidates are all the segments that obey its limits and bridge no long gap. And where partial divisions compete, one is dropped for another only if that one leads by as much as the comparisons could cost it. That bound, the rest of the pruning and the choice among candidates are only tested.
+
+**Checked on every call:** a match's segments are consecutive, cover the series unless it may be `:anywhere`, follow the shape's order and counts, obey every duration limit and bridge no gap that's too long. It's proved that no match is returned without passing that check (rules.stet), and that passing it means all of those things. A match that failed it would be a panic, and it's only tested that none does.
 
 **Only tested:**
-- The match is the best of all divisions, its scores follow the formulas above, and a series is left out only if it can't fit. These are compared with a search that tries every division, on random shapes and series of up to 18 readings.
-- Adding a constant to a series changes its score by no more than rounding, and not at all if the additions are exact.
+- **The match is the best of all divisions, and a series is left out only if it can't fit.** These are compared with two plain searches (tests/model.tests). One tries every division, on up to 18 readings. The other goes to 365 readings on chosen shapes, and on random ones to 120, or 14 with comparisons. Beyond that there are only a few drawn examples, of up to 1,000,000 readings (test/long_series.stet).
+- **The scores follow the formulas above, and each line is the least-squares one,** in the series' own units. They're compared with the model in the same cases, except the drawn ones.
+- **Adding a constant** to a series changes its score by no more than rounding, and not at all if the additions are exact. That's tried on random series of up to 24 readings, and the first part on two that last a year.
+- **Extreme values, scales and factors** don't change whether a series fits, and a search fails only for a bad option or a `value_scale` that's too small.
