@@ -1,7 +1,7 @@
 // Makes random shapes and series, and checks a match against the model.
 
 import random { Rng }
-import trends { Group, Options, Part, Series, Shape, best_match, fall, flat, rise, wildcard }
+import trends { Group, Match, Options, Part, Series, Shape, best_match, fall, flat, rise, wildcard }
 import ./model { Cut, Picture }
 
 pub data Case { groups: List<Group>, series: Series, options: Options }
@@ -94,6 +94,20 @@ pub fn random_series(edit rng: Rng, most_readings: Int) -> Series {
 pub fn expect_best(example: Case, expected: F64?) {
   Case { groups, series, options } = example
   found = best_match(Shape.new(groups), series, options)
+  expect_scores(found, example, expected)
+
+  best = found else return
+  for segment in best.segments {
+    line = model.line_through(series, segment.first, segment.last)
+    expect segment.slope.is_near(line.slope, 1e-9)
+    expect segment.start_value.is_near(line.start_value, 1e-9)
+    expect segment.end_value.is_near(line.end_value, 1e-9)
+  }
+}
+
+// The same, apart from the lines.
+pub fn expect_scores(found: Match?, example: Case, expected: F64?) {
+  Case { groups, series, options } = example
   expect (found is none) == (expected is none)
 
   best = found else return
@@ -106,10 +120,5 @@ pub fn expect_best(example: Case, expected: F64?) {
   for at, segment in best.segments {
     expect segment.score.is_near(picture.score_of_last(cuts[..at + 1]), 1e-9)
     expect segment.name == parts[segment.part].name
-
-    line = model.line_through(series, segment.first, segment.last)
-    expect segment.slope.is_near(line.slope, 1e-9)
-    expect segment.start_value.is_near(line.start_value, 1e-9)
-    expect segment.end_value.is_near(line.end_value, 1e-9)
   }
 }

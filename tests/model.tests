@@ -147,12 +147,14 @@ pub fn Picture.new(series: Series, options: Options) -> Picture {
   width = options.time_scale else (series.times[size - 1] - series.times[0])
   height = options.value_scale else (if range == 0.0 { 1.0 } else { range })
   xs = series.times.map(time => F64(time - series.times[0]) / F64(width))
-  ys = series.values.map(value => (value - low) / height)
-  noise = min(noise_of(xs, ys), 0.2 * range / height)
+  noise = min(noise_of(xs, series.values), 0.2 * range) / height
   Picture {
-    fits: List.filled_by(size, first => List.filled_by(size, last => {
-      if first < last { some(fit(xs[first..last + 1], ys[first..last + 1], noise)) } else { none }
-    })),
+    fits: List.filled_by(size, first => {
+      ys = series.values.map(value => (value - series.values[first]) / height)
+      List.filled_by(size, last => {
+        if first < last { some(fit(xs[first..last + 1], ys[first..last + 1], noise)) } else { none }
+      })
+    }),
   }
 }
 
@@ -161,7 +163,7 @@ fn noise_of(xs: [F64], ys: [F64]) -> F64 {
 
   offsets = List.filled_by(xs.size - 2, at => {
     share = (xs[at + 1] - xs[at]) / (xs[at + 2] - xs[at])
-    between = ys[at] + share * (ys[at + 2] - ys[at])
+    between = (1.0 - share) * ys[at] + share * ys[at + 2]
     (ys[at + 1] - between).abs() / (1.0 + share.powi(2) + (1.0 - share).powi(2)).sqrt()
   })
 
