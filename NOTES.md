@@ -27,4 +27,3 @@
 - A series with fewer than two readings is left out.
 - Any variation fills the chart unless `value_scale` is set, even one that's only rounding error. If a constant is so large that adding it rounds the variation away, it makes a different series, with a different score.
 - A series whose range is over 1e100 times `value_scale` fails the search, since its sums would overflow.
-- Scores are worked out from heights above the series' lowest reading. So one that's some 1e16 times `value_scale` below the others makes them all score as level, though their lines are still right.

@@ -1,7 +1,8 @@
 // A series as it would look on a chart that's 1 wide and 1 high, and the lines that fit it there.
 //
-// Scores are worked out from the chart alone. It measures each value from the series' lowest, which
-// is why adding a constant to a series doesn't change them.
+// Scores are worked out from the chart alone. It only uses differences between values, which is why
+// adding a constant to a series doesn't change them. Each difference is between two readings of one
+// segment, since one from a far-off reading would round away the rest.
 
 import ./options { Options, SearchError }
 import ./series { Series, are_increasing }
@@ -24,7 +25,6 @@ pub type Chart {
   pub readonly times: [Int],
   pub readonly reach: List<Size>,  // For each reading, the last one before a gap that's too long.
   values: [F64],
-  heights: List<F64>,
   time_unit: F64,   // The chart's width, in the series' time.
   value_unit: F64,  // The chart's height, in the series' values.
   noise: F64,       // The standard deviation of a height.
@@ -47,26 +47,30 @@ pub fn Chart.new(series: Series, options: Options = Options {}) -> Chart fails S
       and every at, last in result.reach { stops_at_gap(series.times, at, last, options.max_gap) }
   }
 
-  lowest = series.values.min() else panic("the series has readings")
-  highest = series.values.max() else panic("the series has readings")
-
-  // A constant series is level at any scale. A range that overflows gets a chart up to 2 high.
-  range = min(highest - lowest, F64.max_value())
-  value_unit = options.value_scale else (if range > 0.0 { range } else { 1.0 })
+  (lowest, highest) = bounds_of(series.values)
+  value_unit = options.value_scale else unit_for(lowest, highest)
   top = height_of(highest, lowest, value_unit)
   if not (top <= greatest_height) { fail :scale_too_small(series.name) }
 
   span = series.times[series.size() - 1] - series.times[0]
-  heights = series.values.map(value => height_of(value, lowest, value_unit))
   Chart {
     times: series.times,
     reach: reach_of(series.times, options.max_gap),
     time_unit: F64(options.time_scale else span),
     value_unit,
     values: series.values,
-    noise: min(noise_of(series.times, heights), most_noise * top),
-    heights,
+    noise: min(noise_of(series.times, series.values, value_unit), most_noise * top),
   }
+}
+
+fn bounds_of(values: [F64]) -> (F64, F64) {
+  (values.min() else panic("there are readings"), values.max() else panic("there are readings"))
+}
+
+// The height of a chart that these values fill. Equal values are level at any scale, and a range
+// that overflows is up to 2 high.
+fn unit_for(lowest: F64, highest: F64) -> F64 {
+  if lowest < highest { min(highest - lowest, F64.max_value()) } else { 1.0 }
 }
 
 // Whether no gap from `first` to `last` is too long, and the next one is, if there's a next one.
@@ -98,12 +102,13 @@ fn height_of(value: F64, base: F64, unit: F64) -> F64 {
 }
 
 // Estimates the noise from how far a typical reading lies off the line between its neighbors.
-fn noise_of(times: [Int], heights: [F64]) -> F64 {
+fn noise_of(times: [Int], values: [F64], unit: F64) -> F64 {
   var deviations = List<F64>()
   for at in 1..times.size - 1 {
     after = F64(times[at] - times[at - 1]) / F64(times[at + 1] - times[at - 1])
     before = 1.0 - after
-    off = heights[at] - before * heights[at - 1] - after * heights[at + 1]
+    off = before * height_of(values[at - 1], values[at], unit)
+      + after * height_of(values[at + 1], values[at], unit)
     deviations.push(off.abs() / (1.0 + before * before + after * after).sqrt())
   }
 
@@ -152,7 +157,7 @@ pub fn Chart.fit_from(self, first: Size, last: Size, edit lines: List<Line>) {
   var sums = Sums {}
   for at in first + 1..last + 1 {
     x = F64(@times[at] - @times[first]) * per_time
-    sums.add(x, @heights[at] - @heights[first])
+    sums.add(x, height_of(@values[at], @values[first], @value_unit))
     lines.push(sums.line(x, @noise))
   }
 }
@@ -161,19 +166,21 @@ pub fn Chart.fit_from(self, first: Size, last: Size, edit lines: List<Line>) {
 pub fn Chart.fitted(self, first: Size, last: Size) -> Fitted {
   require first < last
 
-  // The heights won't do here, since one very low reading rounds away the differences between them.
+  // The segment gets a chart of its own, since its heights could underflow on a much taller one.
+  (lowest, highest) = bounds_of(@values[first..last + 1])
+  unit = unit_for(lowest, highest)
   base = @values[first]
   var sums = Sums {}
   for at in first + 1..last + 1 {
-    sums.add(F64(@times[at] - @times[first]), height_of(@values[at], base, @value_unit))
+    sums.add(F64(@times[at] - @times[first]), height_of(@values[at], base, unit))
   }
 
   duration = F64(@times[last] - @times[first])
   slope = sums.line(duration, @noise).slope
   start = (sums.y - slope * sums.x) / sums.count
   Fitted {
-    slope: slope * @value_unit,
-    start_value: start.mul_add(@value_unit, base),
-    end_value: (start + slope * duration).mul_add(@value_unit, base),
+    slope: slope * unit,
+    start_value: start.mul_add(unit, base),
+    end_value: (start + slope * duration).mul_add(unit, base),
   }
 }
