@@ -88,3 +88,9 @@ test "each of a part's comparisons counts, whatever is written after it" {
 
   expect credit_of(down, 1.0).is_near(expected, 1e-9)
 }
+
+test "two level stretches are as steep as each other" {
+  step = through([(0, 0.0), (20, 0.0), (30, 1.0), (50, 1.0)])
+  found = match_of(Shape.of([flat().named("before"), rise(), flat().as_steep_as("before")]), step)
+  expect found.breakpoints() == [0, 20, 30, 50] and found.score > 0.999
+}
