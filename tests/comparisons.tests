@@ -1,4 +1,5 @@
-import trends { Part, Series, Shape, fall, flat, once, repeat, rise, search }
+import random
+import trends { Options, Part, Series, Shape, fall, flat, once, repeat, rise, search }
 import ./helpers { match_of, through }
 
 // A peak that takes `up` to rise and `down` to fall.
@@ -93,4 +94,22 @@ test "two level stretches are as steep as each other" {
   step = through([(0, 0.0), (20, 0.0), (30, 1.0), (50, 1.0)])
   found = match_of(Shape.of([flat().named("before"), rise(), flat().as_steep_as("before")]), step)
   expect found.breakpoints() == [0, 20, 30, 50] and found.score > 0.999
+}
+
+// This goes by the words in README.md, and not by the formula that the model shares.
+test "a comparison that allows equal slopes costs nothing when it's met, at any slope" (seed: Int) {
+  var rng = random.new(seed)
+  factor = each(1.0, 1.0 + 4.0 * rng.float())
+  later = each(
+    flat().as_steep_as("a", factor),
+    flat().steeper_than("a", 1.0 / factor),
+    flat().gentler_than("a", 1.0 / factor),
+  )
+
+  slope = each(0.0, 10.0.powi(rng.between(-9, -1)) * rng.float())
+  ratio = factor.pow(2.0 * rng.float() - 1.0)
+  series = Series.evenly_spaced("a", [-slope, 0.0, slope * ratio])
+  options = Options { time_scale: 1, value_scale: 1.0 }
+  compared = match_of(Shape.of([flat().named("a"), later]), series, options)
+  expect compared.score.is_near(match_of(Shape.of([flat(), flat()]), series, options).score, 1e-9)
 }
