@@ -20,7 +20,7 @@
 - A shape has to require at least one rise, fall or flat, since a match of only wildcards would have no score.
 - A wildcard can't be empty. To make one optional, write `repeat([wildcard()], 0, 1)`.
 - A comparison is written on the later of its two parts, and neither may be a wildcard.
-- Two level segments miss every comparison with each other, even `as_steep_as`.
+- Two level segments are as steep as each other, and neither is steeper or gentler by any factor above 1.
 - Where a comparison is missed, the best division may move its breakpoints off the corners to come closer to meeting it.
 - A repeat takes the number of rounds with the best mean score, and not the most. With `:anywhere`, that's often its minimum.
 - Series that tie stay in the order given. Where a series' divisions tie, rounding may decide which is returned.

@@ -74,7 +74,7 @@ A segment's least-squares line has a width `w`, a steepness `s` and a variance `
 | Flat | `size(w) · clarity(0.5·w / (w + 0.15)) · max(0, 1 − s²)` |
 | Each comparison | The part's score times `min(1, steeper / max(factor · gentler, 0.01))⁴` |
 
-Here `size(x)` is about `min(1, x/0.1)`, and `clarity(h)` is about `h² / (h² + 12·v)`. tests/model.tests has the exact forms.
+Here `size(x)` is about `min(1, x/0.1)`, and `clarity(h)` is about `h² / (h² + 12·v)`. With a factor of 1 or less, `steeper` counts as at least 0.01, and `as_steep_as` is a comparison each way with the inverse of its factor. tests/model.tests has the exact forms.
 
 ## Speed
 The search is exact. Its time grows with the number of readings times the longest that a rise, fall or flat may be, so it's quadratic unless you give them limits. Time and memory also grow with the number of parts, where a repeat counts once for each round up to its maximum, or up to its minimum if it has no maximum. These are from bench/main.stet, on one core:

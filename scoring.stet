@@ -92,7 +92,10 @@ inline fn pace_score(steepness: F64, pace: Pace) -> F64 {
 // What a part's score is multiplied by for one comparison. It's 1 if the comparison is met.
 pub inline fn credit(link: Link, own: F64, other: F64) -> F64 {
   (steep, gentle) = if link.relation is :steeper { (own, other) } else { (other, own) }
-  fourth_power(lesser(steep / greater(link.times * gentle, least_steepness), 1.0))
+
+  // A factor of 1 or less allows equal slopes, so there a level line is steep enough for another.
+  counted = if link.times <= 1.0 { greater(steep, least_steepness) } else { steep }
+  fourth_power(lesser(counted / greater(link.times * gentle, least_steepness), 1.0))
 }
 
 // The most credit that can be lost by being compared with the steepness `other` and not `instead`.

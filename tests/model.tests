@@ -211,9 +211,14 @@ pub fn Picture.score_of_last(self, cuts: [Cut]) -> F64 {
 fn credit(wish: Comparison, line: Fit, earlier: Fit) -> F64 {
   (own, other) = (line.slope.abs(), earlier.slope.abs())
   match wish.relation {
-    :steeper => min(1.0, own / max(wish.times * other, 0.01)).powi(4)
-    :gentler => min(1.0, other / max(wish.times * own, 0.01)).powi(4)
+    :steeper => credit_for(own, other, wish.times)
+    :gentler => credit_for(other, own, wish.times)
   }
+}
+
+fn credit_for(steeper: F64, gentler: F64, factor: F64) -> F64 {
+  min(1.0, max(steeper, if factor > 1.0 { 0.0 } else { 0.01 }) / max(factor * gentler, 0.01))
+    .powi(4)
 }
 
 fn score_alone(trend: Trend, line: Fit) -> F64 {
