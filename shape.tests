@@ -48,3 +48,7 @@ test "a comparison needs two lines and a factor" {
   times = each(0.0, -2.0, F64.nan(), F64.infinity())
   expect Shape.of([rise().named("a"), fall().steeper_than("a", times)]) fails :bad_factor(1)
 }
+
+test "`as_steep_as` refuses a factor below 1" {
+  expect Shape.of([rise().named("a"), fall().as_steep_as("a", 0.1)]) fails :bad_factor(1)
+}
