@@ -113,3 +113,19 @@ test "a comparison that allows equal slopes costs nothing when it's met, at any 
   compared = match_of(Shape.of([flat().named("a"), later]), series, options)
   expect compared.score.is_near(match_of(Shape.of([flat(), flat()]), series, options).score, 1e-9)
 }
+
+test "a comparison is accepted just if some pair of slopes meets it" (seed: Int) {
+  var rng = random.new(seed)
+  factor = each(1.0, 0.999, 10.0.pow(2.0 * rng.float() - 1.0))
+  (down, ratio, can_be_met) = each(
+    (fall().steeper_than("up", factor), factor, true),
+    (fall().gentler_than("up", factor), 1.0 / factor, true),
+    (fall().as_steep_as("up", factor), 1.0, factor >= 1.0),
+  )
+
+  if can_be_met {
+    expect credit_of(down, ratio).is_near(1.0, 1e-9)
+  } else {
+    expect Shape.of([rise().named("up"), down]) fails :bad_factor(1)
+  }
+}
