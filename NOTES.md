@@ -3,7 +3,6 @@
 ## Open questions
 - **Does a shape describe the whole series, or a stretch of it?** The spec says "the division of each series", so by default it's the whole. A series with a gap that's too long is then left out, since some segment would have to bridge it. `extent: :anywhere` looks for the shape in any stretch instead.
 - **Is a comparison of steepness a limit or a preference?** Here it's a preference, which lowers a part's score. The spec doesn't list it among the things that a match has to obey. And if it were a limit, rounding could tip a near tie, so that adding a constant would drop a series from the results.
-- **Should `as_steep_as` refuse a factor below 1?** Here it's accepted, and can never be met, so someone who writes 0.1 for "within 10%" gets a score near 0 and no error. The same goes for any two comparisons that contradict each other.
 
 ## Rules that must always hold
 1. A match's segments are consecutive, and come in the order that I described, each repeated as often as I allowed.
@@ -20,6 +19,7 @@
 - A shape has to require at least one rise, fall or flat, since a match of only wildcards would have no score.
 - A wildcard can't be empty. To make one optional, write `repeat([wildcard()], 0, 1)`.
 - A comparison is written on the later of its two parts, and neither may be a wildcard.
+- Comparisons that contradict each other are accepted, and the part's score pays for whichever it misses.
 - Two level segments are as steep as each other, and neither is steeper or gentler by any factor above 1.
 - Where a comparison is missed, the best division may move its breakpoints off the corners to come closer to meeting it.
 - A repeat takes the number of rounds with the best mean score, and not the most. With `:anywhere`, that's often its minimum.

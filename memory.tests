@@ -1,4 +1,5 @@
 import random
+import ./shape { Relation }
 import ./trends { fall, once, repeat, rise }
 
 test "a link never reads a memory more often than `most_uses` says" {
@@ -36,11 +37,10 @@ test "a repeat reads an earlier part's memory once in every round" {
 // Parts 0 and 1 are remembered. Part 2 compares with both, and part 3 with the second.
 test "the rest of a division can't lose more than a memory's handicap" (seed: Int) {
   var rng = random.new(seed)
-  links = [(2, 0), (2, 1), (3, 1)].map(((part, other)) => Link {
-    part,
-    other,
-    relation: if rng.chance(0.5) { :steeper } else { :gentler },
-    times: 0.5 + 2.0 * rng.float(),
+  links = [(2, 0), (2, 1), (3, 1)].map(((part, other)) => {
+    relation = Relation.all[rng.below(Relation.all.size)]
+    least = if relation is :as_steep { 1.0 } else { 0.5 }
+    Link { part, other, relation, times: least + 2.0 * rng.float() }
   })
 
   memories = List.filled_by(2, _ => {

@@ -91,16 +91,28 @@ inline fn pace_score(steepness: F64, pace: Pace) -> F64 {
 
 // What a part's score is multiplied by for one comparison. It's 1 if the comparison is met.
 pub inline fn credit(link: Link, own: F64, other: F64) -> F64 {
-  (steep, gentle) = if link.relation is :steeper { (own, other) } else { (other, own) }
+  match link.relation {
+    :steeper => steeper_credit(own, other, link.times)
+    :gentler => steeper_credit(other, own, link.times)
+    :as_steep => steeper_credit(lesser(own, other), greater(own, other), 1.0 / link.times)
+  }
+}
 
+// The credit for `steep` being at least `times` times `gentle`.
+inline fn steeper_credit(steep: F64, gentle: F64, times: F64) -> F64 {
   // A factor of 1 or less allows equal slopes, so there a level line is steep enough for another.
-  counted = if link.times <= 1.0 { greater(steep, least_steepness) } else { steep }
-  fourth_power(lesser(counted / greater(link.times * gentle, least_steepness), 1.0))
+  counted = if times <= 1.0 { greater(steep, least_steepness) } else { steep }
+  fourth_power(lesser(counted / greater(times * gentle, least_steepness), 1.0))
 }
 
 // The most credit that can be lost by being compared with the steepness `other` and not `instead`.
 pub inline fn most_credit_lost(link: Link, other: F64, instead: F64) -> F64 {
-  (low, high) = if link.relation is :steeper { (instead, other) } else { (other, instead) }
+  (low, high) = match link.relation {
+    :steeper => (instead, other)
+    :gentler => (other, instead)
+    :as_steep => (lesser(other, instead), greater(other, instead))
+  }
+
   if low < high { 1.0 - fourth_power(low / high) } else { 0.0 }
 }
 

@@ -1,3 +1,5 @@
+import ./shape { Relation }
+
 fn straight(change: F64, duration: F64) -> Line {
   Line { duration, slope: change / duration, scatter: 0.0 }
 }
@@ -60,7 +62,14 @@ test "a line needs a steepness of 0.01 to be steeper than a level one" {
 }
 
 test "no more credit is lost than the search allows for" (own: u8, other: u8, instead: u8) {
-  link = Link { part: 1, other: 0, relation: each(:steeper, :gentler), times: each(0.8, 3.0) }
+  relation = each(Relation.all)
+  link = Link {
+    part: 1,
+    other: 0,
+    relation,
+    times: each(if relation is :as_steep { 1.0 } else { 0.8 }, 3.0),
+  }
+
   unit = each(0.001, 0.1)
   (a, b, c) = (F64(own) * unit, F64(other) * unit, F64(instead) * unit)
   expect credit(link, a, c) - credit(link, a, b) <= most_credit_lost(link, b, c) + 1e-12

@@ -3,11 +3,11 @@
 pub type Pace = any_pace | slow | sharp
 pub type Trend = rise(Pace) | fall(Pace) | flat | wildcard
 
-pub type Relation = steeper | gentler
+pub type Relation = steeper | gentler | as_steep
 
 // Asks for a segment to be at least `times` times steeper or gentler than the latest earlier
-// segment of the part named `than`. Steepness ignores direction, so a fall can be compared with a
-// rise.
+// segment of the part named `than`, or as steep to within that factor. Steepness ignores direction,
+// so a fall can be compared with a rise.
 pub data Comparison { relation: Relation, than: Text, times: F64 }
 
 // Slopes that differ by this factor are noticeably different.
@@ -82,12 +82,12 @@ pub fn Part.gentler_than(self, name: Str, times: F64 = noticeably) -> Part {
 
 // Asks for the two to differ in steepness by no more than the factor `within`, which is 1 or more.
 pub fn Part.as_steep_as(self, name: Str, within: F64 = noticeably) -> Part {
-  claim also_asks(result, self, [
-    Comparison { relation: :steeper, than: name, times: 1.0 / within },
-    Comparison { relation: :gentler, than: name, times: 1.0 / within },
-  ])
+  claim also_asks(result, self, [Comparison { relation: :as_steep, than: name, times: within }])
 
-  @steeper_than(name, 1.0 / within).gentler_than(name, 1.0 / within)
+  Part {
+    ..self,
+    comparisons: @comparisons + [Comparison { relation: :as_steep, than: name, times: within }],
+  }
 }
 
 // Whether `part` is `original` with these comparisons after its own.
@@ -143,7 +143,8 @@ ShapeError is Shown {
       :unknown_name(name) => "no part is named {name}"
       :compares_wildcard(part) => "part {part} has a comparison with a wildcard on one side"
       :compares_with_later(part) => "part {part} is compared with a part that never comes before it"
-      :bad_factor(part) => "part {part} has a comparison whose factor isn't finite and above 0"
+      :bad_factor(part) =>
+        "part {part} needs each factor to be finite and above 0, and at least 1 for as_steep_as"
     }
   }
 }
@@ -251,7 +252,8 @@ fn links_of(parts: [Part], blocks: [Block]) -> List<Link> fails ShapeError {
       Comparison { relation, than, times } = comparison
       other = parts.find_where(it => it.name == than) else fail :unknown_name(than)
       if not (part.is_scored() and parts[other].is_scored()) { fail :compares_wildcard(at) }
-      if not (times.is_finite() and times > 0.0) { fail :bad_factor(at) }
+      can_be_met = if relation is :as_steep { times >= 1.0 } else { times > 0.0 }
+      if not (times.is_finite() and can_be_met) { fail :bad_factor(at) }
 
       comes_round_again = other <= blocks[at].last and blocks[at].max_rounds > 1
       if not (other < at or comes_round_again) { fail :compares_with_later(at) }

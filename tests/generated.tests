@@ -104,7 +104,10 @@ test "whether a series fits doesn't depend on its values, the scales or the fact
   var extreme = copy groups
   for edit group in extreme {
     for edit part in group.parts {
-      for edit wish in part.comparisons { wish.times = sizes[rng.below(sizes.size)] }
+      for edit wish in part.comparisons {
+        size = sizes[rng.below(sizes.size)]
+        wish.times = if wish.relation is :as_steep { max(size, 1.0) } else { size }
+      }
     }
   }
 

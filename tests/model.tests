@@ -213,6 +213,7 @@ fn credit(wish: Comparison, line: Fit, earlier: Fit) -> F64 {
   match wish.relation {
     :steeper => credit_for(own, other, wish.times)
     :gentler => credit_for(other, own, wish.times)
+    :as_steep => credit_for(own, other, 1.0 / wish.times) * credit_for(other, own, 1.0 / wish.times)
   }
 }
 
