@@ -1,7 +1,7 @@
 // Once its rises, falls and flats have limits, a search takes time in proportion to the number of
 // readings. These series are long enough that one which took quadratic time would run out of steps.
 
-import trends { Series, Shape, flat, once, repeat, rise, wildcard }
+import trends { Group, Options, Series, Shape, fall, flat, once, repeat, rise, wildcard }
 import ./helpers { match_of }
 
 fn sawtooth(size: Size) -> Series {
@@ -11,4 +11,18 @@ fn sawtooth(size: Size) -> Series {
 test "a long series can be divided into many rises with wildcards between them" {
   shape = Shape.new([repeat([rise().at_most(3), wildcard()], 1), once([flat().at_most(3)])])
   expect match_of(shape, sawtooth(100_000)).segments.size > 50_000
+}
+
+test "a wildcard is quick wherever it stands, and whatever its limits" {
+  size = 200_000
+  rest = each(wildcard(), wildcard().at_most(size / 2), wildcard().lasting(size / 8, size / 2))
+  (up, down, level) = (rise().at_most(3), fall().at_most(3), flat().at_most(3))
+  groups: List<Group> = each(
+    [once([up, rest, down])],
+    [repeat([up, rest], 1), once([level])],
+    [once([level]), repeat([up, down], 1), once([rest])],
+  )
+
+  found = match_of(Shape.new(groups), sawtooth(size), Options { extent: :anywhere })
+  expect found.score > 0.7
 }
