@@ -65,7 +65,13 @@ fn follow(outlook: Outlook, plan: Plan, chart: Chart) -> List<Piece>? {
     var best = if can_end { 0.0 } else { impossible }, chosen: (Size, Piece)? = none
     for step in choices {
       part = plan.steps[step].part
-      Ends { low, high } = candidates.ends[part]
+      Ends { low, high } = if parts[part].is_scored() {
+        candidates.ends[part]
+      } else {
+        last = outlook.best_ends[step][first] else continue
+        Ends { low: last, high: last + 1 }
+      }
+
       for last in low..high {
         piece = candidates.piece(part, last, memory, links)
         total = outlook.gain(parts[part], piece.score) + outlook.after[step][last]

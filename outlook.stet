@@ -8,6 +8,7 @@ import ./candidates { Candidates, Ends }
 import ./chart { Chart }
 import ./plan { Plan }
 import ./shape { Part }
+import ./window { Window }
 
 // The total of a division that can't be completed.
 pub const impossible = -F64.infinity()
@@ -17,6 +18,9 @@ pub data Outlook {
   opening: List<F64>,  // The best total of a division that starts at each reading.
   // `after[step][at]` is the best total to come once the step ends at `at`.
   after: List<List<F64>>,
+  // `best_ends[step][at]` is where a wildcard that starts at `at` does best to end, if it can end.
+  // It's empty for any other step.
+  best_ends: List<List<Size?>>,
 }
 
 pub fn Outlook.new(plan: Plan, chart: Chart, target: F64) -> Outlook {
@@ -25,26 +29,23 @@ pub fn Outlook.new(plan: Plan, chart: Chart, target: F64) -> Outlook {
     List.filled_by(plan.size, at => if plan.can_end(step, at) { 0.0 } else { impossible })
   })
 
+  var best_ends = plan.steps.map(step => {
+    List<Size?>.filled(if plan.shape.parts[step.part].is_scored() { 0 } else { plan.size }, none)
+  })
+
   var candidates = Candidates.new(plan.shape.parts)
+  var windows = List.filled(plan.steps.size, Window.new(plan.size))
   var from_here = List.filled(plan.steps.size, impossible)
   for first in reverse 0..plan.size - 1 {
-    last_ends = copy candidates.ends
     candidates.load(chart, plan.shape.parts, first)
     for at, step in plan.steps {
       Ends { low, high } = candidates.ends[step.part]
-      from_here[at] = if low >= high {
-        impossible
-      } else if plan.shape.parts[step.part].is_scored() {
-        best_sum(candidates.scores_of(step.part), after[at][low..high]) - target
+      if plan.shape.parts[step.part].is_scored() {
+        from_here[at] = best_sum(candidates.scores_of(step.part), after[at][low..high]) - target
       } else {
-        // A wildcard's ends often include all that it had from the next reading, whose best is
-        // known. Otherwise one with no limit would take quadratic time.
-        known = last_ends[step.part]
-        if known.high == high {
-          max(from_here[at], best_of(after[at][low..known.low]))
-        } else {
-          best_of(after[at][low..high])
-        }
+        // A wildcard may have any number of ends, but most are those it had from the next reading.
+        best_ends[at][first] = windows[at].slide_to(after[at], low, high)
+        from_here[at] = best_ends[at][first].map(last => after[at][last]) else impossible
       }
     }
 
@@ -57,15 +58,13 @@ pub fn Outlook.new(plan: Plan, chart: Chart, target: F64) -> Outlook {
     }
   }
 
-  Outlook { target, opening, after }
+  Outlook { target, opening, after, best_ends }
 }
 
 // What a segment with this score adds to a division's total.
 pub fn Outlook.gain(self, part: Part, score: F64) -> F64 {
   if part.is_scored() { score - @target } else { 0.0 }
 }
-
-fn best_of(totals: [F64]) -> F64 { totals.max() else impossible }
 
 // The greatest of `scores[k] + rest[k]`.
 simd fn best_sum(scores: [F64], rest: [F64]) -> F64 {
