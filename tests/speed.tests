@@ -2,7 +2,7 @@
 // readings. These series are long enough that one which took quadratic time would run out of steps.
 
 import trends { Group, Options, Series, Shape, fall, flat, once, repeat, rise, wildcard }
-import ./helpers { match_of }
+import ./helpers { match_of, with_noise }
 
 fn sawtooth(size: Size) -> Series {
   Series.evenly_spaced("a", List.filled_by(size, at => F64(at % 4)))
@@ -25,4 +25,16 @@ test "a wildcard is quick wherever it stands, and whatever its limits" {
 
   found = match_of(Shape.new(groups), sawtooth(size), Options { extent: :anywhere })
   expect found.score > 0.7
+}
+
+// No fall here is much steeper than a rise, so a great many divisions come close to the best.
+fn even_peaks(size: Size) -> Series {
+  clean = Series.evenly_spaced("a", List.filled_by(size, at => F64(min(at % 8, 8 - at % 8))))
+  with_noise(clean, 0.05, 1)
+}
+
+test "a comparison can reach across a wildcard in a long series" {
+  up = rise().named("up").at_most(6)
+  shape = Shape.of([up, wildcard(), fall().steeper_than("up", 3.0).at_most(6)])
+  expect match_of(shape, even_peaks(30_000), Options { extent: :anywhere }).score > 0.5
 }
