@@ -1,7 +1,7 @@
 // Once its rises, falls and flats have limits, a search takes time in proportion to the number of
 // readings. These series are long enough that one which took quadratic time would run out of steps.
 
-import trends { Group, Options, Series, Shape, fall, flat, once, repeat, rise, wildcard }
+import trends { Group, Options, Part, Series, Shape, fall, flat, once, repeat, rise, wildcard }
 import ./helpers { match_of, with_noise }
 
 fn sawtooth(size: Size) -> Series {
@@ -37,4 +37,14 @@ test "a comparison can reach across a wildcard in a long series" {
   up = rise().named("up").at_most(6)
   shape = Shape.of([up, wildcard(), fall().steeper_than("up", 3.0).at_most(6)])
   expect match_of(shape, even_peaks(30_000), Options { extent: :anywhere }).score > 0.5
+}
+
+test "a wildcard is also quick in a shape with a comparison" {
+  size = 30_000
+  rest = each(wildcard(), wildcard().at_most(size / 2), wildcard().lasting(size / 8, size / 2))
+  up = rise().named("up").at_most(6)
+  down = fall().gentler_than("up", 3.0).at_most(6)
+  parts: List<Part> =
+    each([rest, up, down], [up, rest, down], [up, down, rest], [up, rest, rest, down])
+  expect match_of(Shape.of(parts), even_peaks(size), Options { extent: :anywhere }).score > 0.5
 }
