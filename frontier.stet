@@ -20,11 +20,18 @@ data Address { step: Size, at: Size, index: Size }
 // The last piece of a partial division, and the way back to the rest.
 data Trail { total: F64, memory: Memory, piece: Piece, previous: Address? }
 
+// A trail whose last piece is a wildcard, which may stop at any of these ends.
+data Waiter { trail: Trail, ends: Ends }
+
 type Search {
   plan: read Plan,
   outlook: read Outlook,
   uses: List<List<F64>>,  // For each part and each link, how often the memory may still be read.
   frontiers: List<List<List<Trail>>>,  // Each is sorted by memory until it's extended.
+  // For each wildcard's step, the waiters that can't stop yet, in order, and those that can. They
+  // compete once here, which is far quicker than on the frontier at each of their ends.
+  queued: List<Deque<Waiter>>,
+  ready: List<List<Waiter>>,
   bar: F64,  // The total to beat.
   winner: Trail? = none,
   scratch: Memory,
@@ -41,6 +48,8 @@ pub fn beat(bar: F64, outlook: Outlook, plan: Plan, chart: Chart, is_exact: Bool
       shape.links.map(link => if is_exact { F64(memory.most_uses(shape, link, part)) } else { 0.0 })
     }),
     frontiers: List.filled(plan.steps.size, List.filled(plan.size, List<Trail>())),
+    queued: List.filled(plan.steps.size, Deque<Waiter>()),
+    ready: List.filled(plan.steps.size, List<Waiter>()),
     bar,
     scratch: Memory.new(shape.links),
   }
@@ -48,22 +57,33 @@ pub fn beat(bar: F64, outlook: Outlook, plan: Plan, chart: Chart, is_exact: Bool
   var candidates = Candidates.new(shape.parts)
   for first in 0..plan.size - 1 {
     can_open = outlook.opening[first] > search.bar
-    if not can_open and search.frontiers.all(row => row[first].is_empty()) { continue }
+    if can_open or search.frontiers.any(row => not row[first].is_empty()) {
+      candidates.load(chart, shape.parts, first)
+      if can_open { search.open(first, candidates) }
+      for step in 0..plan.steps.size { search.extend(step, first, candidates) }
+    }
 
-    candidates.load(chart, shape.parts, first)
-    if can_open { search.open(candidates) }
-    for step in 0..plan.steps.size { search.extend(step, first, candidates) }
+    for step in 0..plan.steps.size { search.stop_waiters(step, first + 1) }
   }
 
   search.pieces()
 }
 
-// Starts divisions with each of the candidates.
-fn Search.open(edit self, candidates: Candidates) {
-  blank = Memory.new(@plan.shape.links)
+// Starts divisions with each of the candidates, which start at the reading `at`.
+fn Search.open(edit self, at: Size, candidates: Candidates) {
+  links = @plan.shape.links
+  blank = Memory.new(links)
   for step in @plan.starts {
-    Ends { low, high } = candidates.ends[@plan.steps[step].part]
-    for last in low..high { @offer(candidates, step, last, 0.0, blank, none) }
+    part = @plan.steps[step].part
+    if not @plan.shape.parts[part].is_scored() {
+      @queue(step, at, candidates, 0.0, blank, none)
+      continue
+    }
+
+    Ends { low, high } = candidates.ends[part]
+    for last in low..high {
+      @offer(step, candidates.piece(part, last, blank, links), 0.0, blank, none)
+    }
   }
 }
 
@@ -71,20 +91,26 @@ fn Search.open(edit self, candidates: Candidates) {
 fn Search.extend(edit self, step: Size, at: Size, candidates: Candidates) {
   if @frontiers[step][at].is_empty() { return }
 
-  trails = thinned(
-    replace(edit @frontiers[step][at], []),
-    @plan.shape.links,
-    @uses[@plan.steps[step].part],
-  )
+  links = @plan.shape.links
+  trails = thinned(replace(edit @frontiers[step][at], []), links, @uses[@plan.steps[step].part])
   for next in @plan.steps[step].next {
     part = @plan.steps[next].part
+    if not @plan.shape.parts[part].is_scored() {
+      for index, trail in trails {
+        @queue(next, at, candidates, trail.total, trail.memory, Address { step, at, index })
+      }
+
+      continue
+    }
+
     Ends { low, high } = candidates.ends[part]
     for last in low..high {
       hope = @outlook.gain(@plan.shape.parts[part], candidates.score(part, last))
         + @outlook.after[next][last]
       for index, trail in trails {
         if trail.total + hope <= @bar { break }
-        @offer(candidates, next, last, trail.total, trail.memory, Address { step, at, index })
+        piece = candidates.piece(part, last, trail.memory, links)
+        @offer(next, piece, trail.total, trail.memory, Address { step, at, index })
       }
     }
   }
@@ -92,19 +118,86 @@ fn Search.extend(edit self, step: Size, at: Size, candidates: Candidates) {
   @frontiers[step][at] = trails
 }
 
-// Adds one candidate to a partial division, and keeps the result unless it can't win.
+// Starts a wildcard after a partial division, unless that can't win wherever the wildcard stops.
+fn Search.queue(
+  edit self,
+  step: Size,
+  at: Size,
+  candidates: Candidates,
+  total: F64,
+  earlier: Memory,
+  previous: Address?,
+) {
+  last = @outlook.best_ends[step][at] else return
+  if total + @outlook.after[step][last] <= @bar { return }
+
+  part = @plan.steps[step].part
+  piece = candidates.piece(part, last, earlier, @plan.shape.links)
+  trail = Trail { total, memory: earlier, piece, previous }
+  @queued[step].push_back(Waiter { trail, ends: candidates.ends[part] })
+}
+
+// Offers each waiter that may stop at the reading `last`. It goes on waiting too.
+fn Search.stop_waiters(edit self, step: Size, last: Size) {
+  if @queued[step].is_empty() and @ready[step].is_empty() { return }
+
+  var ready = replace(edit @ready[step], [])
+  while @queued[step].first() is some(next) and next.ends.low <= last {
+    waiter = @queued[step].pop_front() else panic("there's a first")
+    join(edit ready, waiter, @plan.shape.links, @uses[@plan.steps[step].part])
+  }
+
+  ready.retain(waiter => last < waiter.ends.high)
+  for waiter in ready {
+    trail = waiter.trail
+    @offer(step, Piece { ..trail.piece, last }, trail.total, trail.memory, trail.previous)
+  }
+
+  @ready[step] = ready
+}
+
+// Adds a waiter to those that can stop.
+fn join(edit ready: List<Waiter>, take waiter: Waiter, links: [Link], uses: [F64]) {
+  // No waiter is turned away or pushed out, except by one that's too far ahead and can wait as
+  // long.
+  claim if uses.size == links.size
+      and (old waiter).trail.memory.is_for(links)
+      and every rival in old ready { rival.trail.memory.is_for(links) } {
+    is_stood_for(old waiter, ready, links, uses)
+      and every rival in old ready { is_stood_for(rival, ready, links, uses) }
+  }
+
+  if ready.any(rival => rival.outlasts(waiter, links, uses)) { return }
+
+  ready.retain(rival => not waiter.outlasts(rival, links, uses))
+  ready.push(waiter)
+}
+
+// Whether this waiter outdoes the rival, and can wait as long.
+fn Waiter.outlasts(self, rival: Waiter, links: [Link], uses: [F64]) -> Bool {
+  @ends.high >= rival.ends.high and @trail.outdoes(rival.trail, links, uses)
+}
+
+spec fn is_stood_for(waiter: Waiter, ready: [Waiter], links: [Link], uses: [F64]) -> Bool {
+  any leader in ready {
+    identical(leader, waiter)
+      or (leader.ends.high >= waiter.ends.high
+        and leader.trail.total - leader.trail.memory.handicap(waiter.trail.memory, links, uses)
+          >= waiter.trail.total)
+  }
+}
+
+// Adds a piece to a partial division, and keeps the result unless it can't win.
 fn Search.offer(
   edit self,
-  candidates: Candidates,
   step: Size,
-  last: Size,
+  piece: Piece,
   so_far: F64,
   earlier: Memory,
   previous: Address?,
 ) {
   links = @plan.shape.links
-  part = @plan.steps[step].part
-  piece = candidates.piece(part, last, earlier, links)
+  Piece { part, last, .. } = piece
   total = so_far + @outlook.gain(@plan.shape.parts[part], piece.score)
   if total + @outlook.after[step][last] <= @bar { return }
 

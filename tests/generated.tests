@@ -49,6 +49,28 @@ test "that also holds of comparisons in a random shape, on up to 14 readings" (s
   expect_best(example, model.best_score_by_parts(example.groups, example.series, example.options))
 }
 
+test "that also holds of comparisons across wildcards with any limits, on up to 30 readings" (
+  seed: Int,
+) {
+  Case { series, options, .. } = random_case(seed, 30)
+  var rng = random.new(seed)
+  [a, b] = List.filled_by(2, _ => {
+    least = rng.below(2) * rng.below(6)
+    wildcard()
+      .lasting(least, if rng.chance(0.7) { least + 1 + rng.below(8) } else { Int.max_value() })
+  }) else panic("there are two")
+
+  up = rise().named("up").at_most(5)
+  down = each(fall().steeper_than("up", 3.0), fall().as_steep_as("up", 1.0)).at_most(5)
+  groups: List<Group> = each(
+    [once([a, up, b, down])],
+    [once([up, a, b, down]), repeat([a], 0, 1)],
+    [once([up]), repeat([a, down], 1, 2), once([b])],
+  )
+
+  expect_best(Case { groups, series, options }, model.best_score_by_parts(groups, series, options))
+}
+
 test "the model for long series agrees with the one that tries every division" (seed: Int) {
   Case { groups, series, options } = random_case(seed, 9)
   by_parts = model.best_score_by_parts(groups, series, options)
