@@ -46,7 +46,12 @@ test "a comparison needs two lines and a factor" {
   expect Shape.of([rise().named("a"), wildcard().gentler_than("a")]) fails :compares_wildcard(1)
 
   times = each(0.0, -2.0, F64.nan(), F64.infinity())
-  expect Shape.of([rise().named("a"), fall().steeper_than("a", times)]) fails :bad_factor(1)
+  down = each(
+    fall().steeper_than("a", times),
+    fall().gentler_than("a", times),
+    fall().as_steep_as("a", times),
+  )
+  expect Shape.of([rise().named("a"), down]) fails :bad_factor(1)
 }
 
 test "`as_steep_as` refuses a factor below 1" {
