@@ -1,6 +1,9 @@
 # Notes
 
 ## Open questions
+- **Should a repeat's rounds be able to outweigh a part that's missing?** Here a score is the mean over segments. So for "one or more rises, then a fall", a straight line is cut into nine rises and scores 0.90 with no fall at all, and ranks above a real but noisy peak at 0.85. The alternative is to average each part's rounds first, which would give the line 0.50, but needs a different search.
+- **Should variation that's only rounding error count?** Here any variation fills the chart unless `value_scale` is set. So three readings of 0.3 and three of 0.1 + 0.2 score 0 as a flat, but score 1 once adding 1 has made them equal, which is an exception to rule 6. A cutoff that depends on the values' size would only move the exception. The alternative is to require `value_scale`.
+- **Should a search be able to give up?** Here it's always exact, and has no limit on time or memory. Two overlapping comparisons between parts with no limits can take minutes on 365 readings, and a repeat of two parts with a maximum of 1,000 takes 1.5 GB on 50,000. The alternative is an option that limits the work, and fails beyond it.
 - **Does a shape describe the whole series, or a stretch of it?** The spec says "the division of each series", so by default it's the whole. A series with a gap that's too long is then left out, since some segment would have to bridge it. `extent: :anywhere` looks for the shape in any stretch instead.
 - **Is a comparison of steepness a limit or a preference?** Here it's a preference, which lowers a part's score. The spec doesn't list it among the things that a match has to obey. And if it were a limit, rounding could tip a near tie, so that adding a constant would drop a series from the results.
 
@@ -21,9 +24,9 @@
 - A comparison is written on the later of its two parts, and neither may be a wildcard.
 - Comparisons that contradict each other are accepted, and the part's score pays for whichever it misses.
 - Two level segments are as steep as each other, and neither is steeper or gentler by any factor above 1.
+- A comparison with no earlier segment costs nothing, so the best division may avoid one by leaving out an optional part, or by taking just one round.
 - Where a comparison is missed, the best division may move its breakpoints off the corners to come closer to meeting it.
 - A repeat takes the number of rounds with the best mean score, and not the most. With `:anywhere`, that's often its minimum.
 - Series that tie stay in the order given. Where a series' divisions tie, rounding may decide which is returned.
 - A series with fewer than two readings is left out.
-- Any variation fills the chart unless `value_scale` is set, even one that's only rounding error. If a constant is so large that adding it rounds the variation away, it makes a different series, with a different score.
 - A series whose range is over 1e100 times `value_scale` fails the search, since its sums would overflow.

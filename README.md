@@ -61,7 +61,7 @@ A shape that makes no sense, such as one with a minimum above its maximum, fails
 A `Match` has the series' `index` and `name`, a `score`, `breakpoints()` and `segments`. Each `Segment` has its `part`, `name` and `round`, its `first` and `last` readings, their times `start` and `end`, its line's `slope`, `start_value` and `end_value`, and a `score`. A segment has at least two readings, and shares its last with the next one.
 
 ## Scores
-Scores run from 0 to 1. A match's score is the mean over its segments, leaving out wildcards, which always show 1. A series that has room for the shape but looks nothing like it gets a low score, and isn't left out.
+Scores run from 0 to 1. A match's score is the mean over its segments, leaving out wildcards, which always show 1. A series that has room for the shape but looks nothing like it gets a low score, and isn't left out. Each round of a repeat counts in the mean, so many good rounds can hide a part that's missing. Look at the segments' scores too, or give the repeat a low maximum.
 
 Each series is judged as it would look on a chart that's 1 wide and 1 high, so the diagonal has a slope of 1. By default it fills the chart. **To look for a short event in a long series, set `time_scale`** to about the event's length. To keep small wiggles from counting as much as another series' big moves, set `value_scale`.
 
@@ -77,7 +77,7 @@ A segment's least-squares line has a width `w`, a steepness `s` and a variance `
 Here `size(x)` is about `min(1, x/0.1)`, and `clarity(h)` is about `h² / (h² + 12·v)`. With a factor of 1 or less, `steeper` counts as at least 0.01, and `as_steep_as` is a comparison each way with the inverse of its factor. tests/model.tests has the exact forms.
 
 ## Speed
-The search is exact. Its time grows with the number of readings times the longest that a rise, fall or flat may be, so it's quadratic unless you give them limits. Time and memory also grow with the number of parts, where a repeat counts once for each round up to its maximum, or up to its minimum if it has no maximum. These are from bench/main.stet, on one core:
+The search is exact. Its time grows with the number of readings times the longest that a rise, fall or flat may be, so it's quadratic unless you give them limits. Wildcards need no limits. Time and memory also grow with the number of parts, where a repeat counts once for each round up to its maximum, or up to its minimum if it has no maximum. These are from bench/main.stet, on one core:
 
 | Shape | Random walks | Time |
 |-|-|-|
@@ -88,7 +88,7 @@ The search is exact. Its time grows with the number of readings times the longes
 | One or two comparisons | Each of 365 | 1 to 6 ms |
 | A repeat that has two comparisons, or compares with a part outside it | Each of 365 | 0.1 to 0.3 s |
 
-That last kind can take several seconds on a series of 365 that goes against its comparisons, and far longer on a longer one. Give its parts limits on duration.
+Comparisons cost far more on a series that goes against them, and nothing limits a search's time. On 365 readings, one comparison can take half a second, and that last kind several seconds. Two that overlap, with wildcards between their parts, can take minutes. Give the rises, falls and flats limits on duration.
 
 ## What's proved, checked and tested
 The proofs are about calls that return. They don't rule out a panic, or show that a search ends.
@@ -97,12 +97,13 @@ The proofs are about calls that return. They don't rule out a panic, or show tha
 - **A shape is what you wrote.** Each of `.named`, `.at_least`, `.at_most`, `.lasting` and the comparisons sets what it says and keeps the rest, and a shape has just your parts, counts and comparisons. The arguments' defaults, and which shapes are refused, are only tested.
 - **A series is what you gave.** It keeps its name, times and values, and every valid one is accepted.
 - **`search` returns just what `best_match` finds** in each series with the same options, so it drops, changes and repeats nothing, and fails only where `best_match` would. Better scores come first, and ties stay in the order given. Whether `best_match` finds what it should is only tested.
-- **Two steps inside the search lose nothing.** A part's candidates are all the segments that obey its limits and bridge no long gap. And where partial divisions compete, one is dropped for another only if that one leads by as much as the comparisons could cost it. That bound, the rest of the pruning and the choice among candidates are only tested.
+- **Two steps inside the search lose nothing.** A part's candidates are all the segments that obey its limits and bridge no long gap. And where partial divisions compete, one is dropped for another only if that one leads by as much as the comparisons could cost it, and, inside a wildcard, can go on as long. That bound, the rest of the pruning and the choice among candidates are only tested.
 
 **Checked on every call:** a match's segments are consecutive, cover the series unless it may be `:anywhere`, follow the shape's order and counts, obey every duration limit and bridge no gap that's too long. It's proved that no match is returned without passing that check (rules.stet), and that passing it means all of those things. A match that failed it would be a panic, and it's only tested that none does.
 
 **Only tested:**
-- **The match is the best of all divisions, and a series is left out only if it can't fit.** These are compared with two plain searches (tests/model.tests). One tries every division, on up to 18 readings. The other goes to 365 readings on chosen shapes, and on random ones to 120, or 14 with comparisons. Beyond that there are only a few drawn examples, of up to 1,000,000 readings (test/long_series.stet).
-- **The scores follow the formulas above, and each line is the least-squares one,** in the series' own units. They're compared with the model in the same cases, except the drawn ones.
-- **Adding a constant** to a series changes its score by no more than rounding, and not at all if the additions are exact. That's tried on random series of up to 24 readings, and the first part on two that last a year.
+- **The match is the best of all divisions, and a series is left out only if it can't fit.** These are compared with two plain searches (tests/model.tests). One tries every division, on up to 18 readings. The other goes to 365 readings on chosen shapes, and on random ones to 120, or 14 with comparisons (30 for a few shapes with wildcards). Beyond that there are only a few drawn examples, of up to 1,000,000 readings (test/long_series.stet).
+- **The scores follow the formulas above, and each line is the least-squares one,** in the series' own units. They're compared with the model in the same cases, except the drawn ones, and on short series with one far-off reading. The segments' names and `breakpoints()` are only tested too.
+- **Adding a constant** to a series changes its score by no more than rounding, and not at all if the additions are exact. That's tried on random series of up to 24 readings, and the first part on two that last a year. A series that varies only by rounding error is an exception, since the addition can make it constant. Set `value_scale` if you may have those.
 - **Extreme values, scales and factors** don't change whether a series fits, and a search fails only for a bad option or a `value_scale` that's too small.
+- **Wildcards don't make a search quadratic.** That's tried on two patterns, of 200,000 readings, or 30,000 with a comparison (tests/speed.tests).
