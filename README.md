@@ -106,4 +106,4 @@ The proofs are about calls that return. They don't rule out a panic, or show tha
 - **The scores follow the formulas above, and each line is the least-squares one,** in the series' own units. They're compared with the model in the same cases, except the drawn ones, and on short series with one far-off reading. The segments' names and `breakpoints()` are only tested too.
 - **Adding a constant** to a series changes its score by no more than rounding, and not at all if the additions are exact. That's tried on random series of up to 24 readings, and the first part on two that last a year. A series that varies only by rounding error is an exception, since the addition can make it constant. Set `value_scale` if you may have those.
 - **Extreme values, scales and factors** don't change whether a series fits, and a search fails only for a bad option or a `value_scale` that's too small.
-- **Wildcards don't make a search quadratic.** That's tried on two patterns, of 200,000 readings, or 30,000 with a comparison (tests/speed.tests).
+- **Wildcards stay quick on long series.** That's tried on one pattern of 200,000 readings, and with a comparison on another of 30,000 (tests/speed.tests). With comparisons, other patterns may be slower.
