@@ -2,10 +2,6 @@
 
 ## Open questions
 - **Should a repeat's rounds be able to outweigh a part that's missing?** Here a score is the mean over segments. So for "one or more rises, then a fall", a straight line is cut into nine rises and scores 0.90 with no fall at all, and ranks above a real but noisy peak at 0.85. The alternative is to average each part's rounds first, which would give the line 0.50, but needs a different search.
-- **Should variation that's only rounding error count?** Here any variation fills the chart unless `value_scale` is set. So three readings of 0.3 and three of 0.1 + 0.2 score 0 as a flat, but score 1 once adding 1 has made them equal, which is an exception to rule 6. A cutoff that depends on the values' size would only move the exception. The alternative is to require `value_scale`.
-- **Should a search be able to give up?** Here it's always exact, and has no limit on time or memory. Two overlapping comparisons between parts with no limits can take minutes on 365 readings, and a repeat of two parts with a maximum of 1,000 takes 1.5 GB on 50,000. The alternative is an option that limits the work, and fails beyond it.
-- **Does a shape describe the whole series, or a stretch of it?** The spec says "the division of each series", so by default it's the whole. A series with a gap that's too long is then left out, since some segment would have to bridge it. `extent: :anywhere` looks for the shape in any stretch instead.
-- **Is a comparison of steepness a limit or a preference?** Here it's a preference, which lowers a part's score. The spec doesn't list it among the things that a match has to obey. And if it were a limit, rounding could tip a near tie, so that adding a constant would drop a series from the results.
 
 ## Rules that must always hold
 1. A match's segments are consecutive, and come in the order that I described, each repeated as often as I allowed.
@@ -13,11 +9,15 @@
 3. No segment bridges a gap that's longer than I allowed.
 4. A series is left out if it can't fit, and only then.
 5. No other division of a series scores better than the one that I'm given, and better series come first.
-6. Adding a constant to a series doesn't change its score beyond rounding.
+6. Adding a constant to a series doesn't change its score beyond rounding. The exception is a series that varies only by rounding error, with no `value_scale`, since the addition can make it constant.
 7. Comparisons are as I wrote them, with my factors, and every one counts.
 8. Each segment's line is the least-squares line through its readings, in the series' own units.
 
 ## Other rules
+- A shape covers the whole series by default.
+- A comparison is a preference that lowers a score, and never leaves a series out.
+- A search is exact, and has no limit on its time or memory.
+- Any variation fills the chart unless `value_scale` is set, even one that's only rounding error.
 - Repeats don't nest. To repeat a part a fixed number of times inside a repeat, list it that many times.
 - A shape has to require at least one rise, fall or flat, since a match of only wildcards would have no score.
 - A wildcard can't be empty. To make one optional, write `repeat([wildcard()], 0, 1)`.
