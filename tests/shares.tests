@@ -1,0 +1,69 @@
+// Each part of a shape has an equal share of the score, however many rounds it takes.
+
+import trends { Match, Series, Shape, fall, flat, once, repeat, rise, search }
+import ./helpers { match_of }
+
+fn series_of(values: [Int], name: Str = "a") -> Series {
+  Series.evenly_spaced(name, values.map(value => F64(value)))
+}
+
+fn line() -> Series { series_of([0, 1, 2, 3, 4, 5, 6, 7, 8, 9, 10], "line") }
+
+fn rises_then_fall() -> Shape { Shape.new([repeat([rise()], 1), once([fall()])]) }
+
+fn summary(found: Match) -> Text { "{found.score.to_fixed(2)} at {found.breakpoints()}" }
+
+fn segment_scores(found: Match) -> Text {
+  found.segments.map(segment => segment.score.to_fixed(2)).join(" ")
+}
+
+test "a real peak ranks above a line that never falls" {
+  peak = series_of([0, 4, 2, 6, 4, 8, 10, 6, 7, 2, 3], "peak")
+  found = search(rises_then_fall(), [line(), peak])
+  expect found.map(best => best.name) == ["peak", "line"]
+  expect summary(found[0]) == "0.68 at [0, 6, 10]"
+  expect found[1].score.to_fixed(2) == "0.50"
+}
+
+test "a staircase with no fall loses the fall's whole share" {
+  shape = Shape.new([repeat([rise(), flat()], 2, 4), once([fall()])])
+  expect match_of(shape, series_of([0, 1, 1, 2, 2, 3, 3, 4, 4, 4])).score.to_fixed(2) == "0.67"
+}
+
+test "a part with a fixed count is one part, and one that's listed three times is three" {
+  series = series_of([0, 1, 2, 3, 4])
+  repeated = Shape.new([repeat([rise()], 3, 3), once([fall()])])
+  expect summary(match_of(repeated, series)) == "0.50 at [0, 1, 2, 3, 4]"
+
+  listed = Shape.of([rise(), rise(), rise(), fall()])
+  expect summary(match_of(listed, series)) == "0.75 at [0, 1, 2, 3, 4]"
+}
+
+test "one repeat can't outweigh another" {
+  shape = Shape.new([repeat([rise()], 1), repeat([fall()], 1)])
+  expect match_of(shape, line()).score.to_fixed(2) == "0.50"
+}
+
+test "the best division may have more rounds than the one with the best mean over segments" {
+  found = match_of(rises_then_fall(), series_of([0, 0, 1, 5, 6, 3, 0]))
+  expect summary(found) == "0.93 at [0, 2, 3, 4, 6]"
+  expect segment_scores(found) == "0.60 1.00 1.00 1.00"
+}
+
+test "it may also have fewer" {
+  shape = Shape.new([repeat([rise(), fall()], 1), once([flat()])])
+  expect summary(match_of(shape, series_of([1, 4, 1, 0, 2, 0, 2, 1]))) == "0.75 at [0, 1, 2, 7]"
+}
+
+test "rounds that are compared with each other are still one part" {
+  shape = Shape.new([repeat([rise().named("up").steeper_than("up", 2.0)], 2), once([fall()])])
+  found = match_of(shape, series_of([0, 1, 3, 7, 15, 31]))
+  expect summary(found) == "0.48 at [0, 2, 3, 4, 5]"
+  expect segment_scores(found) == "0.90 1.00 1.00 0.00"
+}
+
+test "an optional part has one share if it comes, and none if it doesn't" {
+  shape = Shape.new([once([rise()]), repeat([flat()], 0, 3), once([fall()])])
+  expect summary(match_of(shape, series_of([0, 1, 2, 1, 0]))) == "1.00 at [0, 2, 4]"
+  expect match_of(shape, series_of([0, 1, 2, 2, 2, 2, 2])).score.to_fixed(2) == "0.67"
+}
