@@ -114,7 +114,13 @@ pub fn expect_scores(found: Match?, example: Case, expected: F64?) {
   expect best.score.is_near(expected else panic("checked above"), 1e-9)
 
   parts = groups.flat_map(group => group.parts)
-  cuts = best.segments.map(it => Cut { part: parts[it.part], first: it.first, last: it.last })
+  cuts = best.segments.map(it => Cut {
+    place: it.part,
+    part: parts[it.part],
+    first: it.first,
+    last: it.last,
+  })
+
   picture = Picture.new(series, options)
   expect best.score.is_near(picture.score(cuts), 1e-9)
   for at, segment in best.segments {

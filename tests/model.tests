@@ -3,8 +3,11 @@
 
 import trends { Comparison, Group, Options, Part, Series, Trend }
 
-// The readings from `first` to `last`, matched with a part.
-pub data Cut { part: Part, first: Int, last: Int }
+// The readings from `first` to `last`, matched with the part that was written at `place`.
+pub data Cut { place: Int, part: Part, first: Int, last: Int }
+
+// One round of the part that was written at `place`.
+data Turn { place: Int, part: Part }
 
 // The best score of any division, or none if there's no division. It tries every one.
 pub fn best_score(groups: [Group], series: Series, options: Options) -> F64? {
@@ -13,9 +16,9 @@ pub fn best_score(groups: [Group], series: Series, options: Options) -> F64? {
 
   picture = Picture.new(series, options)
   var scores = List<F64>()
-  for parts in orders(groups, size - 1) {
+  for turns in orders(groups, size - 1) {
     for first in 0..(if options.extent is :whole { 1 } else { size }) {
-      for cuts in divisions(parts, first, series, options) { scores.push(picture.score(cuts)) }
+      for cuts in divisions(turns, first, series, options) { scores.push(picture.score(cuts)) }
     }
   }
 
@@ -30,8 +33,8 @@ pub fn best_score_by_parts(groups: [Group], series: Series, options: Options) ->
 
   picture = Picture.new(series, options)
   span = series.times[size - 1] - series.times[0]
-  possible = orders(groups, size - 1).filter(parts => parts.sum(part => part.min_duration) <= span)
-  possible.filter_map(parts => best_in_order(parts, picture, series, options)).max()
+  possible = orders(groups, size - 1).filter(turns => turns.sum(it => it.part.min_duration) <= span)
+  possible.filter_map(turns => best_in_order(turns, picture, series, options)).max()
 }
 
 // All that the rest of a division depends on: where it has got to, and the earlier segments that
@@ -39,14 +42,16 @@ pub fn best_score_by_parts(groups: [Group], series: Series, options: Options) ->
 data Progress { reading: Int, recalled: List<Recalled> }
 data Recalled { position: Int, first: Int, last: Int }
 
-fn best_in_order(parts: [Part], picture: Picture, series: Series, options: Options) -> F64? {
+fn best_in_order(turns: [Turn], picture: Picture, series: Series, options: Options) -> F64? {
   times = series.times
+  parts = turns.map(turn => turn.part)
   var totals = Map<Progress, F64>()
   for reading in 0..(if options.extent is :whole { 1 } else { times.size }) {
     totals[Progress { reading, recalled: [] }] = 0.0
   }
 
   for at, part in parts {
+    rounds = F64(turns.count(turn => turn.place == turns[at].place))
     wishes = part.comparisons.filter_map(wish => (wish, try compared_with(parts, at, wish)))
     needed = List.filled_by(parts.size, later => later)[at + 1..].flat_map(later => {
       parts[later].comparisons.filter_map(wish => compared_with(parts, later, wish))
@@ -74,7 +79,7 @@ fn best_in_order(parts: [Part], picture: Picture, series: Series, options: Optio
         }
 
         edit best = next.get_or_insert(Progress { reading: last, recalled }, 0.0)
-        best = max(best, total + score)
+        best = max(best, total + score / rounds)
       }
     }
 
@@ -82,7 +87,8 @@ fn best_in_order(parts: [Part], picture: Picture, series: Series, options: Optio
   }
 
   totals.retain((progress, _) => options.extent is :anywhere or progress.reading == times.size - 1)
-  (try totals.values().max()) / F64(parts.count(part => part.trend is not :wildcard))
+  scored = Set.of(turns.filter(turn => turn.part.trend is not :wildcard).map(turn => turn.place))
+  (try totals.values().max()) / F64(scored.size)
 }
 
 // The position of the segment that the one at `at` is compared with.
@@ -90,34 +96,36 @@ fn compared_with(parts: [Part], at: Int, wish: Comparison) -> Int? {
   parts[..at].find_last_where(part => part.name == wish.than)
 }
 
-// Every order of at most `room` parts that the groups allow.
-fn orders(groups: [Group], room: Int) -> List<List<Part>> {
+// Every order of at most `room` parts that the groups allow. Their first part is at `place`.
+fn orders(groups: [Group], room: Int, place: Int = 0) -> List<List<Turn>> {
   [group, ..] = groups else return [[]]
-  var found = List<List<Part>>(), repeated = List<Part>(), rounds = 0
+  var found = List<List<Turn>>(), repeated = List<Turn>(), rounds = 0
   while rounds <= group.max_rounds and repeated.size <= room {
     if rounds >= group.min_rounds {
-      for rest in orders(groups[1..], room - repeated.size) { found.push(repeated + rest) }
+      for rest in orders(groups[1..], room - repeated.size, place + group.parts.size) {
+        found.push(repeated + rest)
+      }
     }
 
-    repeated.extend(group.parts)
+    for at, part in group.parts { repeated.push(Turn { place: place + at, part }) }
     rounds += 1
   }
 
   found
 }
 
-fn divisions(parts: [Part], first: Int, series: Series, options: Options) -> List<List<Cut>> {
+fn divisions(turns: [Turn], first: Int, series: Series, options: Options) -> List<List<Cut>> {
   times = series.times
-  [part, ..] = parts else {
+  [Turn { place, part }, ..] = turns else {
     return if options.extent is :anywhere or first == times.size - 1 { [[]] } else { [] }
   }
 
   var found = List<List<Cut>>()
-  for last in first + 1..times.size - parts.size + 1 {
+  for last in first + 1..times.size - turns.size + 1 {
     if times[last] - times[last - 1] > options.max_gap { break }
     if not (part.min_duration <= times[last] - times[first] <= part.max_duration) { continue }
-    for rest in divisions(parts[1..], last, series, options) {
-      found.push([Cut { part, first, last }] + rest)
+    for rest in divisions(turns[1..], last, series, options) {
+      found.push([Cut { place, part, first, last }] + rest)
     }
   }
 
@@ -185,16 +193,18 @@ fn Picture.fit_of(self, first: Int, last: Int) -> Fit {
   @fits[first][last] else panic("no segment")
 }
 
+// A part's score is the mean of its segments' scores, and a division's is the mean of its parts'.
 pub fn Picture.score(self, cuts: [Cut]) -> F64 {
-  var total = 0.0, count = 0.0
+  var by_place = Map<Int, List<F64>>()
   for at, cut in cuts {
     if cut.part.trend is :wildcard { continue }
-    total += @score_of_last(cuts[..at + 1])
-    count += 1.0
+    by_place.get_or_insert(cut.place, []).push(@score_of_last(cuts[..at + 1]))
   }
 
-  total / count
+  mean(by_place.map((_, scores) => mean(scores)))
 }
+
+fn mean(scores: [F64]) -> F64 { scores.sum() / F64(scores.size) }
 
 pub fn Picture.score_of_last(self, cuts: [Cut]) -> F64 {
   cut = cuts[cuts.size - 1]

@@ -1,6 +1,8 @@
 // Each part of a shape has an equal share of the score, however many rounds it takes.
 
-import trends { Match, Series, Shape, fall, flat, once, repeat, rise, search }
+import random
+import trends { Match, Series, Shape, best_match, fall, flat, once, repeat, rise, search }
+import ./cases { Case, random_case }
 import ./helpers { match_of }
 
 fn series_of(values: [Int], name: Str = "a") -> Series {
@@ -66,4 +68,17 @@ test "an optional part has one share if it comes, and none if it doesn't" {
   shape = Shape.new([once([rise()]), repeat([flat()], 0, 3), once([fall()])])
   expect summary(match_of(shape, series_of([0, 1, 2, 1, 0]))) == "1.00 at [0, 2, 4]"
   expect match_of(shape, series_of([0, 1, 2, 2, 2, 2, 2])).score.to_fixed(2) == "0.67"
+}
+
+// This goes by the harm, and not by the formula that the model shares.
+test "no rounds of other parts can make up for a fall that isn't there" (seed: Int) {
+  Case { groups, series, options } = random_case(seed, 16)
+  var rng = random.new(seed), with_fall = copy groups
+  with_fall.insert(rng.below(groups.size + 1), repeat([fall()], 1, each(1, 3)))
+  shape = Shape.new(with_fall)
+
+  climb = Series.new("a", series.times, series.values.sorted())
+  found = best_match(shape, climb, options) else return
+  written = shape.parts.count(part => part.is_scored())
+  expect found.score <= 1.0 - 1.0 / F64(written) + 1e-12
 }
