@@ -1,7 +1,7 @@
 # Notes
 
 ## Open questions
-- **Should a repeat's rounds be able to outweigh a part that's missing?** Here a score is the mean over segments. So for "one or more rises, then a fall", a straight line is cut into nine rises and scores 0.90 with no fall at all, and ranks above a real but noisy peak at 0.85. The alternative is to average each part's rounds first, which would give the line 0.50, but needs a different search.
+None.
 
 ## Rules that must always hold
 1. A match's segments are consecutive, and come in the order that I described, each repeated as often as I allowed.
@@ -12,6 +12,7 @@
 6. Adding a constant to a series doesn't change its score beyond rounding. The exception is a series that varies only by rounding error, with no `value_scale`, since the addition can make it constant.
 7. Comparisons are as I wrote them, with my factors, and every one counts.
 8. Each segment's line is the least-squares line through its readings, in the series' own units.
+9. Each part that I wrote has an equal share of the score, however often it's repeated.
 
 ## Other rules
 - A shape covers the whole series by default.
@@ -26,7 +27,7 @@
 - Two level segments are as steep as each other, and neither is steeper or gentler by any factor above 1.
 - A comparison with no earlier segment costs nothing, so the best division may avoid one by leaving out an optional part, or by taking just one round.
 - Where a comparison is missed, the best division may move its breakpoints off the corners to come closer to meeting it.
-- A repeat takes the number of rounds with the best mean score, and not the most. With `:anywhere`, that's often its minimum.
-- Series that tie stay in the order given. Where a series' divisions tie, rounding may decide which is returned.
+- A repeat takes the number of rounds that gives the best score, and not the most. With `:anywhere`, that's often its minimum.
+- Series that tie stay in the order given. Where a series' divisions tie to within rounding, any of them may be returned. That margin grows with the number of readings and parts, and is under 1e-12 for three parts on 365 readings.
 - A series with fewer than two readings is left out.
 - A series whose range is over 1e100 times `value_scale` fails the search, since its sums would overflow.

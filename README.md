@@ -61,7 +61,9 @@ A shape that makes no sense, such as one with a minimum above its maximum, fails
 A `Match` has the series' `index` and `name`, a `score`, `breakpoints()` and `segments`. Each `Segment` has its `part`, `name` and `round`, its `first` and `last` readings, their times `start` and `end`, its line's `slope`, `start_value` and `end_value`, and a `score`. A segment has at least two readings, and shares its last with the next one.
 
 ## Scores
-Scores run from 0 to 1. A match's score is the mean over its segments, leaving out wildcards, which always show 1. A series that has room for the shape but looks nothing like it gets a low score, and isn't left out. Each round of a repeat counts in the mean, so many good rounds can hide a part that's missing. Look at the segments' scores too, or give the repeat a low maximum.
+Scores run from 0 to 1. A part's score is the mean of its segments' scores, and a match's score is the mean of its parts' scores. So each part that you wrote counts once, however many rounds it takes, and a part that you list twice is two parts. The mean leaves out wildcards, which always show 1, and the parts of an optional group that takes no rounds.
+
+A series that has room for the shape but looks nothing like it gets a low score, and isn't left out. Good rounds can still hide a poor round of the same part, so look at the segments' scores too, or give the repeat a low maximum.
 
 Each series is judged as it would look on a chart that's 1 wide and 1 high, so the diagonal has a slope of 1. By default it fills the chart. **To look for a short event in a long series, set `time_scale`** to about the event's length. To keep small wiggles from counting as much as another series' big moves, set `value_scale`.
 

@@ -1,4 +1,4 @@
-// Finds the division of a series that best satisfies a shape.
+// A division of a series, its score, and the ways to find the best one in a plan.
 
 import ./candidates { Candidates, Ends, Piece }
 import ./chart { Chart }
@@ -8,20 +8,43 @@ import ./outlook { Outlook, impossible }
 import ./plan { Plan }
 import ./shape { Part }
 
-// `score` is the mean score of the pieces that aren't wildcards.
+// `score` is the mean score of the parts that have pieces and aren't wildcards.
 pub data Division { pieces: List<Piece>, score: F64 }
 
 fn Division.new(parts: [Part], take pieces: List<Piece>) -> Division {
   scored = pieces.filter(piece => parts[piece.part].is_scored())
-  Division { score: scored.sum(piece => piece.score) / F64(scored.size), pieces }
+  var rounds = List.filled(parts.size, 0.0)
+  for piece in scored { rounds[piece.part] += 1.0 }
+
+  // A part's pieces divide one share among them. Where all take as many rounds, each weighs just 1.
+  most = rounds.max() else panic("a shape has parts")
+  total = scored.sum(piece => most / rounds[piece.part] * piece.score)
+  Division { score: total / scored.sum(piece => most / rounds[piece.part]), pieces }
 }
 
 // Without comparisons, `greedy` finds the best total. With them, only `exact` is sure to, and it's
 // the quicker for having a good total to beat.
-type Method = greedy | rough | exact
+pub type Method = greedy | rough | exact
 
-// Returns none if the series can't fit.
-pub fn best_division(plan: Plan, chart: Chart) -> Division? {
+// Looks for a division with a high total. `greedy` ignores `bar`, and the others return none unless
+// they beat it.
+pub fn Method.find(self, bar: F64, outlook: Outlook, plan: Plan, chart: Chart) -> Division? {
+  pieces = match self {
+    :greedy => follow(outlook, plan, chart)
+    :rough | :exact => frontier.beat(bar, outlook, plan, chart, self is :exact)
+  }
+
+  Division.new(plan.shape.parts, try pieces)
+}
+
+// A division to start from, or none if the series can't fit.
+pub fn any_division(plan: Plan, chart: Chart) -> Division? {
+  Method.greedy.find(impossible, Outlook.new(plan, chart, 1.0), plan, chart)
+}
+
+// The best division, for a shape in which every scored part that comes takes as many rounds, so
+// that its score is just the mean over its pieces. Returns none if the series can't fit.
+pub fn best_unweighted(plan: Plan, chart: Chart) -> Division? {
   var outlook = Outlook.new(plan, chart, 1.0)
   var best = Division.new(plan.shape.parts, try follow(outlook, plan, chart))
   for method in Method.all {
@@ -35,13 +58,9 @@ pub fn best_division(plan: Plan, chart: Chart) -> Division? {
         outlook = Outlook.new(plan, chart, best.score)
       }
 
-      bar = best.pieces.sum(piece => outlook.gain(plan.shape.parts[piece.part], piece.score))
-      pieces = match method {
-        :greedy => follow(outlook, plan, chart)
-        :rough | :exact => frontier.beat(bar, outlook, plan, chart, method is :exact)
-      }
-
-      next = Division.new(plan.shape.parts, pieces else break)
+      scored = best.pieces.filter(piece => plan.shape.parts[piece.part].is_scored())
+      bar = scored.sum(piece => piece.score - outlook.target)
+      next = method.find(bar, outlook, plan, chart) else break
       if not (next.score > best.score) { break }
       best = next
       if not plan.count_varies { break }
@@ -74,7 +93,7 @@ fn follow(outlook: Outlook, plan: Plan, chart: Chart) -> List<Piece>? {
 
       for last in low..high {
         piece = candidates.piece(part, last, memory, links)
-        total = outlook.gain(parts[part], piece.score) + outlook.after[step][last]
+        total = outlook.gain(plan, step, piece.score) + outlook.after[step][last]
         if total > best { (best, chosen) = (total, (step, piece)) }
       }
     }

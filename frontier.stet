@@ -26,7 +26,7 @@ data Waiter { trail: Trail, ends: Ends }
 type Search {
   plan: read Plan,
   outlook: read Outlook,
-  uses: List<List<F64>>,  // For each part and each link, how often the memory may still be read.
+  uses: List<List<F64>>,               // The `weighted_uses` of each part and each link.
   frontiers: List<List<List<Trail>>>,  // Each is sorted by memory until it's extended.
   // For each wildcard's step, the waiters that can't stop yet, in order, and those that can. They
   // compete once here, which is far quicker than on the frontier at each of their ends.
@@ -45,7 +45,7 @@ pub fn beat(bar: F64, outlook: Outlook, plan: Plan, chart: Chart, is_exact: Bool
     plan,
     outlook,
     uses: List.filled_by(shape.parts.size, part => {
-      shape.links.map(link => if is_exact { F64(memory.most_uses(shape, link, part)) } else { 0.0 })
+      shape.links.map(link => if is_exact { weighted_uses(plan, link, part) } else { 0.0 })
     }),
     frontiers: List.filled(plan.steps.size, List.filled(plan.size, List<Trail>())),
     queued: List.filled(plan.steps.size, Deque<Waiter>()),
@@ -67,6 +67,15 @@ pub fn beat(bar: F64, outlook: Outlook, plan: Plan, chart: Chart, is_exact: Bool
   }
 
   search.pieces()
+}
+
+// How often a link may still read the memory after a segment of `part`, times the weight of the
+// score that it lowers.
+fn weighted_uses(plan: Plan, link: Link, part: Size) -> F64 {
+  lanes = plan.lanes.filter(lane => lane.block.first <= link.part <= lane.block.last)
+  uses = memory.most_uses(plan.shape, link, part)
+  lanes.map(lane => lane.weight * F64(min(uses, lane.block.max_rounds))).max()
+    else panic("every part has a lane")
 }
 
 // Starts divisions with each of the candidates, which start at the reading `at`.
@@ -105,8 +114,7 @@ fn Search.extend(edit self, step: Size, at: Size, candidates: Candidates) {
 
     Ends { low, high } = candidates.ends[part]
     for last in low..high {
-      hope = @outlook.gain(@plan.shape.parts[part], candidates.score(part, last))
-        + @outlook.after[next][last]
+      hope = @outlook.gain(@plan, next, candidates.score(part, last)) + @outlook.after[next][last]
       for index, trail in trails {
         if trail.total + hope <= @bar { break }
         piece = candidates.piece(part, last, trail.memory, links)
@@ -198,7 +206,7 @@ fn Search.offer(
 ) {
   links = @plan.shape.links
   Piece { part, last, .. } = piece
-  total = so_far + @outlook.gain(@plan.shape.parts[part], piece.score)
+  total = so_far + @outlook.gain(@plan, step, piece.score)
   if total + @outlook.after[step][last] <= @bar { return }
 
   @scratch.record(earlier, links, part, piece.steepness)

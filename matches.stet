@@ -16,7 +16,8 @@ pub data Segment {
   score: F64,  // From 0 to 1. A wildcard always has 1.
 }
 
-// The best division of one series. `score` is the mean score of the segments that aren't wildcards.
+// The best division of one series. `score` is the mean of its parts' scores, each of which is the
+// mean of that part's segments'. Wildcards are left out, and so are parts that have no segments.
 pub data Match {
   index: Size,  // The series' position among those that were searched.
   name: Text,   // The series' name.

@@ -31,7 +31,7 @@ pub fn Memory.record(edit self, earlier: Memory, links: [Link], part: Size, own:
 }
 
 // The most that the rest of a division can lose by having this memory and not `instead`. `uses`
-// says how many more times each link may read it.
+// says how many more times each link may read it, with each time counted by its weight.
 pub fn Memory.handicap(self, instead: Memory, links: [Link], uses: [F64]) -> F64 {
   var total = 0.0
   for at, link in links {

@@ -1,13 +1,13 @@
 // The best that the rest of a shape can do from each reading on, worked out from the series' end.
 // It ignores comparisons.
 //
-// A division's total is the sum of its scores, less a `target` for each one. So it's above 0 just
-// if the mean score is above the target.
+// A division's total is the sum of its scores, less a `target` for each one, with its steps'
+// weights and bonuses. So where there are no bonuses, it's above 0 just if the weighted mean score
+// is above the target.
 
 import ./candidates { Candidates, Ends }
 import ./chart { Chart }
-import ./plan { Plan }
-import ./shape { Part }
+import ./plan { Plan, Step }
 import ./window { Window }
 
 // The total of a division that can't be completed.
@@ -41,7 +41,8 @@ pub fn Outlook.new(plan: Plan, chart: Chart, target: F64) -> Outlook {
     for at, step in plan.steps {
       Ends { low, high } = candidates.ends[step.part]
       if plan.shape.parts[step.part].is_scored() {
-        from_here[at] = best_sum(candidates.scores_of(step.part), after[at][low..high]) - target
+        best = best_sum(step.weight, candidates.scores_of(step.part), after[at][low..high])
+        from_here[at] = best - step.weight * target + step.bonus
       } else {
         // A wildcard may have any number of ends, but most are those it had from the next reading.
         best_ends[at][first] = windows[at].slide_to(after[at], low, high)
@@ -61,19 +62,20 @@ pub fn Outlook.new(plan: Plan, chart: Chart, target: F64) -> Outlook {
   Outlook { target, opening, after, best_ends }
 }
 
-// What a segment with this score adds to a division's total.
-pub fn Outlook.gain(self, part: Part, score: F64) -> F64 {
-  if part.is_scored() { score - @target } else { 0.0 }
+// What a segment with this score adds to a division's total at this step.
+pub fn Outlook.gain(self, plan: Plan, step: Size, score: F64) -> F64 {
+  Step { part, weight, bonus, .. } = plan.steps[step]
+  if plan.shape.parts[part].is_scored() { weight * (score - @target) + bonus } else { 0.0 }
 }
 
-// The greatest of `scores[k] + rest[k]`.
-simd fn best_sum(scores: [F64], rest: [F64]) -> F64 {
+// The greatest of `weight * scores[k] + rest[k]`.
+simd fn best_sum(weight: F64, scores: [F64], rest: [F64]) -> F64 {
   require scores.size == rest.size
 
   var lanes = [impossible; 8], at: Size = 0
   while at + 8 <= scores.size {
     for k in 0..8 {
-      total = scores[at + k] + rest[at + k]
+      total = weight * scores[at + k] + rest[at + k]
       lanes[k] = if total > lanes[k] { total } else { lanes[k] }
     }
 
@@ -82,6 +84,6 @@ simd fn best_sum(scores: [F64], rest: [F64]) -> F64 {
 
   var best = impossible
   for total in lanes { best = max(best, total) }
-  for k in at..scores.size { best = max(best, scores[k] + rest[k]) }
+  for k in at..scores.size { best = max(best, weight * scores[k] + rest[k]) }
   best
 }

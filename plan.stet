@@ -2,63 +2,91 @@
 // is an order in which the parts may come.
 
 import ./options { Extent }
-import ./shape { Shape }
+import ./shape { Block, Shape }
 
-// One of the shape's parts in one round, with the steps that may follow it.
-pub data Step { part: Size, next: List<Size>, is_final: Bool }
+// One way through a block, whose segments' gains are multiplied by `weight`. `lead` is a guess at a
+// segment's gain. It's taken off before the weight is applied, and given back once for each part.
+internal data Lane { block: Block, weight: F64 = 1.0, lead: F64 = 0.0 }
+
+// One of the shape's parts in one round, with the steps that may follow it. `bonus` is what its
+// lane's lead comes to in that round.
+pub data Step { part: Size, next: List<Size>, is_final: Bool, weight: F64, bonus: F64 }
 
 pub data Plan {
   shape: read Shape,
   size: Size,  // The number of readings.
   extent: Extent,
+  lanes: List<Lane>,
   steps: List<Step>,
   starts: List<Size>,
   count_varies: Bool,  // Whether two paths may have different numbers of steps.
 }
 
-// Returns none if some group needs more readings than there are.
+// A plan in which every segment counts the same. Returns none if some group needs more readings
+// than there are.
 pub fn Plan.new(shape: Shape, size: Size, extent: Extent) -> Plan? {
   require size >= 2
 
   claim (result is none)
     == any block in shape.blocks { block.min_rounds * (block.last + 1 - block.first) > size - 1 }
 
+  if shape.blocks.any(block => block.min_rounds > room_for(block, size)) { return none }
+
+  Plan.of_lanes(shape, size, extent, shape.distinct_blocks().map(block => [Lane { block }]))
+}
+
+// The most rounds of a block that this many readings could hold.
+internal fn room_for(block: Block, size: Size) -> Int {
+  (size - 1) / (block.last + 1 - block.first)
+}
+
+// `stages` has the lanes of each block in turn, and a path takes one lane from each.
+internal fn Plan.of_lanes(shape: Shape, size: Size, extent: Extent, stages: [List<Lane>]) -> Plan {
   // The graph is built from its end, so `ahead` is the steps that can begin what's been laid out,
   // and `is_final` says whether all of that is optional.
   var steps = List<Step>(), ahead = List<Size>(), is_final = true
-  for at, block in reverse shape.blocks {
-    if at != block.first { continue }
-
-    length = block.last + 1 - block.first
-    room = (size - 1) / length
-    if block.min_rounds > room { return none }
-
-    // A limit that the series is too short to reach needn't be counted, so the last round loops.
-    loops = block.max_rounds >= room
-    rounds = if loops { max(block.min_rounds, 1) } else { block.max_rounds }
-    entry = steps.size
-    for round in 0..rounds {
-      for part in block.first..block.last {
-        steps.push(Step { part, next: [steps.size + 1], is_final: false })
-      }
-
-      is_enough = round + 1 >= block.min_rounds
-      var next = if is_enough { copy ahead } else { List<Size>() }
-      if round + 1 < rounds {
-        next.push(steps.size + 1)
-      } else if loops {
-        next.push(entry + round * length)
-      }
-
-      steps.push(Step { part: block.last, next, is_final: is_final and is_enough })
+  for stage in reverse stages {
+    var entries = List<Size>()
+    for lane in stage {
+      entries.push(steps.size)
+      lane.lay_out(edit steps, size, ahead, is_final)
     }
 
-    if block.min_rounds > 0 { (ahead, is_final) = ([], false) }
-    ahead.push(entry)
+    if stage.all(lane => lane.block.min_rounds > 0) { (ahead, is_final) = ([], false) }
+    ahead.extend(entries)
   }
 
-  count_varies = shape.blocks.any(block => block.min_rounds != block.max_rounds)
-  Plan { shape, size, extent, steps, starts: ahead, count_varies }
+  lanes = stages.flat_map(stage => stage)
+  count_varies = lanes.any(lane => lane.block.min_rounds != lane.block.max_rounds)
+  Plan { shape, size, extent, lanes, steps, starts: ahead, count_varies }
+}
+
+// Adds the steps of a lane that leads on to those in `ahead`, or may end a match if `is_final`.
+fn Lane.lay_out(self, edit steps: List<Step>, size: Size, ahead: [Size], is_final: Bool) {
+  Lane { block, weight, lead } = self
+
+  // A limit that the series is too short to reach needn't be counted, so the last round loops. That
+  // can't be the round that gives the lead back.
+  loops = block.max_rounds >= room_for(block, size)
+  rounds = if loops {
+    max(block.min_rounds, if lead == 0.0 { 1 } else { 2 })
+  } else {
+    block.max_rounds
+  }
+
+  for round in 0..rounds {
+    start = steps.size
+    bonus = (if round == 0 { lead } else { 0.0 }) - weight * lead
+    for part in block.first..block.last {
+      steps.push(Step { part, next: [steps.size + 1], is_final: false, weight, bonus })
+    }
+
+    is_enough = round + 1 >= block.min_rounds
+    var next = if is_enough { copy ahead } else { List<Size>() }
+    if round + 1 < rounds { next.push(steps.size + 1) } else if loops { next.push(start) }
+
+    steps.push(Step { part: block.last, next, is_final: is_final and is_enough, weight, bonus })
+  }
 }
 
 // Whether a match may start at this reading.

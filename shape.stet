@@ -214,6 +214,13 @@ pub fn Shape.of(parts: [Part]) -> Shape fails ShapeError {
   Shape.new([Group { parts, min_rounds: 1, max_rounds: 1 }])
 }
 
+// Each group's block, once.
+internal fn Shape.distinct_blocks(self) -> List<Block> {
+  var blocks = copy @blocks
+  blocks.dedup()
+  blocks
+}
+
 fn is_range(least: Int, most: Int) -> Bool { 0 <= least <= most and most > 0 }
 
 spec fn have_distinct_names(parts: [Part]) -> Bool {

@@ -5,13 +5,13 @@ pub module
 
 import ./candidates { Piece }
 import ./chart { Chart }
-import ./division
 import ./matches
 import ./options as settings
 import ./plan { Plan }
 import ./rules
 import ./series as readings
 import ./shape as shapes
+import ./shares
 
 pub type Series = readings.Series
 pub type SeriesError = readings.SeriesError
@@ -169,7 +169,7 @@ pub fn best_match(shape: Shape, series: Series, options: Options = Options {}) -
 
   chart = Chart.new(series, options)
   plan = try Plan.new(shape, series.size(), options.extent)
-  best = try division.best_division(plan, chart)
+  best = try shares.best_division(plan, chart)
   segments = segments_of(best.pieces, shape, chart)
   if not rules.are_obeyed(segments, shape, series, options) {
     panic("the search found a match that breaks the shape's rules")

@@ -4,27 +4,32 @@
 import trends { Group, Options, Part, Series, Shape, fall, flat, once, repeat, rise, wildcard }
 import ./helpers { match_of, with_noise }
 
-fn sawtooth(size: Size) -> Series {
-  Series.evenly_spaced("a", List.filled_by(size, at => F64(at % 4)))
+fn sawtooth(size: Size, start: Int = 0) -> Series {
+  Series.evenly_spaced("a", List.filled_by(size, at => F64((start + at) % 4)))
 }
 
 test "a long series can be divided into many rises with wildcards between them" {
   shape = Shape.new([repeat([rise().at_most(3), wildcard()], 1), once([flat().at_most(3)])])
-  expect match_of(shape, sawtooth(100_000)).segments.size > 50_000
+
+  // Any number of rounds is as good here, and nothing is flat.
+  expect match_of(shape, sawtooth(100_000)).score.to_fixed(2) == "0.50"
+
+  // This one starts with a drop, so the first rise is poor, and every further round helps.
+  expect match_of(shape, sawtooth(100_000, start: 3)).segments.size > 50_000
 }
 
 test "a wildcard is quick wherever it stands, and whatever its limits" {
   size = 200_000
   rest = each(wildcard(), wildcard().at_most(size / 2), wildcard().lasting(size / 8, size / 2))
   (up, down, level) = (rise().at_most(3), fall().at_most(3), flat().at_most(3))
-  groups: List<Group> = each(
-    [once([up, rest, down])],
-    [repeat([up, rest], 1), once([level])],
-    [once([level]), repeat([up, down], 1), once([rest])],
+  (groups, expected) = each<(List<Group>, Str)>(
+    ([once([up, rest, down])], "1.00"),
+    ([repeat([up, rest], 1), once([level])], "0.50"),
+    ([once([level]), repeat([up, down], 1), once([rest])], "0.67"),
   )
 
   found = match_of(Shape.new(groups), sawtooth(size), Options { extent: :anywhere })
-  expect found.score > 0.7
+  expect found.score.to_fixed(2) == expected
 }
 
 // No fall here is much steeper than a rise, so a great many divisions come close to the best.

@@ -1,0 +1,143 @@
+// Finds the best division when each part has an equal share of the score, however many rounds it
+// takes.
+//
+// A segment's weight is then 1 over its block's number of rounds, which isn't known until the block
+// ends. So this is a branch and bound on those numbers. A branch allows each block a range of them,
+// and its plan rates each division at its true worth or higher. If none rates above the best score
+// so far, the branch is dropped. Otherwise a range is split, which makes the ratings closer, and
+// they're exact once each range is one number.
+//
+// If a block has `rounds` rounds with the score `mean`, a lane whose weight is `1 / assumed` rates
+// it at `guess + (mean - guess) * rounds / assumed`. That's at least `mean` when `assumed` is one
+// end of the range or the other, so each end gets a lane. Any guess will do, but a good one makes
+// even a wide range's ratings close, so that most numbers are never tried.
+
+import ./chart { Chart }
+import ./division { Division, Method }
+import ./outlook { Outlook }
+import ./plan { Lane, Plan, room_for }
+import ./shape { Block, Shape }
+
+// A block with its rounds narrowed to a range, and a guess at its mean score. A branch has one of
+// these for each block.
+data Range { block: Block, guess: F64 }
+
+// What a division has of one block, leaving out wildcards.
+data Tally { parts: F64, rounds: F64, mean: F64 }
+
+// Returns none if the series can't fit.
+pub fn best_division(plan: Plan, chart: Chart) -> Division? {
+  blocks = plan.shape.distinct_blocks()
+  scored = blocks.filter(block => is_scored(block, plan.shape))
+  if scored.size == 1 or scored.all(block => block.max_rounds == 1) {
+    return division.best_unweighted(plan, chart)
+  }
+
+  var best = try division.any_division(plan, chart)
+  var branches: List<List<Range>> = [
+    blocks.map(block => {
+      max_rounds = min(block.max_rounds, max(room_for(block, plan.size), 1))
+      Range { block: Block { ..block, max_rounds }, guess: best.score }.guessing_from(best, plan)
+    }),
+  ]
+
+  while branches.pop() is some(branch) {
+    found = contender(branch, best.score, plan, chart) else continue
+    excesses = branch.map(range => range.excess(found, plan.shape))
+    worst = excesses.find_max_by(excess => excess) else panic("a shape has a block")
+    var next = branch.map(range => range.guessing_from(found, plan))
+    if found.score > best.score { best = found }
+
+    // If nothing was overrated, the best score has gone up, and the branch is tried against that.
+    if excesses[worst] > 0.0 {
+      (fewer, more) = split(next[worst].block)
+      next[worst].block = more
+      branches.push(next)
+      next[worst].block = fewer
+    }
+
+    branches.push(next)
+  }
+
+  best
+}
+
+// Returns a division that the branch rates above the target, if there is one.
+fn contender(branch: [Range], target: F64, full_plan: Plan, chart: Chart) -> Division? {
+  shape = full_plan.shape
+  stages = branch.map(range => range.lanes(shape, target))
+  plan = Plan.of_lanes(shape, full_plan.size, full_plan.extent, stages)
+  outlook = Outlook.new(plan, chart, target)
+
+  // Without a margin, rounding would have every number of rounds tried wherever they tie.
+  margin = 2.0 * rounding(plan) * F64(shape.parts.size)
+  if not outlook.opening.any(total => total > margin) { return none }
+
+  for method in Method.all {
+    if method is not :greedy and shape.links.is_empty() { break }
+
+    found = method.find(margin, outlook, plan, chart) else continue
+    parts = branch.sum(range => tally(range.block, found, shape)?.parts else 0.0)
+    excess = branch.sum(range => range.excess(found, shape))
+    if parts * (found.score - target) + excess > margin { return found }
+  }
+
+  none
+}
+
+// How far rounding can move a mean of as many scores as there are readings.
+fn rounding(plan: Plan) -> F64 { F64.epsilon() * F64(plan.size) }
+
+fn Range.lanes(self, shape: Shape, target: F64) -> List<Lane> {
+  (fewest, most) = (max(@block.min_rounds, 1), @block.max_rounds)
+  if fewest == most or not is_scored(@block, shape) {
+    return [Lane { block: @block, weight: 1.0 / F64(most) }]
+  }
+
+  lead = @guess - target
+  [fewest, most].map(assumed => Lane { block: @block, weight: 1.0 / F64(assumed), lead })
+}
+
+// How much the better of its lanes overrates a division, summed over the block's parts.
+fn Range.excess(self, found: Division, shape: Shape) -> F64 {
+  Tally { parts, rounds, mean } = tally(@block, found, shape) else return 0.0
+  assumed = if mean > @guess { max(@block.min_rounds, 1) } else { @block.max_rounds }
+  parts * (mean - @guess) * (rounds / F64(assumed) - 1.0)
+}
+
+// Guesses the mean that a division has. It errs high, since a guess that's low by a rounding error
+// would be multiplied by the number of rounds.
+fn Range.guessing_from(self, found: Division, plan: Plan) -> Range {
+  Tally { mean, .. } = tally(@block, found, plan.shape) else return self
+  Range { ..self, guess: mean + rounding(plan) }
+}
+
+// Splits a block's range of rounds. A wide one is split near its low end, since a plan grows with
+// the rounds that it has to count.
+fn split(block: Block) -> (Block, Block) {
+  require max(block.min_rounds, 1) < block.max_rounds
+
+  // Each number of rounds is in just one of the two, and both are narrower.
+  claim result.0 == Block { ..block, max_rounds: result.1.min_rounds - 1 }
+  claim result.1 == Block { ..block, min_rounds: result.1.min_rounds }
+  claim max(block.min_rounds, 1) < result.1.min_rounds <= block.max_rounds
+
+  fewest = max(block.min_rounds, 1)
+  middle = fewest + min((block.max_rounds - fewest) / 2, fewest - 1)
+  (Block { ..block, max_rounds: middle }, Block { ..block, min_rounds: middle + 1 })
+}
+
+fn is_scored(block: Block, shape: Shape) -> Bool {
+  shape.parts[block.first..block.last + 1].any(part => part.is_scored())
+}
+
+// Returns none if the block takes no rounds, or is all wildcards.
+fn tally(block: Block, found: Division, shape: Shape) -> Tally? {
+  own = found.pieces.filter(piece => {
+    block.first <= piece.part <= block.last and shape.parts[piece.part].is_scored()
+  })
+
+  part = (try own.first()).part
+  (count, rounds) = (F64(own.size), F64(own.count(piece => piece.part == part)))
+  Tally { parts: count / rounds, rounds, mean: own.sum(piece => piece.score) / count }
+}
