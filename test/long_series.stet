@@ -51,8 +51,12 @@ fn many_readings() {
 
 fn many_rounds() {
   corners = List.filled_by(601, at => (10 * at, F64(at % 2)))
-  shape = Shape.new([repeat([rise().at_most(40), fall().at_most(40)], 1, 300)])
-  expect_breakpoints(only_match(shape, through(corners)), corners.map(corner => corner.0))
+  peaks = repeat([rise().at_most(40), fall().at_most(40)], 1, 300)
+  expect_breakpoints(only_match(Shape.new([peaks]), through(corners)), corners.map(it => it.0))
+
+  with_flat = corners + [(7000, 0.0)]
+  found = only_match(Shape.new([peaks, once([flat()])]), through(with_flat))
+  expect_breakpoints(found, with_flat.map(corner => corner.0))
 }
 
 fn main() {

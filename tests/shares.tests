@@ -1,9 +1,13 @@
 // Each part of a shape has an equal share of the score, however many rounds it takes.
 
 import random
-import trends { Match, Series, Shape, best_match, fall, flat, once, repeat, rise, search }
-import ./cases { Case, random_case }
-import ./helpers { match_of }
+import trends {
+  Group, Match, Options, Part, Series, Shape, best_match, fall, flat, once, repeat, rise, search,
+  wildcard,
+}
+import ./cases { Case, expect_best, random_case, random_series }
+import ./helpers { match_of, through, with_noise }
+import ./model
 
 fn series_of(values: [Int], name: Str = "a") -> Series {
   Series.evenly_spaced(name, values.map(value => F64(value)))
@@ -81,4 +85,48 @@ test "no rounds of other parts can make up for a fall that isn't there" (seed: I
   found = best_match(shape, climb, options) else return
   written = shape.parts.count(part => part.is_scored())
   expect found.score <= 1.0 - 1.0 / F64(written) + 1e-12
+}
+
+test "the match is the best of all divisions where several repeats compete" (seed: Int) {
+  Case { series, options, .. } = random_case(seed, 16)
+  up = rise().named("up")
+  groups: List<Group> = each(
+    [repeat([rise()], 1), repeat([flat()], 0), repeat([fall()], 1)],
+    [once([flat()]), repeat([rise(), wildcard()], 0, 5), repeat([fall()], 2, 7)],
+    [repeat([up.steeper_than("up")], 1), repeat([fall().gentler_than("up", 2.0)], 0)],
+    [once([up]), repeat([fall().as_steep_as("up").steeper_than("up", 0.9)], 1), once([flat()])],
+  )
+
+  expect_best(Case { groups, series, options }, model.best_score_by_parts(groups, series, options))
+}
+
+test "that also holds where the best division has many rounds" {
+  corners = List.filled_by(25, at => (2 * at, F64(at % 2)))
+  zigzag = through([(0, 0.0)] + corners.map(((time, value)) => (time + 8, value)) + [(64, 0.0)])
+  series = with_noise(zigzag, 0.1, each(0..4))
+  groups: List<Group> = [once([flat()]), repeat([rise(), fall()], 2), once([flat()])]
+  options = Options {}
+  expect_best(Case { groups, series, options }, model.best_score_by_parts(groups, series, options))
+  expect match_of(Shape.new(groups), series).segments.size > 20
+}
+
+// With so many rounds, these series are too long for the model.
+test "a repeat scores the best that any one of its counts does" (seed: Int) {
+  Case { groups, series, options } = random_case(seed, 60)
+  plain = groups.map(group => Group {
+    ..group,
+    parts: group.parts.map(part => Part { ..part, comparisons: [] }),
+  })
+
+  found = best_match(Shape.new(plain), series, options)
+  for at, group in plain {
+    var scores = List<F64>()
+    for count in group.min_rounds..=min(group.max_rounds, series.size()) {
+      fixed: List<Group> = if count == 0 { [] } else { [repeat(group.parts, count, count)] }
+      shape = Shape.new(plain[..at] + fixed + plain[at + 1..])
+      if best_match(shape, series, options) is some(best) { scores.push(best.score) }
+    }
+
+    expect (found?.score else -1.0).is_near(scores.max() else -1.0, 1e-12)
+  }
 }

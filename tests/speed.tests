@@ -32,6 +32,17 @@ test "a wildcard is quick wherever it stands, and whatever its limits" {
   expect found.score.to_fixed(2) == expected
 }
 
+test "numbers of rounds that tie aren't tried one by one" {
+  (up, down) = (rise().at_most(3), fall().at_most(3))
+  (groups, expected) = each<(List<Group>, Str)>(
+    ([repeat([up, down], 1), repeat([up, down], 1)], "1.00"),
+    ([repeat([up.named("up"), down.gentler_than("up", 99.0)], 1), once([up])], "0.67"),
+  )
+
+  found = match_of(Shape.new(groups), sawtooth(20_000), Options { extent: :anywhere })
+  expect found.score.to_fixed(2) == expected
+}
+
 // No fall here is much steeper than a rise, so a great many divisions come close to the best.
 fn even_peaks(size: Size) -> Series {
   clean = Series.evenly_spaced("a", List.filled_by(size, at => F64(min(at % 8, 8 - at % 8))))
