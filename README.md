@@ -79,7 +79,7 @@ A segment's least-squares line has a width `w`, a steepness `s` and a variance `
 Here `size(x)` is about `min(1, x/0.1)`, and `clarity(h)` is about `h² / (h² + 12·v)`. With a factor of 1 or less, `steeper` counts as at least 0.01, and `as_steep_as` is a comparison each way with the inverse of its factor. tests/model.tests has the exact forms.
 
 ## Speed
-The search is exact. Its time grows with the number of readings times the longest that a rise, fall or flat may be, so it's quadratic unless you give them limits. Wildcards need no limits. Time and memory also grow with the number of parts, where a repeat counts once for each round up to its maximum, or up to its minimum if it has no maximum. These are from bench/main.stet, on one core:
+The search is exact, to within rounding. Its time grows with the number of readings times the longest that a rise, fall or flat may be, so it's quadratic unless you give them limits. Wildcards need no limits. Time and memory also grow with the number of parts, where a repeat counts once for each round up to its maximum, or up to its minimum if it has no maximum. These are from bench/main.stet, on one core:
 
 | Shape | Random walks | Time |
 |-|-|-|
@@ -92,6 +92,19 @@ The search is exact. Its time grows with the number of readings times the longes
 
 Comparisons cost far more on a series that goes against them, and nothing limits a search's time. On 365 readings, one comparison can take half a second, and that last kind several seconds. Two that overlap, with wildcards between their parts, can take minutes. Give the rises, falls and flats limits on duration.
 
+**A repeat costs more if the shape also has a rise, fall or flat outside it,** since the search then has to settle the number of rounds. It rules out most numbers without trying them, but each range that it does try costs time and memory like a repeat with that maximum, twice over. Several repeats multiply the ranges to try.
+
+| Shape | Random walks | Time |
+|-|-|-|
+| Two to four peaks, then a flat | 1,000 of 365 | 3.5 s |
+| Two or more peaks, then a flat | 1,000 of 365 | 8 s |
+| The same, with a flat before the peaks too | 1,000 of 365 | 10 s |
+| Two repeats with no maximum | Each of 365 | 40 ms |
+| Four repeats with no maximum | Each of 365 | 0.5 s |
+| About 400 peaks, then a flat, with each part at most 40 | One of 20,000 | 2 s |
+
+Limits on duration don't keep such a shape quick if it takes hundreds of rounds. On 50,000 readings, that last one took over 100 s and 3 GB. To keep it quick, give each repeat a low maximum or a fixed count. If you need a great many rounds, put all of the rises, falls and flats in the repeat, and let wildcards cover the rest.
+
 ## What's proved, checked and tested
 The proofs are about calls that return. They don't rule out a panic, or show that a search ends.
 
@@ -99,13 +112,13 @@ The proofs are about calls that return. They don't rule out a panic, or show tha
 - **A shape is what you wrote.** Each of `.named`, `.at_least`, `.at_most`, `.lasting` and the comparisons sets what it says and keeps the rest, and a shape has just your parts, counts and comparisons. The arguments' defaults, and which shapes are refused, are only tested.
 - **A series is what you gave.** It keeps its name, times and values, and every valid one is accepted.
 - **`search` returns just what `best_match` finds** in each series with the same options, so it drops, changes and repeats nothing, and fails only where `best_match` would. Better scores come first, and ties stay in the order given. Whether `best_match` finds what it should is only tested.
-- **Two steps inside the search lose nothing.** A part's candidates are all the segments that obey its limits and bridge no long gap. And where partial divisions compete, one is dropped for another only if that one leads by as much as the comparisons could cost it, and, inside a wildcard, can go on as long. That bound, the rest of the pruning and the choice among candidates are only tested.
+- **Three steps inside the search lose nothing.** A part's candidates are all the segments that obey its limits and bridge no long gap. Splitting a range of rounds keeps every number in it. And where partial divisions compete, one is dropped for another only if that one leads by as much as the comparisons could cost it, and, inside a wildcard, can go on as long. That bound, the one that rules out a range of rounds, the rest of the pruning and the choice among candidates are only tested.
 
 **Checked on every call:** a match's segments are consecutive, cover the series unless it may be `:anywhere`, follow the shape's order and counts, obey every duration limit and bridge no gap that's too long. It's proved that no match is returned without passing that check (rules.stet), and that passing it means all of those things. A match that failed it would be a panic, and it's only tested that none does.
 
 **Only tested:**
-- **The match is the best of all divisions, and a series is left out only if it can't fit.** These are compared with two plain searches (tests/model.tests). One tries every division, on up to 18 readings. The other goes to 365 readings on chosen shapes, and on random ones to 120, or 14 with comparisons (30 for a few shapes with wildcards). Beyond that there are only a few drawn examples, of up to 1,000,000 readings (test/long_series.stet).
-- **The scores follow the formulas above, and each line is the least-squares one,** in the series' own units. They're compared with the model in the same cases, except the drawn ones, and on short series with one far-off reading. The segments' names and `breakpoints()` are only tested too.
+- **The match is the best of all divisions, and a series is left out only if it can't fit.** These are compared with two plain searches (tests/model.tests). One tries every division, on up to 18 readings. The other goes to 365 readings on chosen shapes, and on random ones to 120, or 14 with comparisons (30 for a few shapes with wildcards). The random ones of over 14 readings take at most two rounds there, so on up to 60 readings, a repeat is also compared with the best of its fixed counts. Beyond that there are only a few drawn examples, of up to 1,000,000 readings (test/long_series.stet).
+- **The scores follow the formulas above, with an equal share for each part, and each line is the least-squares one,** in the series' own units. They're compared with the model in the same cases, except the drawn ones, and on short series with one far-off reading. The segments' names and `breakpoints()` are only tested too.
 - **Adding a constant** to a series changes its score by no more than rounding, and not at all if the additions are exact. That's tried on random series of up to 24 readings, and the first part on two that last a year. A series that varies only by rounding error is an exception, since the addition can make it constant. Set `value_scale` if you may have those.
 - **Extreme values, scales and factors** don't change whether a series fits, and a search fails only for a bad option or a `value_scale` that's too small.
-- **Wildcards stay quick on long series.** That's tried on one pattern of 200,000 readings, and with a comparison on another of 30,000 (tests/speed.tests). With comparisons, other patterns may be slower.
+- **Wildcards stay quick on long series.** That's tried on one pattern of 200,000 readings, and with a comparison on another of 30,000 (tests/speed.tests). With comparisons, or a repeat among other parts, other patterns may be slower.

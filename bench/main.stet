@@ -28,7 +28,24 @@ fn main() {
   mesa = Shape.of([rise(:slow), flat(), fall(:sharp)])
   time("three parts", mesa, 1000, 365)
   time("three parts", mesa, 1, 20_000)
-  time("any number of peaks", Shape.new([repeat([rise(), fall()], 2)]), 1000, 365)
+
+  (peaks, level) = (repeat([rise(), fall()], 2), once([flat()]))
+  time("any number of peaks", Shape.new([peaks]), 1000, 365)
+  time("peaks, then a flat", Shape.new([peaks, level]), 1000, 365)
+  time("peaks between flats", Shape.new([level, peaks, level]), 1000, 365)
+  time(
+    "two to four peaks, then a flat",
+    Shape.new([repeat([rise(), fall()], 2, 4), level]),
+    1000,
+    365,
+  )
+
+  (ups, downs) = (repeat([rise()], 1), repeat([fall()], 1))
+  time("two repeats", Shape.new([ups, downs]), 20, 365)
+  time("four repeats", Shape.new([ups, downs, ups, downs]), 20, 365)
+
+  short_peaks = repeat([rise().at_most(40), fall().at_most(40)], 1)
+  time("hundreds of rounds", Shape.new([short_peaks, once([flat().at_most(40)])]), 1, 20_000)
 
   bursts = Shape.of([rise().at_most(100), wildcard(), fall().at_most(100)])
   time("short parts and a wildcard", bursts, 1, 1_000_000, Options { extent: :anywhere })
