@@ -92,7 +92,7 @@ The search is exact, to within rounding. Its time grows with the number of readi
 
 Comparisons cost far more on a series that goes against them, and nothing limits a search's time. On 365 readings, one comparison can take half a second, and that last kind several seconds. Two that overlap, with wildcards between their parts, can take minutes. Give the rises, falls and flats limits on duration.
 
-**A repeat costs more if the shape also has a rise, fall or flat outside it,** since the search then has to settle the number of rounds. It rules out most numbers without trying them, but each range that it does try costs time and memory like a repeat with that maximum, twice over. Several repeats multiply the ranges to try.
+**A repeat costs more if the shape also has a rise, fall or flat outside it,** since the search then has to settle the number of rounds. It rules out most numbers without trying them, but each range that it does try costs time and memory like a repeat with that maximum, twice over. Several repeats multiply the ranges to try. These times are from a machine that takes about 1.5 times as long for the table above:
 
 | Shape | Random walks | Time |
 |-|-|-|
@@ -117,7 +117,7 @@ The proofs are about calls that return. They don't rule out a panic, or show tha
 **Checked on every call:** a match's segments are consecutive, cover the series unless it may be `:anywhere`, follow the shape's order and counts, obey every duration limit and bridge no gap that's too long. It's proved that no match is returned without passing that check (rules.stet), and that passing it means all of those things. A match that failed it would be a panic, and it's only tested that none does.
 
 **Only tested:**
-- **The match is the best of all divisions, and a series is left out only if it can't fit.** These are compared with two plain searches (tests/model.tests). One tries every division, on up to 18 readings. The other goes to 365 readings on chosen shapes, and on random ones to 120, or 14 with comparisons (30 for a few shapes with wildcards). The random ones of over 14 readings take at most two rounds there, so on up to 60 readings, a repeat is also compared with the best of its fixed counts. Beyond that there are only a few drawn examples, of up to 1,000,000 readings (test/long_series.stet).
+- **The match is the best of all divisions, and a series is left out only if it can't fit.** These are compared with two plain searches (tests/model.tests). One tries every division, on up to 18 readings. The other goes to 365 readings on chosen shapes, and on random ones to 120, or 14 with comparisons (30 for a few shapes with wildcards). Random shapes get at most two rounds on the longer series, so a repeat is also compared with the best of its fixed counts, on up to 60 readings and without comparisons. Beyond that there are only a few drawn examples, of up to 1,000,000 readings (test/long_series.stet).
 - **The scores follow the formulas above, with an equal share for each part, and each line is the least-squares one,** in the series' own units. They're compared with the model in the same cases, except the drawn ones, and on short series with one far-off reading. The segments' names and `breakpoints()` are only tested too.
 - **Adding a constant** to a series changes its score by no more than rounding, and not at all if the additions are exact. That's tried on random series of up to 24 readings, and the first part on two that last a year. A series that varies only by rounding error is an exception, since the addition can make it constant. Set `value_scale` if you may have those.
 - **Extreme values, scales and factors** don't change whether a series fits, and a search fails only for a bad option or a `value_scale` that's too small.
