@@ -13,6 +13,9 @@ None.
 7. Comparisons are as I wrote them, with my factors, and every one counts.
 8. Each segment's line is the least-squares line through its readings, in the series' own units.
 9. Each part that I wrote has an equal share of the score, however often it's repeated.
+10. No two cores in a series overlap, and each occurrence is the best that the earlier ones left room for.
+11. No occurrence is missed: short of my limit, no division with its core clear of theirs reaches my least score.
+12. Every occurrence, with its context, obeys rules 1 to 3, and is judged on the whole series' chart.
 
 ## Other rules
 - A shape covers the whole series by default.
@@ -31,3 +34,10 @@ None.
 - Series that tie stay in the order given. Where a series' divisions tie to within rounding, any of them may be returned. That margin grows with the number of readings and parts, and is under 1e-12 for three parts on 365 readings.
 - A series with fewer than two readings is left out.
 - A series whose range is over 1e100 times `value_scale` fails the search, since its sums would overflow.
+- Two cores may share an end reading. Context may overlap any part of another occurrence.
+- Context is only at a shape's start or end, and never in a group that may take more than one round. A shape has to require a rise, fall or flat outside it.
+- The mark for context changes no answer of `search` or `best_match`, and `extent` changes no occurrence.
+- Rounds start afresh in each occurrence, and a comparison never reaches into another.
+- Of occurrences that differ only in the wildcards at their ends, the shortest is taken, counting its context. So an optional wildcard there is left out unless the rest needs it.
+- Occurrences come best first, then in the order of their series, and then by their cores' starts. A score equal to the least counts.
+- A least score outside 0 to 1, or a limit below 1, fails even with no series.
