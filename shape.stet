@@ -21,6 +21,7 @@ pub data Part {
   min_duration: Int = 0,
   max_duration: Int = Int.max_value(),
   comparisons: List<Comparison> = [],
+  is_context: Bool = false,
 }
 
 // Names the part. Its segments carry the name, and comparisons refer to it.
@@ -29,6 +30,15 @@ pub fn Part.named(self, name: Str) -> Part {
   claim identical(Part { ..result, name: @name }, self)
 
   Part { ..self, name }
+}
+
+// Marks a part at the start or the end of a shape as context. It's matched and scored like any
+// other, but it's outside an occurrence's core, so it may overlap other occurrences.
+pub fn Part.as_context(self) -> Part {
+  claim result.is_context
+  claim identical(Part { ..result, is_context: @is_context }, self)
+
+  Part { ..self, is_context: true }
 }
 
 // Sets the lower limit on duration, and keeps the upper one.
@@ -57,6 +67,7 @@ spec fn has_limits(part: Part, original: Part, least: Int, most: Int) -> Bool {
     and part.max_duration == most
     and part.trend == original.trend
     and part.name == original.name
+    and part.is_context == original.is_context
     and identical(part.comparisons, original.comparisons)
 }
 
@@ -130,6 +141,9 @@ pub type ShapeError =
   | compares_wildcard(Int)
   | compares_with_later(Int)
   | bad_factor(Int)
+  | context_inside(Int)
+  | context_repeats(Int)
+  | only_context_to_score
 
 ShapeError is Shown {
   fn text(self) -> Text {
@@ -145,6 +159,10 @@ ShapeError is Shown {
       :compares_with_later(part) => "part {part} is compared with a part that never comes before it"
       :bad_factor(part) =>
         "part {part} needs each factor to be finite and above 0, and at least 1 for as_steep_as"
+      :context_inside(part) => "part {part} is context, but stands between two parts that aren't"
+      :context_repeats(part) => "part {part} is context, but its group may take more than one round"
+      :only_context_to_score =>
+        "a shape has to require at least one rise, fall or flat outside its context"
     }
   }
 }
@@ -173,8 +191,11 @@ pub fn Shape.new(groups: [Group]) -> Shape fails ShapeError {
   check_parts(parts)
 
   // Otherwise a match could be all wildcards, and have no score.
-  if not groups.any(group => group.min_rounds > 0 and group.parts.any(part => part.is_scored())) {
-    fail :nothing_to_score
+  if not requires_any(groups, part => part.is_scored()) { fail :nothing_to_score }
+
+  check_context(parts, blocks)
+  if not requires_any(groups, part => part.is_scored() and not part.is_context) {
+    fail :only_context_to_score
   }
 
   Shape { links: links_of(parts, blocks), parts, blocks }
@@ -240,6 +261,22 @@ fn check_parts(parts: [Part]) fails ShapeError {
     if part.name is some(name) and parts[..at].any(other => other.name == name) {
       fail :duplicate_name(name)
     }
+  }
+}
+
+fn requires_any(groups: [Group], is_wanted: fn(Part) -> Bool) -> Bool {
+  groups.any(group => group.min_rounds > 0 and group.parts.any(part => is_wanted(part)))
+}
+
+// Context anywhere else would leave a hole in an occurrence's core.
+fn check_context(parts: [Part], blocks: [Block]) fails ShapeError {
+  for at, part in parts {
+    if not part.is_context { continue }
+    if parts[..at].any(it => not it.is_context) and parts[at + 1..].any(it => not it.is_context) {
+      fail :context_inside(at)
+    }
+
+    if blocks[at].max_rounds > 1 { fail :context_repeats(at) }
   }
 }
 

@@ -57,3 +57,25 @@ test "a comparison needs two lines and a factor" {
 test "`as_steep_as` refuses a factor below 1" {
   expect Shape.of([rise().named("a"), fall().as_steep_as("a", 0.1)]) fails :bad_factor(1)
 }
+
+test "context can't stand between two parts that aren't context" {
+  level = flat().as_context()
+  expect Shape.of([rise(), level, fall()]) fails :context_inside(1)
+  expect Shape.of([level, wildcard(), level, level, fall()]) fails :context_inside(2)
+  expect Shape.new([once([rise(), level]), repeat([fall()], 0, 1)]) fails :context_inside(1)
+  expect Shape.of([level, level, rise(), fall(), level, level]).parts.size == 6
+}
+
+test "context may be optional, but can't be repeated" {
+  level = flat().as_context()
+  expect Shape.new([repeat([rise(), level], each(1, 2), 2)]) fails :context_repeats(1)
+  expect Shape.new([repeat([level], 0), once([rise()])]) fails :context_repeats(0)
+  expect Shape.new([repeat([level], 0, 1), once([rise()])]).parts[0].is_context
+}
+
+test "a shape needs something to score outside its context" {
+  level = flat().as_context()
+  expect Shape.of([level, wildcard()]) fails :only_context_to_score
+  expect Shape.of([level]) fails :only_context_to_score
+  expect Shape.new([once([level]), repeat([rise()], 0, 1)]) fails :only_context_to_score
+}

@@ -61,13 +61,14 @@ pub fn wildcard() -> Part {
   Part { trend: :wildcard }
 }
 
-// Whether a part has this trend, and no name, limit or comparison.
+// Whether a part has this trend, and no name, limit, comparison or mark.
 spec fn asks_only(part: Part, trend: Trend) -> Bool {
   part.trend == trend
     and part.name is none
     and part.min_duration == 0
     and part.max_duration == Int.max_value()
     and part.comparisons.is_empty()
+    and not part.is_context
 }
 
 // Parts that come once, in order.

@@ -62,6 +62,25 @@ fn with_comparisons(take groups: List<Group>, edit rng: Rng) -> List<Group> {
   groups
 }
 
+// Marks some parts at each end as context, where the shape allows that.
+pub fn with_context(take groups: List<Group>, edit rng: Rng) -> List<Group> {
+  var places = List<(Size, Size)>()
+  for g, group in groups {
+    for p in 0..group.parts.size { places.push((g, p)) }
+  }
+
+  for side in [places, places.reversed()] {
+    for (g, p) in side.first_items(rng.below(3)) {
+      var marked = copy groups
+      marked[g].parts[p] = marked[g].parts[p].as_context()
+      _ = Shape.new(marked) catch _ { break }
+      groups = marked
+    }
+  }
+
+  groups
+}
+
 fn random_part(edit rng: Rng) -> Part {
   kinds = [rise(), rise(:slow), rise(:sharp), fall(), fall(:slow), fall(:sharp), flat(), wildcard()]
   var part = kinds[rng.below(kinds.size)]

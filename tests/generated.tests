@@ -4,7 +4,7 @@ import random
 import trends {
   Group, Options, Series, Shape, best_match, fall, flat, once, repeat, rise, wildcard,
 }
-import ./cases { Case, expect_best, random_case, random_series }
+import ./cases { Case, expect_best, random_case, random_series, with_context }
 import ./model
 
 fn changed(series: Series, change: fn(F64) -> F64) -> Series {
@@ -76,6 +76,13 @@ test "the model for long series agrees with the one that tries every division" (
   by_parts = model.best_score_by_parts(groups, series, options)
   expected = model.best_score(groups, series, options)
   expect (by_parts else -1.0).is_near(expected else -1.0, 1e-12)
+}
+
+test "marking parts as context changes no match" (seed: Int) {
+  Case { groups, series, options } = random_case(seed, 24)
+  var rng = random.new(seed)
+  marked = Shape.new(with_context(groups, edit rng))
+  expect best_match(marked, series, options) == best_match(Shape.new(groups), series, options)
 }
 
 test "adding a constant without rounding changes no score, breakpoint or slope" (
