@@ -32,12 +32,15 @@ pub fn Candidates.new(parts: [Part]) -> Candidates {
 
 // Works out the candidates that start at the reading `first`.
 pub fn Candidates.load(edit self, chart: Chart, parts: [Part], first: Size) {
-  // A part's candidates are all the segments that obey its limits and bridge no gap, however long.
+  // A part's candidates are all the segments that obey its limits and bridge no gap, however long,
+  // as long as they're context or in the room for the core.
   claim @first == first and @ends.size == parts.size
   claim every at, part in parts {
     every last in 0..chart.times.size {
       (@ends[at].low <= last < @ends[at].high)
-        == (first < last <= chart.reach[first] and lasts_as_allowed(chart.times, first, last, part))
+        == (first < last <= chart.reach[first]
+          and lasts_as_allowed(chart.times, first, last, part)
+          and (part.is_context or (chart.room.first <= first and last <= chart.room.last)))
     }
   }
 
@@ -45,7 +48,7 @@ pub fn Candidates.load(edit self, chart: Chart, parts: [Part], first: Size) {
   @ends.clear()
   var last = first
   for part in parts {
-    ends = allowed_ends(chart.times[..chart.reach[first] + 1], first, part)
+    ends = allowed_ends(chart.times[..chart.reach_from(first, part.is_context) + 1], first, part)
     if part.is_scored() and ends.low < ends.high { last = max(last, ends.high - 1) }
     @ends.push(ends)
   }

@@ -21,9 +21,13 @@ const real_corners = 8
 // The most that a series' range may be, in chart heights. Sums of squares stay finite below this.
 const greatest_height = 1e100
 
+// The readings from `first` to `last`.
+pub data Stretch { first: Size, last: Size }
+
 pub type Chart {
   pub readonly times: [Int],
   pub readonly reach: List<Size>,  // For each reading, the last one before a gap that's too long.
+  pub readonly room: Stretch,  // Where a division's core has to lie. Its context may lie anywhere.
   values: [F64],
   time_unit: F64,   // The chart's width, in the series' time.
   value_unit: F64,  // The chart's height, in the series' values.
@@ -44,6 +48,7 @@ pub fn Chart.new(series: Series, options: Options = Options {}) -> Chart fails S
 
   claim if succeeds {
     result.times == series.times
+      and result.room == Stretch { first: 0, last: series.size() - 1 }
       and every at, last in result.reach { stops_at_gap(series.times, at, last, options.max_gap) }
   }
 
@@ -56,11 +61,48 @@ pub fn Chart.new(series: Series, options: Options = Options {}) -> Chart fails S
   Chart {
     times: series.times,
     reach: reach_of(series.times, options.max_gap),
+    room: Stretch { first: 0, last: series.size() - 1 },
     time_unit: F64(options.time_scale else span),
     value_unit,
     values: series.values,
     noise: min(noise_of(series.times, series.values, value_unit), most_noise * top),
   }
+}
+
+// The same chart with just the readings in `view`, whose positions then count from 0. It keeps the
+// scales and the noise, so every segment has the score that it has on the whole chart.
+pub fn Chart.section(self, view: Stretch, room: Stretch) -> Chart {
+  require view.first <= room.first <= room.last <= view.last < @times.size
+
+  Stretch { first, last } = view
+  Chart {
+    times: @times[first..last + 1],
+    reach: @reach[first..last + 1].map(end => Size(min(end, last) - first)),
+    room: Stretch { first: room.first - first, last: room.last - first },
+    values: @values[first..last + 1],
+    time_unit: @time_unit,
+    value_unit: @value_unit,
+    noise: @noise,
+  }
+}
+
+// The last reading that a segment from `first` may reach, which is `first` if none may start there.
+pub fn Chart.reach_from(self, first: Size, is_context: Bool) -> Size {
+  if is_context { return @reach[first] }
+  if @room.first <= first <= @room.last { min(@reach[first], @room.last) } else { first }
+}
+
+// The first reading that's at most this long before the one at `at`, with no long gap between.
+pub fn Chart.earliest_within(self, at: Size, duration: Int) -> Size {
+  max(
+    @times[..at].partition_point(time => @times[at] - time > duration),
+    @reach[..at].partition_point(last => last < at),
+  )
+}
+
+// The last reading that's at most this long after the one at `at`, with no long gap between.
+pub fn Chart.latest_within(self, at: Size, duration: Int) -> Size {
+  at + @times[at + 1..@reach[at] + 1].partition_point(time => time - @times[at] <= duration)
 }
 
 fn bounds_of(values: [F64]) -> (F64, F64) {

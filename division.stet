@@ -1,12 +1,12 @@
 // A division of a series, its score, and the ways to find the best one in a plan.
 
 import ./candidates { Candidates, Ends, Piece }
-import ./chart { Chart }
+import ./chart { Chart, Stretch }
 import ./frontier
 import ./memory { Memory }
 import ./outlook { Outlook, impossible }
 import ./plan { Plan }
-import ./shape { Part }
+import ./shape { Part, Shape }
 
 // `score` is the mean score of the parts that have pieces and aren't wildcards.
 pub data Division { pieces: List<Piece>, score: F64 }
@@ -20,6 +20,12 @@ fn Division.new(parts: [Part], take pieces: List<Piece>) -> Division {
   most = rounds.max() else panic("a shape has parts")
   total = scored.sum(piece => most / rounds[piece.part] * piece.score)
   Division { score: total / scored.sum(piece => most / rounds[piece.part]), pieces }
+}
+
+// What the pieces that aren't context cover.
+pub fn Division.core(self, shape: Shape) -> Stretch {
+  own = @pieces.filter(piece => not shape.parts[piece.part].is_context)
+  Stretch { first: own[0].first, last: own[own.size - 1].last }
 }
 
 // Without comparisons, `greedy` finds the best total. With them, only `exact` is sure to, and it's

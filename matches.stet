@@ -25,7 +25,21 @@ pub data Match {
   segments: List<Segment>,
 } where 0.0 <= score <= 1.0
 
+// One of the places where a shape is found in a series. It has all that a Match has, and the times
+// at which its core starts and ends. The core is all of its segments that aren't context.
+pub data Occurrence {
+  index: Size,
+  name: Text,
+  score: F64,
+  segments: List<Segment>,
+  core_start: Int,
+  core_end: Int,
+} where 0.0 <= score <= 1.0
+
 // The times at which the segments meet, with the first one's start and the last one's end.
-pub fn Match.breakpoints(self) -> List<Int> {
-  @segments.first_items(1).map(segment => segment.start) + @segments.map(segment => segment.end)
+pub fn Match.breakpoints(self) -> List<Int> { breakpoints_of(@segments) }
+pub fn Occurrence.breakpoints(self) -> List<Int> { breakpoints_of(@segments) }
+
+fn breakpoints_of(segments: [Segment]) -> List<Int> {
+  segments.first_items(1).map(segment => segment.start) + segments.map(segment => segment.end)
 }

@@ -17,7 +17,13 @@ pub data Options {
 
 // `scale_too_small` names a series whose range is so many times `value_scale` that its sums would
 // overflow.
-pub type SearchError = bad_max_gap | bad_time_scale | bad_value_scale | scale_too_small(Text)
+pub type SearchError =
+  | bad_max_gap
+  | bad_time_scale
+  | bad_value_scale
+  | scale_too_small(Text)
+  | bad_least_score
+  | bad_limit
 
 SearchError is Shown {
   fn text(self) -> Text {
@@ -26,6 +32,8 @@ SearchError is Shown {
       :bad_time_scale => "time_scale has to be above 0"
       :bad_value_scale => "value_scale has to be finite and above 0"
       :scale_too_small(name) => "the range of series {name} is over 1e100 times value_scale"
+      :bad_least_score => "least_score has to be from 0 to 1"
+      :bad_limit => "limit has to be at least 1"
     }
   }
 }
@@ -36,4 +44,10 @@ pub fn Options.check(self) fails SearchError {
   if @value_scale is some(scale) and not (scale.is_finite() and scale > 0.0) {
     fail :bad_value_scale
   }
+}
+
+// Checks the settings that only a search for occurrences has.
+internal fn check_cutoffs(least_score: F64, limit: Int) fails SearchError {
+  if not (0.0 <= least_score <= 1.0) { fail :bad_least_score }
+  if limit < 1 { fail :bad_limit }
 }

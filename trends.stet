@@ -6,6 +6,7 @@ pub module
 import ./candidates { Piece }
 import ./chart { Chart }
 import ./matches
+import ./picking
 import ./options as settings
 import ./plan { Plan }
 import ./rules
@@ -32,6 +33,7 @@ pub type SearchError = settings.SearchError
 
 pub type Segment = matches.Segment
 pub type Match = matches.Match
+pub type Occurrence = matches.Occurrence
 
 // A stretch that goes up. Its pace may be `:slow` or `:sharp`.
 pub fn rise(pace: Pace = :any_pace) -> Part {
@@ -177,6 +179,58 @@ pub fn best_match(shape: Shape, series: Series, options: Options = Options {}) -
   }
 
   Match { index: 0, name: series.name, score: best.score, segments }
+}
+
+// Finds the shape's occurrences in each series, as `occurrences_in` does, and returns them from
+// best to worst. Those that tie come in the order of their series, and then of their cores.
+pub fn occurrences(
+  shape: Shape,
+  all_series: [Series],
+  least_score: F64,
+  options: Options = Options {},
+  limit: Int = Int.max_value(),
+) -> List<Occurrence> fails SearchError {
+  // Even if there are no series.
+  options.check()
+  settings.check_cutoffs(least_score, limit)
+
+  var found = List<Occurrence>()
+  for index, series in all_series {
+    own = occurrences_in(shape, series, least_score, options, limit)
+    found.append(own.map(occurrence => Occurrence { ..occurrence, index }))
+  }
+
+  found.sort_with((a, b) => a.score > b.score)
+  found
+}
+
+// Finds the shape's occurrences in one series, from best to worst. Each is the best division of any
+// stretch whose core overlaps no earlier core. They stop below `least_score`, or when there are
+// `limit` of them. `options.extent` makes no difference.
+pub fn occurrences_in(
+  shape: Shape,
+  series: Series,
+  least_score: F64,
+  options: Options = Options {},
+  limit: Int = Int.max_value(),
+) -> List<Occurrence> fails SearchError {
+  options.check()
+  settings.check_cutoffs(least_score, limit)
+  if series.size() < 2 { return [] }
+
+  chart = Chart.new(series, options)
+  var found = picking.pick(shape, chart, least_score, limit).map(picked => Occurrence {
+    index: 0,
+    name: series.name,
+    score: picked.score,
+    segments: segments_of(picked.pieces, shape, chart),
+    core_start: series.times[picked.core(shape).first],
+    core_end: series.times[picked.core(shape).last],
+  })
+
+  found.sort_with((a, b) => a.core_start < b.core_start)
+  found.sort_with((a, b) => a.score > b.score)
+  found
 }
 
 fn segments_of(pieces: [Piece], shape: Shape, chart: Chart) -> List<Segment> {

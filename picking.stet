@@ -1,0 +1,94 @@
+// Picks a shape's occurrences in one series, best first.
+//
+// A room is a stretch that's clear of the cores taken so far, and it offers the best division whose
+// core lies in it. The best offer is taken, and what's left of its room is searched again.
+
+import ./candidates { Piece }
+import ./chart { Chart, Stretch }
+import ./division { Division }
+import ./plan { Plan }
+import ./shape { Shape }
+import ./shares
+
+// Far more than rounding can move a score. A division that's just below the least score may tie
+// with one that reaches it, and hide it, so the picking goes on for this much further.
+const slack = 1e-6
+
+data Offer { room: Stretch, best: Division }
+
+type Picker {
+  shape: read Shape,
+  chart: read Chart,
+  floor: F64,  // No offer scores less.
+  offers: Heap<Offer> = Heap(),
+  is_taken: List<Bool>,  // Whether a core covers the step from each reading to the next.
+}
+
+pub fn pick(shape: Shape, chart: Chart, least_score: F64, limit: Int) -> List<Division> {
+  size = chart.times.size
+  var picker = Picker {
+    shape,
+    chart,
+    floor: least_score - slack,
+    is_taken: List.filled(size - 1, false),
+  }
+
+  picker.search(chart.room)
+
+  var picked = List<Division>()
+  while picked.size < limit {
+    next = picker.take_best() else break
+    if next.score >= least_score { picked.push(next) }
+  }
+
+  picked
+}
+
+fn Picker.take_best(edit self) -> Division? {
+  Offer { room, best } = try @offers.pop(comes_first)
+  core = best.core(@shape)
+  for at in core.first..core.last { @is_taken[at] = true }
+  for rest in @clear_stretches(room) { @search(rest) }
+  best
+}
+
+// Ties are settled by the rooms, so that the order doesn't depend on what else is on offer.
+fn comes_first(a: Offer, b: Offer) -> Bool {
+  (-a.best.score, a.room.first, a.room.last) < (-b.best.score, b.room.first, b.room.last)
+}
+
+// The parts of a stretch that no core covers.
+fn Picker.clear_stretches(self, within: Stretch) -> List<Stretch> {
+  var clear = List<Stretch>(), first = within.first
+  for last in within.first..=within.last {
+    if last < within.last and not @is_taken[last] { continue }
+    if first < last { clear.push(Stretch { first, last }) }
+    first = last + 1
+  }
+
+  clear
+}
+
+// Adds a room's offer, if it has one.
+fn Picker.search(edit self, room: Stretch) {
+  view = with_context(room, @shape, @chart)
+  plan = Plan.new(@shape, view.last + 1 - view.first, :anywhere) else return
+  found = shares.best_division(plan, @chart.section(view, room)) else return
+  if found.score < @floor { return }
+
+  pieces = found.pieces.map(piece => {
+    Piece { ..piece, first: view.first + piece.first, last: view.first + piece.last }
+  })
+
+  @offers.push(Offer { room, best: Division { pieces, score: found.score } }, comes_first)
+}
+
+// A room, and as much on each side as the shape's context could cover.
+fn with_context(room: Stretch, shape: Shape, chart: Chart) -> Stretch {
+  opens = shape.parts.find_where(part => not part.is_context) else panic("a shape has a core")
+  closes = shape.parts.find_last_where(part => not part.is_context) else panic("a shape has a core")
+  Stretch {
+    first: chart.earliest_within(room.first, shape.longest(0, opens)),
+    last: chart.latest_within(room.last, shape.longest(closes + 1, shape.parts.size)),
+  }
+}

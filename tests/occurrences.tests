@@ -1,0 +1,124 @@
+import trends {
+  Occurrence, Options, Series, Shape, best_match, fall, flat, occurrences, occurrences_in, once,
+  repeat, rise,
+}
+
+fn peak() -> Shape { Shape.of([rise(), fall()]) }
+
+fn series_of(values: [Int], name: Str = "a") -> Series {
+  Series.evenly_spaced(name, values.map(value => F64(value)))
+}
+
+fn told(found: [Occurrence]) -> List<Text> {
+  found.map(it => "{it.score.to_fixed(2)} at {it.breakpoints()}")
+}
+
+fn cores(found: [Occurrence]) -> List<(Int, Int)> { found.map(it => (it.core_start, it.core_end)) }
+
+test "occurrences come best first, and stop below the least score or at the limit" {
+  series = series_of([0, 6, 0, 10, 20, 10, 0, 1, 0])
+  found = occurrences_in(peak(), series, 0.4, Options { extent: each(:whole, :anywhere) })
+  expect told(found) == ["1.00 at [2, 4, 6]", "1.00 at [0, 1, 2]", "0.50 at [6, 7, 8]"]
+  expect occurrences_in(peak(), series, 0.6) == found[..2]
+  expect occurrences_in(peak(), series, 0.4, limit: 2) == found[..2]
+  expect occurrences_in(peak(), series, found[2].score) == found
+  expect occurrences_in(peak(), series, found[2].score + 1e-15) == found[..2]
+}
+
+test "two steps can share a flat only if it's context" {
+  stairs = series_of([0, 0, 0, 2, 2, 2, 3, 3, 3])
+  plain = occurrences_in(Shape.of([flat(), rise(), flat()]), stairs, 0.9)
+  expect told(plain) == ["1.00 at [0, 2, 3, 5]"] and cores(plain) == [(0, 5)]
+
+  level = flat().as_context()
+  found = occurrences_in(Shape.of([level, rise(), level]), stairs, 0.9)
+  expect told(found) == ["1.00 at [0, 2, 3, 5]", "1.00 at [3, 5, 6, 8]"]
+  expect cores(found) == [(2, 3), (5, 6)]
+}
+
+test "context on one side is outside the core, and changes no match" {
+  series = series_of([9, 6, 3, 0, 4, 8, 2, 7])
+  marked = Shape.of([fall().as_context(), rise()])
+  found = occurrences_in(marked, series, 0.9)
+  expect told(found) == ["1.00 at [0, 3, 5]", "1.00 at [5, 6, 7]"]
+  expect cores(found) == [(3, 5), (6, 7)]
+
+  options = Options { extent: each(:whole, :anywhere) }
+  expect best_match(marked, series, options)
+    == best_match(Shape.of([fall(), rise()]), series, options)
+}
+
+test "context may lie in another occurrence's core" {
+  shape = Shape.of([fall().as_context(), rise(), fall()])
+  found = occurrences_in(shape, series_of([9, 0, 9, 0, 7, 0]), 0.9)
+  expect told(found) == ["1.00 at [0, 1, 2, 3]", "1.00 at [2, 3, 4, 5]"]
+}
+
+test "no occurrence bridges a long gap, and positions are the whole series'" {
+  series = Series.new("a", [0, 1, 2, 3, 10, 11, 12], [0.0, 4.0, 0.0, 4.0, 0.0, 3.0, 0.0])
+  found = occurrences_in(peak(), series, 0.0, Options { max_gap: 5 })
+  expect told(found) == ["1.00 at [0, 1, 2]", "1.00 at [10, 11, 12]"]
+  expect found[1].segments[0].first == 4
+  expect told(occurrences_in(peak(), series, 0.0))
+    == ["1.00 at [0, 1, 2]", "1.00 at [2, 3, 10]", "1.00 at [10, 11, 12]"]
+}
+
+test "several series make one list, and each is judged on its whole chart" {
+  all_series = [
+    series_of([0, 100, 0, 0, 2, 0], "A"),
+    series_of([7], "B"),
+    series_of([0, 40, 0, 0, 3, 0], "C"),
+    series_of([0, 40, 0, 0, 3, 0], "D"),
+  ]
+
+  found = occurrences(peak(), all_series, 0.1)
+  expect found.map(it => it.name).join("") == "ACDCDA"
+  expect found.map(it => it.index) == [0, 2, 3, 2, 3, 0]
+  expect told(found[..3]).all(line => line == "1.00 at [0, 1, 2]")
+  expect told(found[3..]) == ["0.75 at [3, 4, 5]", "0.75 at [3, 4, 5]", "0.20 at [3, 4, 5]"]
+  expect occurrences(peak(), all_series, 0.1, limit: 1) == found[..3]
+
+  scaled = occurrences(peak(), all_series, 0.1, Options { value_scale: 10.0 })
+  expect told(scaled.filter(it => it.name == "A")) == ["1.00 at [0, 1, 2]", "1.00 at [3, 4, 5]"]
+}
+
+test "equal scores go by series, and then by the core's start" {
+  series = series_of([0, 1, 0, 1, 0, 1, 0])
+  found = occurrences(peak(), [series, series], 0.9)
+  expect found.map(it => (it.index, it.core_start))
+    == [(0, 0), (0, 2), (0, 4), (1, 0), (1, 2), (1, 4)]
+}
+
+test "rounds and comparisons start afresh in each occurrence" {
+  shape = Shape.new([repeat([rise().named("up").steeper_than("up", 2.0)], 2)])
+  found = occurrences_in(shape, series_of([0, 2, 6, 14, 0, 2, 8]), 0.9)
+  expect told(found) == ["1.00 at [1, 2, 3]", "1.00 at [4, 5, 6]"]
+  expect found.all(it => it.segments.map(segment => segment.round) == [0, 1])
+}
+
+test "optional context is outside the core, whether or not it's there" {
+  shape = Shape.new([repeat([flat().as_context()], 0, 1), once([rise()])])
+  found = occurrences_in(shape, series_of([0, 5, 5, 5, 5, 5, 5, 5, 5, 6]), 0.9)
+  expect told(found) == ["1.00 at [0, 1]", "1.00 at [1, 8, 9]"]
+  expect cores(found) == [(0, 1), (8, 9)]
+}
+
+test "a least score or a limit that makes no sense fails, even with no series" {
+  least = each(-0.1, 1.1, F64.nan())
+  expect occurrences(peak(), [], least) fails :bad_least_score
+  expect occurrences_in(peak(), series_of([]), least) fails :bad_least_score
+
+  limit = each(0, -1)
+  expect occurrences(peak(), [], 0.5, limit: limit) fails :bad_limit
+  expect occurrences_in(peak(), series_of([]), 0.5, limit: limit) fails :bad_limit
+  expect occurrences(peak(), [], each(0.0, 1.0), limit: 1).is_empty()
+}
+
+test "what fails a search fails this too" {
+  expect occurrences(peak(), [], 0.5, Options { max_gap: 0 }) fails :bad_max_gap
+  expect occurrences_in(peak(), series_of([]), 0.5, Options { time_scale: 0 }) fails :bad_time_scale
+
+  // This series is too short for a peak, but a search charts it first.
+  tiny = Options { value_scale: 1e-300 }
+  expect occurrences(peak(), [series_of([0, 1])], 0.5, tiny) fails :scale_too_small("a")
+}
