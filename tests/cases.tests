@@ -1,7 +1,9 @@
 // Makes random shapes and series, and checks a match against the model.
 
 import random { Rng }
-import trends { Group, Match, Options, Part, Series, Shape, best_match, fall, flat, rise, wildcard }
+import trends {
+  Group, Match, Options, Part, Segment, Series, Shape, best_match, fall, flat, rise, wildcard,
+}
 import ./model { Cut, Picture }
 
 pub data Case { groups: List<Group>, series: Series, options: Options }
@@ -114,8 +116,10 @@ pub fn expect_best(example: Case, expected: F64?) {
   Case { groups, series, options } = example
   found = best_match(Shape.new(groups), series, options)
   expect_scores(found, example, expected)
+  if found is some(best) { expect_lines(best, series) }
+}
 
-  best = found else return
+pub fn expect_lines(best: Match, series: Series) {
   for segment in best.segments {
     line = model.line_through(series, segment.first, segment.last)
     expect segment.slope.is_near(line.slope, 1e-9)
@@ -133,17 +137,16 @@ pub fn expect_scores(found: Match?, example: Case, expected: F64?) {
   expect best.score.is_near(expected else panic("checked above"), 1e-9)
 
   parts = groups.flat_map(group => group.parts)
-  cuts = best.segments.map(it => Cut {
-    place: it.part,
-    part: parts[it.part],
-    first: it.first,
-    last: it.last,
-  })
-
+  cuts = cuts_of(best.segments, groups)
   picture = Picture.new(series, options)
   expect best.score.is_near(picture.score(cuts), 1e-9)
   for at, segment in best.segments {
     expect segment.score.is_near(picture.score_of_last(cuts[..at + 1]), 1e-9)
     expect segment.name == parts[segment.part].name
   }
+}
+
+pub fn cuts_of(segments: [Segment], groups: [Group]) -> List<Cut> {
+  parts = groups.flat_map(group => group.parts)
+  segments.map(it => Cut { place: it.part, part: parts[it.part], first: it.first, last: it.last })
 }

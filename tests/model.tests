@@ -11,30 +11,52 @@ data Turn { place: Int, part: Part }
 
 // The best score of any division, or none if there's no division. It tries every one.
 pub fn best_score(groups: [Group], series: Series, options: Options) -> F64? {
-  size = series.times.size
-  if size < 2 { return none }
+  if series.times.size < 2 { return none }
 
   picture = Picture.new(series, options)
-  var scores = List<F64>()
+  all_divisions(groups, series, options).map(cuts => picture.score(cuts)).max()
+}
+
+pub fn all_divisions(groups: [Group], series: Series, options: Options) -> List<List<Cut>> {
+  size = series.times.size
+  var found = List<List<Cut>>()
   for turns in orders(groups, size - 1) {
     for first in 0..(if options.extent is :whole { 1 } else { size }) {
-      for cuts in divisions(turns, first, series, options) { scores.push(picture.score(cuts)) }
+      found.append(divisions(turns, first, series, options))
     }
   }
 
-  scores.max()
+  found
+}
+
+// The times at which an occurrence's core starts and ends.
+pub data Core { start: Int, end: Int }
+
+pub fn core_of(cuts: [Cut], series: Series) -> Core {
+  own = cuts.filter(cut => not cut.part.is_context)
+  Core { start: series.times[own[0].first], end: series.times[own[own.size - 1].last] }
+}
+
+// Two cores may share an end reading, and nothing more.
+pub fn Core.is_clear_of(self, taken: [Core]) -> Bool {
+  taken.all(other => @end <= other.start or other.end <= @start)
 }
 
 // The same, for a series that has too many divisions to try. It takes each order of parts in turn,
-// and adds a part at a time.
-pub fn best_score_by_parts(groups: [Group], series: Series, options: Options) -> F64? {
+// and adds a part at a time. Only context may overlap the cores in `taken`.
+pub fn best_score_by_parts(
+  groups: [Group],
+  series: Series,
+  options: Options,
+  taken: [Core] = [],
+) -> F64? {
   size = series.times.size
   if size < 2 { return none }
 
   picture = Picture.new(series, options)
   span = series.times[size - 1] - series.times[0]
   possible = orders(groups, size - 1).filter(turns => turns.sum(it => it.part.min_duration) <= span)
-  possible.filter_map(turns => best_in_order(turns, picture, series, options)).max()
+  possible.filter_map(turns => best_in_order(turns, picture, series, options, taken)).max()
 }
 
 // All that the rest of a division depends on: where it has got to, and the earlier segments that
@@ -42,7 +64,13 @@ pub fn best_score_by_parts(groups: [Group], series: Series, options: Options) ->
 data Progress { reading: Int, recalled: List<Recalled> }
 data Recalled { position: Int, first: Int, last: Int }
 
-fn best_in_order(turns: [Turn], picture: Picture, series: Series, options: Options) -> F64? {
+fn best_in_order(
+  turns: [Turn],
+  picture: Picture,
+  series: Series,
+  options: Options,
+  taken: [Core],
+) -> F64? {
   times = series.times
   parts = turns.map(turn => turn.part)
   var totals = Map<Progress, F64>()
@@ -64,6 +92,9 @@ fn best_in_order(turns: [Turn], picture: Picture, series: Series, options: Optio
       for last in first + 1..times.size {
         if times[last] - times[last - 1] > options.max_gap { break }
         if not (part.min_duration <= times[last] - times[first] <= part.max_duration) { continue }
+
+        covered = Core { start: times[first], end: times[last] }
+        if not (part.is_context or covered.is_clear_of(taken)) { break }
 
         line = picture.fit_of(first, last)
         var score = if part.trend is :wildcard { 0.0 } else { score_alone(part.trend, line) }

@@ -1,0 +1,97 @@
+// The occurrences of random shapes, compared with the model and with themselves.
+
+import random
+import trends { Match, Occurrence, Options, Series, Shape, best_match, occurrences_in }
+import ./cases { Case, cuts_of, expect_lines, expect_scores, random_case, with_context }
+import ./model { Core, Picture }
+
+fn marked_case(seed: Int, most_readings: Int) -> Case {
+  Case { groups, series, options } = random_case(seed, most_readings)
+  var rng = random.new(seed)
+  Case {
+    groups: with_context(groups, edit rng),
+    series,
+    options: Options { ..options, extent: :anywhere },
+  }
+}
+
+fn Case.find(self, least_score: F64, limit: Int = Int.max_value()) -> List<Occurrence> {
+  occurrences_in(Shape.new(@groups), @series, least_score, @options, limit)
+}
+
+// Divisions may tie, so this follows the search's choices. `best_beside` gives the best score of a
+// division whose core is clear of some others.
+fn expect_each_best(example: Case, least_score: F64, best_beside: fn([Core]) -> F64?) {
+  var taken = List<Core>()
+  for occurrence in example.find(least_score) {
+    Occurrence { index, name, score, segments, core_start, core_end } = occurrence
+    core = model.core_of(cuts_of(segments, example.groups), example.series)
+    expect core == Core { start: core_start, end: core_end } and core.is_clear_of(taken)
+    expect score >= least_score
+
+    found = Match { index, name, score, segments }
+    expect_scores(found, example, best_beside(taken))
+    expect_lines(found, example.series)
+    taken.push(core)
+  }
+
+  if best_beside(taken) is some(left) { expect least_score > 0.0 and left < least_score + 1e-9 }
+}
+
+test "each occurrence is the best of all divisions that are left, and none is missed" (seed: Int) {
+  example = marked_case(seed, 9)
+  Case { groups, series, options } = example
+  if series.size() < 2 {
+    expect example.find(0.0).is_empty()
+    return
+  }
+
+  picture = Picture.new(series, options)
+  divisions = model.all_divisions(groups, series, options)
+  rated = divisions.map(cuts => (model.core_of(cuts, series), picture.score(cuts)))
+  expect_each_best(example, each(0.0, 0.6), taken => {
+    rated.filter(((core, _)) => core.is_clear_of(taken)).map(((_, score)) => score).max()
+  })
+}
+
+test "that also holds on up to 14 readings, which is enough to have noise" (seed: Int) {
+  example = marked_case(seed, 14)
+  Case { groups, series, options } = example
+  expect_each_best(example, 0.0, taken => model.best_score_by_parts(groups, series, options, taken))
+}
+
+test "the first occurrence scores as a match anywhere does, whatever the extent" (seed: Int) {
+  example = marked_case(seed, 24)
+  Case { groups, series, options } = example
+  found = example.find(0.0)
+  best = best_match(Shape.new(groups), series, options)
+  expect (found.first()?.score else -1.0).is_near(best?.score else -1.0, 1e-12)
+  expect Case { ..example, options: Options { ..options, extent: :whole } }.find(0.0) == found
+}
+
+test "a higher least score only leaves out the occurrences below it" (seed: Int) {
+  example = marked_case(seed, 24)
+  found = example.find(0.0)
+  for occurrence in found {
+    expect example.find(occurrence.score) == found.filter(it => it.score >= occurrence.score)
+  }
+}
+
+test "a limit keeps the best occurrences" (seed: Int) {
+  example = marked_case(seed, 24)
+  found = example.find(0.0)
+  limit = each(1, 3)
+  kept = example.find(0.0, limit)
+  expect kept.size == min(limit, found.size)
+  for at, it in kept {
+    expect found.has(it) and it.score.is_near(found[at].score, 1e-12)
+  }
+}
+
+test "adding a constant without rounding changes no occurrence" (seed: Int, shift: i32) {
+  example = marked_case(seed, 24)
+  values = example.series.values.map(value => value + F64(shift))
+  shifted = Case { ..example, series: Series.new("a", example.series.times, values) }
+  expect shifted.find(0.3).map(it => (it.score, it.breakpoints(), it.core_start, it.core_end))
+    == example.find(0.3).map(it => (it.score, it.breakpoints(), it.core_start, it.core_end))
+}
