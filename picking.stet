@@ -9,6 +9,7 @@ import ./division { Division }
 import ./plan { Plan }
 import ./shape { Shape }
 import ./shares
+import ./trimming
 
 // Far more than rounding can move a score. A division that's just below the least score may tie
 // with one that reaches it, and hide it, so the picking goes on for this much further.
@@ -18,6 +19,7 @@ data Offer { room: Stretch, best: Division }
 
 type Picker {
   shape: read Shape,
+  plan: read Plan,  // For the whole series.
   chart: read Chart,
   floor: F64,  // No offer scores less.
   offers: Heap<Offer> = Heap(),
@@ -26,8 +28,10 @@ type Picker {
 
 pub fn pick(shape: Shape, chart: Chart, least_score: F64, limit: Int) -> List<Division> {
   size = chart.times.size
+  plan = Plan.new(shape, size, :anywhere) else return []
   var picker = Picker {
     shape,
+    plan,
     chart,
     floor: least_score - slack,
     is_taken: List.filled(size - 1, false),
@@ -46,10 +50,20 @@ pub fn pick(shape: Shape, chart: Chart, least_score: F64, limit: Int) -> List<Di
 
 fn Picker.take_best(edit self) -> Division? {
   Offer { room, best } = try @offers.pop(comes_first)
-  core = best.core(@shape)
+  taken = @trimmed(best)
+  core = taken.core(@shape)
   for at in core.first..core.last { @is_taken[at] = true }
   for rest in @clear_stretches(room) { @search(rest) }
-  best
+  taken
+}
+
+// The division with its end wildcards at their shortest. Its core has to be clear, and stays so.
+fn Picker.trimmed(self, found: Division) -> Division {
+  Division { pieces, score } = found
+  core = found.core(@shape)
+  all = Stretch { first: pieces[0].first, last: pieces[pieces.size - 1].last }
+  room = @clear_stretches(all).first_where(it => it.last >= core.last) else panic("it's clear")
+  Division { pieces: trimming.trimmed(pieces, @plan, @chart.times, room), score }
 }
 
 // Ties are settled by the rooms, so that the order doesn't depend on what else is on offer.

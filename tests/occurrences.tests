@@ -1,6 +1,6 @@
 import trends {
-  Occurrence, Options, Series, Shape, best_match, fall, flat, occurrences, occurrences_in, once,
-  repeat, rise,
+  Group, Occurrence, Options, Series, Shape, best_match, fall, flat, occurrences, occurrences_in,
+  once, repeat, rise, wildcard,
 }
 
 fn peak() -> Shape { Shape.of([rise(), fall()]) }
@@ -87,6 +87,37 @@ test "equal scores go by series, and then by the core's start" {
   found = occurrences(peak(), [series, series], 0.9)
   expect found.map(it => (it.index, it.core_start))
     == [(0, 0), (0, 2), (0, 4), (1, 0), (1, 2), (1, 4)]
+}
+
+test "the wildcards at an occurrence's ends are as short as they can be" {
+  shape = Shape.of([wildcard(), rise(), fall(), wildcard().at_least(2)])
+  found = occurrences_in(shape, series_of([0, 0, 0, 5, 0, 0, 0, 0, 4, 0, 0, 0, 0]), 0.9)
+  expect told(found) == ["1.00 at [1, 2, 3, 4, 6]", "1.00 at [6, 7, 8, 9, 11]"]
+}
+
+test "that holds of optional wildcards, repeated ones and context" {
+  (rest, edge) = (wildcard(), wildcard().as_context())
+  (groups, expected, core) = each<(List<Group>, Str, (Int, Int))>(
+    ([repeat([rest], 0), once([rise()]), repeat([rest], 0, 1)], "1.00 at [4, 5]", (4, 5)),
+    (
+      [repeat([rest], 2), once([rise()]), repeat([rest], 2, 3)],
+      "1.00 at [2, 3, 4, 5, 6, 7]",
+      (2, 7),
+    ),
+    ([repeat([rest, rise(), rest], 1)], "1.00 at [3, 4, 5, 6]", (3, 6)),
+    ([once([edge.at_least(2), rest, rise(), rest, edge])], "1.00 at [1, 3, 4, 5, 6, 7]", (3, 6)),
+  )
+
+  found = occurrences_in(Shape.new(groups), series_of([0, 0, 0, 0, 0, 5, 5, 5, 5, 5]), 0.9)
+  expect told(found) == [expected] and cores(found) == [core]
+}
+
+test "a wildcard is longer where the next one couldn't otherwise keep its limits" {
+  times = [0, 1, 4, 5, 6, 7, 8, 9, 12, 13]
+  series = Series.new("a", times, times.map(time => F64(Int(time > 6))))
+  exact = wildcard().lasting(3, 3)
+  found = occurrences_in(Shape.of([exact, wildcard(), rise(), wildcard(), exact]), series, 0.9)
+  expect told(found) == ["1.00 at [1, 4, 6, 7, 9, 12]"]
 }
 
 test "rounds and comparisons start afresh in each occurrence" {

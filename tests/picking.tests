@@ -1,9 +1,14 @@
 // The occurrences of random shapes, compared with the model and with themselves.
 
 import random
-import trends { Match, Occurrence, Options, Series, Shape, best_match, occurrences_in }
-import ./cases { Case, cuts_of, expect_lines, expect_scores, random_case, with_context }
-import ./model { Core, Picture }
+import trends {
+  Group, Match, Occurrence, Options, Series, Shape, best_match, occurrences_in, once, rise,
+  wildcard,
+}
+import ./cases {
+  Case, cuts_of, expect_lines, expect_scores, random_case, random_series, with_context,
+}
+import ./model { Core, Cut, Picture }
 
 fn marked_case(seed: Int, most_readings: Int) -> Case {
   Case { groups, series, options } = random_case(seed, most_readings)
@@ -58,6 +63,51 @@ test "that also holds on up to 14 readings, which is enough to have noise" (seed
   example = marked_case(seed, 14)
   Case { groups, series, options } = example
   expect_each_best(example, 0.0, taken => model.best_score_by_parts(groups, series, options, taken))
+}
+
+fn without_end_wildcards(cuts: [Cut]) -> [Cut] {
+  opens = cuts.find_where(cut => cut.part.trend is not :wildcard) else panic("no score")
+  closes = cuts.find_last_where(cut => cut.part.trend is not :wildcard) else panic("no score")
+  cuts[opens..closes + 1]
+}
+
+fn expect_shortest(example: Case) {
+  Case { groups, series, options } = example
+  divisions = model.all_divisions(groups, series, options)
+  var taken = List<Core>()
+  for occurrence in example.find(0.0) {
+    own = cuts_of(occurrence.segments, groups)
+    alike = divisions.filter(cuts => {
+      without_end_wildcards(cuts) == without_end_wildcards(own)
+        and model.core_of(cuts, series).is_clear_of(taken)
+    })
+
+    expect alike.has(own)
+    expect alike.map(cuts => cuts[0].first).max() == own[0].first
+    expect alike.map(cuts => cuts[cuts.size - 1].last).min() == own[own.size - 1].last
+    taken.push(model.core_of(own, series))
+  }
+}
+
+test "no division that differs only in its end wildcards is shorter" (seed: Int) {
+  expect_shortest(marked_case(seed, 9))
+}
+
+test "that also holds of several wildcards in a row, with tight limits" (seed: Int) {
+  var rng = random.new(seed)
+  var groups = List.filled_by(3, _ => {
+    (min_rounds, max_rounds) =
+      rng.choice([(1, 1), (1, 1), (0, 1), (0, 1), (1, 2), (0, 3)]) else panic("there are counts")
+    least = 1 + rng.below(3)
+    Group { parts: [wildcard().lasting(least, least + rng.below(3))], min_rounds, max_rounds }
+  })
+
+  groups.insert(rng.below(4), once([rise().at_most(3)]))
+  expect_shortest(Case {
+    groups: with_context(groups, edit rng),
+    series: random_series(edit rng, 16),
+    options: Options { max_gap: each(3, 99), extent: :anywhere },
+  })
 }
 
 test "the first occurrence scores as a match anywhere does, whatever the extent" (seed: Int) {
