@@ -2,6 +2,11 @@
 //
 // A room is a stretch that's clear of the cores taken so far, and it offers the best division whose
 // core lies in it. The best offer is taken, and what's left of its room is searched again.
+//
+// If the shape's length has a limit, the first rooms are short, so that each occurrence costs just
+// a few short searches. They overlap, so that every core lies in one. An offer may then lose its
+// place to another room's. Until that's noticed, it still scores at least as much as its room's
+// best, so an offer that comes first and has a clear core is the best of all.
 
 import ./candidates { Piece }
 import ./chart { Chart, Stretch }
@@ -37,7 +42,7 @@ pub fn pick(shape: Shape, chart: Chart, least_score: F64, limit: Int) -> List<Di
     is_taken: List.filled(size - 1, false),
   }
 
-  picker.search(chart.room)
+  for room in first_rooms(shape, chart) { picker.search(room) }
 
   var picked = List<Division>()
   while picked.size < limit {
@@ -48,12 +53,39 @@ pub fn pick(shape: Shape, chart: Chart, least_score: F64, limit: Int) -> List<Di
   picked
 }
 
+// Rooms that between them hold every core that needs to be tried.
+fn first_rooms(shape: Shape, chart: Chart) -> List<Stretch> {
+  (opens, closes) = shape.core_parts()
+  longest_core = shape.longest(opens, closes + 1)
+
+  // Rooms that were closer than this would mostly search the same context.
+  spacing = shape.longest(0, shape.parts.size)
+  var rooms = List<Stretch>(), first: Size = 0
+  while first < chart.times.size {
+    last_start = chart.latest_within(first, spacing)
+    last = chart.latest_within(last_start, longest_core)
+    if first < last { rooms.push(Stretch { first, last }) }
+    first = 1 + if last == chart.reach[first] { last } else { last_start }
+  }
+
+  rooms
+}
+
 fn Picker.take_best(edit self) -> Division? {
-  Offer { room, best } = try @offers.pop(comes_first)
-  taken = @trimmed(best)
+  loop {
+    Offer { room, best } = try @offers.pop(comes_first)
+    taken = if @is_clear(best.core(@shape)) { some(@take_core(best)) } else { none }
+    for rest in @clear_stretches(room) { @search(rest) }
+    if taken is not none { return taken }
+  }
+}
+
+fn Picker.is_clear(self, core: Stretch) -> Bool { not @is_taken[core.first..core.last].has(true) }
+
+fn Picker.take_core(edit self, found: Division) -> Division {
+  taken = @trimmed(found)
   core = taken.core(@shape)
   for at in core.first..core.last { @is_taken[at] = true }
-  for rest in @clear_stretches(room) { @search(rest) }
   taken
 }
 
@@ -99,8 +131,7 @@ fn Picker.search(edit self, room: Stretch) {
 
 // A room, and as much on each side as the shape's context could cover.
 fn with_context(room: Stretch, shape: Shape, chart: Chart) -> Stretch {
-  opens = shape.parts.find_where(part => not part.is_context) else panic("a shape has a core")
-  closes = shape.parts.find_last_where(part => not part.is_context) else panic("a shape has a core")
+  (opens, closes) = shape.core_parts()
   Stretch {
     first: chart.earliest_within(room.first, shape.longest(0, opens)),
     last: chart.latest_within(room.last, shape.longest(closes + 1, shape.parts.size)),

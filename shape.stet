@@ -242,6 +242,14 @@ internal fn Shape.distinct_blocks(self) -> List<Block> {
   blocks
 }
 
+// The positions of the first and last parts that aren't context.
+internal fn Shape.core_parts(self) -> (Size, Size) {
+  (
+    @parts.find_where(part => not part.is_context) else panic("a shape has a core"),
+    @parts.find_last_where(part => not part.is_context) else panic("a shape has a core"),
+  )
+}
+
 // The longest that the parts from `from` up to `until` can last, over all of their rounds. It stops
 // at the greatest Int, since no series lasts longer.
 internal fn Shape.longest(self, from: Size, until: Size) -> Int {

@@ -20,6 +20,20 @@ fn marked_case(seed: Int, most_readings: Int) -> Case {
   }
 }
 
+// A case whose shape is so short that its series is searched in several rooms.
+fn short_case(seed: Int, most_readings: Int) -> Case {
+  var example = marked_case(seed, most_readings)
+  for edit group in example.groups {
+    group.max_rounds = min(group.max_rounds, 2)
+    for edit part in group.parts {
+      part.min_duration = min(part.min_duration, 2)
+      part.max_duration = min(part.max_duration, part.min_duration + 2)
+    }
+  }
+
+  example
+}
+
 fn Case.find(self, least_score: F64, limit: Int = Int.max_value()) -> List<Occurrence> {
   occurrences_in(Shape.new(@groups), @series, least_score, @options, limit)
 }
@@ -65,6 +79,12 @@ test "that also holds on up to 14 readings, which is enough to have noise" (seed
   expect_each_best(example, 0.0, taken => model.best_score_by_parts(groups, series, options, taken))
 }
 
+test "that also holds of short shapes, on up to 48 readings" (seed: Int) {
+  example = short_case(seed, 48)
+  Case { groups, series, options } = example
+  expect_each_best(example, 0.3, taken => model.best_score_by_parts(groups, series, options, taken))
+}
+
 fn without_end_wildcards(cuts: [Cut]) -> [Cut] {
   opens = cuts.find_where(cut => cut.part.trend is not :wildcard) else panic("no score")
   closes = cuts.find_last_where(cut => cut.part.trend is not :wildcard) else panic("no score")
@@ -90,7 +110,7 @@ fn expect_shortest(example: Case) {
 }
 
 test "no division that differs only in its end wildcards is shorter" (seed: Int) {
-  expect_shortest(marked_case(seed, 9))
+  expect_shortest(each(marked_case(seed, 9), short_case(seed, 14)))
 }
 
 test "that also holds of several wildcards in a row, with tight limits" (seed: Int) {
@@ -120,7 +140,7 @@ test "the first occurrence scores as a match anywhere does, whatever the extent"
 }
 
 test "a higher least score only leaves out the occurrences below it" (seed: Int) {
-  example = marked_case(seed, 24)
+  example = each(marked_case(seed, 24), short_case(seed, 48))
   found = example.find(0.0)
   for occurrence in found {
     expect example.find(occurrence.score) == found.filter(it => it.score >= occurrence.score)
@@ -128,7 +148,7 @@ test "a higher least score only leaves out the occurrences below it" (seed: Int)
 }
 
 test "a limit keeps the best occurrences" (seed: Int) {
-  example = marked_case(seed, 24)
+  example = each(marked_case(seed, 24), short_case(seed, 48))
   found = example.find(0.0)
   limit = each(1, 3)
   kept = example.find(0.0, limit)

@@ -1,7 +1,9 @@
 // Once its rises, falls and flats have limits, a search takes time in proportion to the number of
 // readings. These series are long enough that one which took quadratic time would run out of steps.
 
-import trends { Group, Options, Part, Series, Shape, fall, flat, once, repeat, rise, wildcard }
+import trends {
+  Group, Options, Part, Series, Shape, fall, flat, occurrences_in, once, repeat, rise, wildcard,
+}
 import ./helpers { match_of, with_noise }
 
 fn sawtooth(size: Size, start: Int = 0) -> Series {
@@ -63,4 +65,17 @@ test "a wildcard is also quick in a shape with a comparison" {
   parts: List<Part> =
     each([rest, up, down], [up, rest, down], [up, down, rest], [up, rest, rest, down])
   expect match_of(Shape.of(parts), even_peaks(size), Options { extent: :anywhere }).score > 0.5
+}
+
+test "each occurrence costs just a few short searches, in whichever order they're taken" {
+  count = 5000
+  growth = each(0.0, 1e-4, -1e-4)
+  values = List.filled_by(8 * count + 1, at => {
+    F64(min(at % 8, 8 - at % 8)) * (1.0 + growth * F64(at / 8))
+  })
+
+  (up, down) = (rise().at_most(4), fall().at_most(4))
+  shape = Shape.of([each(up, up.as_context()), down])
+  found = occurrences_in(shape, Series.evenly_spaced("a", values), 0.85)
+  expect found.map(it => it.core_end).sorted() == List.filled_by(count, at => 8 * at + 8)
 }
