@@ -24,10 +24,14 @@ const greatest_height = 1e100
 // The readings from `first` to `last`.
 pub data Stretch { first: Size, last: Size }
 
+// Where a division may be. It starts no later than `last_start`, and its core lies from `first` to
+// `last`. Its context may go beyond those.
+pub data Room { first: Size, last: Size, last_start: Size }
+
 pub type Chart {
   pub readonly times: [Int],
   pub readonly reach: List<Size>,  // For each reading, the last one before a gap that's too long.
-  pub readonly room: Stretch,  // Where a division's core has to lie. Its context may lie anywhere.
+  pub readonly room: Room,
   values: [F64],
   time_unit: F64,   // The chart's width, in the series' time.
   value_unit: F64,  // The chart's height, in the series' values.
@@ -48,7 +52,7 @@ pub fn Chart.new(series: Series, options: Options = Options {}) -> Chart fails S
 
   claim if succeeds {
     result.times == series.times
-      and result.room == Stretch { first: 0, last: series.size() - 1 }
+      and result.room == Room { first: 0, last: series.size() - 1, last_start: series.size() - 1 }
       and every at, last in result.reach { stops_at_gap(series.times, at, last, options.max_gap) }
   }
 
@@ -61,7 +65,7 @@ pub fn Chart.new(series: Series, options: Options = Options {}) -> Chart fails S
   Chart {
     times: series.times,
     reach: reach_of(series.times, options.max_gap),
-    room: Stretch { first: 0, last: series.size() - 1 },
+    room: Room { first: 0, last: series.size() - 1, last_start: series.size() - 1 },
     time_unit: F64(options.time_scale else span),
     value_unit,
     values: series.values,
@@ -71,14 +75,19 @@ pub fn Chart.new(series: Series, options: Options = Options {}) -> Chart fails S
 
 // The same chart with just the readings in `view`, whose positions then count from 0. It keeps the
 // scales and the noise, so every segment has the score that it has on the whole chart.
-pub fn Chart.section(self, view: Stretch, room: Stretch) -> Chart {
+pub fn Chart.section(self, view: Stretch, room: Room) -> Chart {
   require view.first <= room.first <= room.last <= view.last < @times.size
+  require room.first <= room.last_start
 
   Stretch { first, last } = view
   Chart {
     times: @times[first..last + 1],
     reach: @reach[first..last + 1].map(end => Size(min(end, last) - first)),
-    room: Stretch { first: room.first - first, last: room.last - first },
+    room: Room {
+      first: room.first - first,
+      last: room.last - first,
+      last_start: room.last_start - first,
+    },
     values: @values[first..last + 1],
     time_unit: @time_unit,
     value_unit: @value_unit,

@@ -54,7 +54,7 @@ pub fn Outlook.new(plan: Plan, chart: Chart, target: F64) -> Outlook {
       for next in step.next { after[at][first] = max(after[at][first], from_here[next]) }
     }
 
-    if plan.can_start(first) {
+    if plan.can_start(first) and first <= chart.room.last_start {
       for step in plan.starts { opening[first] = max(opening[first], from_here[step]) }
     }
   }

@@ -9,7 +9,7 @@
 // best, so an offer that comes first and has a clear core is the best of all.
 
 import ./candidates { Piece }
-import ./chart { Chart, Stretch }
+import ./chart { Chart, Room, Stretch }
 import ./division { Division }
 import ./plan { Plan }
 import ./shape { Shape }
@@ -20,7 +20,7 @@ import ./trimming
 // with one that reaches it, and hide it, so the picking goes on for this much further.
 const slack = 1e-6
 
-data Offer { room: Stretch, best: Division }
+data Offer { room: Room, best: Division }
 
 type Picker {
   shape: read Shape,
@@ -53,19 +53,20 @@ pub fn pick(shape: Shape, chart: Chart, least_score: F64, limit: Int) -> List<Di
   picked
 }
 
-// Rooms that between them hold every core that needs to be tried.
-fn first_rooms(shape: Shape, chart: Chart) -> List<Stretch> {
+// Rooms that between them hold every division. Each starts just after the last start of the one
+// before, so that they don't both search for the divisions that lie where they overlap.
+fn first_rooms(shape: Shape, chart: Chart) -> List<Room> {
   (opens, closes) = shape.core_parts()
   longest_core = shape.longest(opens, closes + 1)
 
   // Rooms that were closer than this would mostly search the same context.
   spacing = shape.longest(0, shape.parts.size)
-  var rooms = List<Stretch>(), first: Size = 0
+  var rooms = List<Room>(), first: Size = 0
   while first < chart.times.size {
     last_start = chart.latest_within(first, spacing)
     last = chart.latest_within(last_start, longest_core)
-    if first < last { rooms.push(Stretch { first, last }) }
-    first = 1 + if last == chart.reach[first] { last } else { last_start }
+    if first < last { rooms.push(Room { first, last, last_start }) }
+    first = last_start + 1
   }
 
   rooms
@@ -75,7 +76,12 @@ fn Picker.take_best(edit self) -> Division? {
   loop {
     Offer { room, best } = try @offers.pop(comes_first)
     taken = if @is_clear(best.core(@shape)) { some(@take_core(best)) } else { none }
-    for rest in @clear_stretches(room) { @search(rest) }
+    for rest in @clear_stretches(room.first, room.last) {
+      if rest.first <= room.last_start {
+        @search(Room { ..room, first: rest.first, last: rest.last })
+      }
+    }
+
     if taken is not none { return taken }
   }
 }
@@ -93,21 +99,21 @@ fn Picker.take_core(edit self, found: Division) -> Division {
 fn Picker.trimmed(self, found: Division) -> Division {
   Division { pieces, score } = found
   core = found.core(@shape)
-  all = Stretch { first: pieces[0].first, last: pieces[pieces.size - 1].last }
-  room = @clear_stretches(all).first_where(it => it.last >= core.last) else panic("it's clear")
-  Division { pieces: trimming.trimmed(pieces, @plan, @chart.times, room), score }
+  stretches = @clear_stretches(pieces[0].first, pieces[pieces.size - 1].last)
+  clear = stretches.first_where(it => it.last >= core.last) else panic("the core is clear")
+  Division { pieces: trimming.trimmed(pieces, @plan, @chart.times, clear), score }
 }
 
 // Ties are settled by the rooms, so that the order doesn't depend on what else is on offer.
 fn comes_first(a: Offer, b: Offer) -> Bool {
-  (-a.best.score, a.room.first, a.room.last) < (-b.best.score, b.room.first, b.room.last)
+  (-a.best.score, a.room.first) < (-b.best.score, b.room.first)
 }
 
-// The parts of a stretch that no core covers.
-fn Picker.clear_stretches(self, within: Stretch) -> List<Stretch> {
-  var clear = List<Stretch>(), first = within.first
-  for last in within.first..=within.last {
-    if last < within.last and not @is_taken[last] { continue }
+// The stretches between two readings that no core covers.
+fn Picker.clear_stretches(self, from: Size, to: Size) -> List<Stretch> {
+  var clear = List<Stretch>(), first = from
+  for last in from..=to {
+    if last < to and not @is_taken[last] { continue }
     if first < last { clear.push(Stretch { first, last }) }
     first = last + 1
   }
@@ -116,7 +122,7 @@ fn Picker.clear_stretches(self, within: Stretch) -> List<Stretch> {
 }
 
 // Adds a room's offer, if it has one.
-fn Picker.search(edit self, room: Stretch) {
+fn Picker.search(edit self, room: Room) {
   view = with_context(room, @shape, @chart)
   plan = Plan.new(@shape, view.last + 1 - view.first, :anywhere) else return
   found = shares.best_division(plan, @chart.section(view, room)) else return
@@ -130,7 +136,7 @@ fn Picker.search(edit self, room: Stretch) {
 }
 
 // A room, and as much on each side as the shape's context could cover.
-fn with_context(room: Stretch, shape: Shape, chart: Chart) -> Stretch {
+fn with_context(room: Room, shape: Shape, chart: Chart) -> Stretch {
   (opens, closes) = shape.core_parts()
   Stretch {
     first: chart.earliest_within(room.first, shape.longest(0, opens)),

@@ -18,7 +18,7 @@ test "every core that keeps its limits and bridges no gap lies in one of the fir
   for first in 0..times.size {
     for last in first + 1..=chart.reach[first] {
       if times[last] - times[first] > longest { break }
-      expect rooms.any(room => room.first <= first and last <= room.last)
+      expect rooms.any(room => room.first <= first <= room.last_start and last <= room.last)
     }
   }
 }
