@@ -12,7 +12,7 @@ import ./candidates { Piece }
 import ./chart { Chart, Room, Stretch }
 import ./division { Division }
 import ./plan { Plan }
-import ./shape { Shape }
+import ./shape { Block, Shape }
 import ./shares
 import ./trimming
 
@@ -53,14 +53,15 @@ pub fn pick(shape: Shape, chart: Chart, least_score: F64, limit: Int) -> List<Di
   picked
 }
 
-// Rooms that between them hold every division. Each starts just after the last start of the one
-// before, so that they don't both search for the divisions that lie where they overlap.
+// Rooms that between them hold a best division, whichever cores are taken. Each starts just after
+// the last start of the one before, so that they don't both search for the divisions that lie where
+// they overlap.
 fn first_rooms(shape: Shape, chart: Chart) -> List<Room> {
   (opens, closes) = shape.core_parts()
-  longest_core = shape.longest(opens, closes + 1)
+  longest_core = longest(shape, opens, closes + 1)
 
   // Rooms that were closer than this would mostly search the same context.
-  spacing = shape.longest(0, shape.parts.size)
+  spacing = longest(shape, 0, shape.parts.size)
   var rooms = List<Room>(), first: Size = 0
   while first < chart.times.size {
     last_start = chart.latest_within(first, spacing)
@@ -139,7 +140,26 @@ fn Picker.search(edit self, room: Room) {
 fn with_context(room: Room, shape: Shape, chart: Chart) -> Stretch {
   (opens, closes) = shape.core_parts()
   Stretch {
-    first: chart.earliest_within(room.first, shape.longest(0, opens)),
-    last: chart.latest_within(room.last, shape.longest(closes + 1, shape.parts.size)),
+    first: chart.earliest_within(room.first, longest(shape, 0, opens)),
+    last: chart.latest_within(room.last, longest(shape, closes + 1, shape.parts.size)),
   }
+}
+
+// The longest that the parts from `from` up to `until` need to last, over all of their rounds. It
+// stops at the greatest Int, since no series lasts longer.
+fn longest(shape: Shape, from: Size, until: Size) -> Int {
+  var total = 0
+  for at in from..until {
+    rounds = rounds_needed(shape.blocks[at], shape)
+    total = total.saturating_add(shape.parts[at].max_duration.saturating_mul(rounds))
+  }
+
+  total
+}
+
+// If a shape is just one repeat, a division with twice the fewest rounds can be cut into two. No
+// segment scores less for that, so one of them is as good as the whole.
+fn rounds_needed(block: Block, shape: Shape) -> Int {
+  is_alone = block.first == 0 and block.last == shape.parts.size - 1
+  if is_alone { min(block.max_rounds, 2 * block.min_rounds - 1) } else { block.max_rounds }
 }

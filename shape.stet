@@ -250,17 +250,6 @@ internal fn Shape.core_parts(self) -> (Size, Size) {
   )
 }
 
-// The longest that the parts from `from` up to `until` can last, over all of their rounds. It stops
-// at the greatest Int, since no series lasts longer.
-internal fn Shape.longest(self, from: Size, until: Size) -> Int {
-  var total = 0
-  for at in from..until {
-    total = total.saturating_add(@parts[at].max_duration.saturating_mul(@blocks[at].max_rounds))
-  }
-
-  total
-}
-
 fn is_range(least: Int, most: Int) -> Bool { 0 <= least <= most and most > 0 }
 
 spec fn have_distinct_names(parts: [Part]) -> Bool {

@@ -2,8 +2,8 @@
 
 import random
 import trends {
-  Group, Match, Occurrence, Options, Series, Shape, best_match, occurrences_in, once, rise,
-  wildcard,
+  Group, Match, Occurrence, Options, Part, Series, Shape, best_match, occurrences_in, once, repeat,
+  rise, wildcard,
 }
 import ./cases {
   Case, cuts_of, expect_lines, expect_scores, random_case, random_series, with_context,
@@ -83,6 +83,24 @@ test "that also holds of short shapes, on up to 48 readings" (seed: Int) {
   example = short_case(seed, 48)
   Case { groups, series, options } = example
   expect_each_best(example, 0.3, taken => model.best_score_by_parts(groups, series, options, taken))
+}
+
+test "that also holds of a short repeat by itself, with no limit on its rounds" (seed: Int) {
+  Case { groups, series, options } = short_case(seed, 30)
+  parts = groups[0].parts.map(part => Part { ..part, is_context: false })
+  alone: List<Group> = [repeat(parts, each(1, 2, 3))]
+  _ = Shape.new(alone) catch :nothing_to_score { return }
+  expect_each_best(Case { groups: alone, series, options }, 0.3, taken => {
+    model.best_score_by_parts(alone, series, options, taken)
+  })
+}
+
+// The middle round is poor, so both pairs are worse than all three together.
+test "a repeat's occurrence may need all but one of twice its fewest rounds" {
+  values = List.filled(each(0..12), 0.0) + [0.0, 9.0, 8.0, 17.0] + List.filled(9, 17.0)
+  shape = Shape.new([repeat([rise().at_most(1)], 2)])
+  [found] = occurrences_in(shape, Series.evenly_spaced("a", values), 0.6) else panic("there's one")
+  expect found.segments.size == 3
 }
 
 fn without_end_wildcards(cuts: [Cut]) -> [Cut] {

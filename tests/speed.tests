@@ -79,3 +79,9 @@ test "each occurrence costs just a few short searches, in whichever order they'r
   found = occurrences_in(shape, Series.evenly_spaced("a", values), 0.85)
   expect found.map(it => it.core_end).sorted() == List.filled_by(count, at => 8 * at + 8)
 }
+
+test "a repeat by itself needs no limit on its rounds for its occurrences to be quick" {
+  shape = Shape.new([repeat([rise().at_most(3), fall().at_most(1)], 2)])
+  found = occurrences_in(shape, sawtooth(40_001), 0.85)
+  expect 10_000 / 3 <= found.size <= 10_000 / 2
+}
