@@ -32,6 +32,8 @@ type Picker {
 }
 
 pub fn pick(shape: Shape, chart: Chart, least_score: F64, limit: Int) -> List<Division> {
+  claim result.size <= max(limit, 0) and every picked in result { picked.score >= least_score }
+
   size = chart.times.size
   plan = Plan.new(shape, size, :anywhere) else return []
   var picker = Picker {

@@ -1,7 +1,7 @@
 // The rules that every match has to obey. They're stated from the shape and the series alone, and
 // share nothing with the search, which checks each of its answers against them.
 
-import ./matches { Segment }
+import ./matches { Occurrence, Segment }
 import ./options { Options }
 import ./series { Series }
 import ./shape { Block, Shape }
@@ -166,6 +166,35 @@ pub fn bridge_no_gap(segments: [Segment], series: Series, max_gap: Int) -> Bool 
   segments.all(segment => {
     every at in segment.first..segment.last { series.times[at + 1] - series.times[at] <= max_gap }
   })
+}
+
+// An occurrence obeys the rules of a match that may be anywhere, and its core is what it says.
+pub fn is_occurrence(found: Occurrence, shape: Shape, series: Series, options: Options) -> Bool {
+  are_obeyed(found.segments, shape, series, Options { ..options, extent: :anywhere })
+    and found.segments.all(segment => {
+      is_inside = found.core_start <= segment.start and segment.end <= found.core_end
+      is_inside != shape.parts[segment.part].is_context
+    })
+    and found.segments.any(segment => segment.start == found.core_start)
+    and found.segments.any(segment => segment.end == found.core_end)
+}
+
+// Each core ends no later than the next one starts.
+pub fn are_apart(found: [Occurrence]) -> Bool {
+  claim if result {
+    every j in 0..found.size {
+      every i in 0..j {
+        found[i].core_start < found[i].core_end <= found[j].core_start < found[j].core_end
+      }
+    }
+  }
+
+  for at, later in found {
+    if later.core_start >= later.core_end { return false }
+    if at > 0 and found[at - 1].core_end > later.core_start { return false }
+  }
+
+  true
 }
 
 // How often each part has come, up to and including the segment at `at`.

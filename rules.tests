@@ -66,3 +66,24 @@ test "durations and gaps are measured in time, with inclusive limits" {
   expect bridge_no_gap([segment(0, 2), segment(3, 7)], series(), 1)
   expect not bridge_no_gap([segment(0, 2), segment(2, 3)], series(), 2)
 }
+
+fn occurrence(core_start: Int, core_end: Int, segments: [Segment] = []) -> Occurrence {
+  Occurrence { index: 0, name: "a", score: 0.0, segments, core_start, core_end }
+}
+
+test "an occurrence's core is just its segments that aren't context" {
+  shape = Shape.of([flat().as_context(), rise(), fall()])
+  segments = [segment(1, 2), segment(2, 3, 1), segment(3, 5, 2)]
+  (start, end) = (each(0..10), each(0..10))
+  expect is_occurrence(occurrence(start, end, segments), shape, series(), Options {})
+    == (start == 2 and end == 7)
+  expect not is_occurrence(occurrence(2, 7, segments), shape, series(), Options { max_gap: 2 })
+}
+
+test "cores may share an end, and nothing more" {
+  expect are_apart([occurrence(0, 2), occurrence(2, 5), occurrence(6, 7)])
+  expect not are_apart([
+    occurrence(0, 5),
+    each(occurrence(2, 6), occurrence(1, 2), occurrence(0, 5)),
+  ])
+}

@@ -190,18 +190,85 @@ pub fn occurrences(
   options: Options = Options {},
   limit: Int = Int.max_value(),
 ) -> List<Occurrence> fails SearchError {
+  claim if succeeds {
+    0.0 <= least_score <= 1.0 and limit >= 1 and options.check() succeeds
+  }
+
+  // Better ones come first. Those that tie go by their series, and then by their cores' starts.
+  claim if succeeds {
+    every j in 0..result.size {
+      every i in 0..j { comes_before(result[i], result[j]) }
+    }
+  }
+
+  // Each is one that `occurrences_in` finds in its series, with the same settings.
+  claim if succeeds {
+    every listed in result {
+      listed.index < all_series.size
+        and any own in occurrences_in(
+          shape,
+          all_series[listed.index],
+          least_score,
+          options,
+          limit,
+        ) {
+          identical(listed, Occurrence { ..own, index: listed.index })
+        }
+    }
+  }
+
+  // None of those is left out.
+  claim if succeeds {
+    every index, series in all_series {
+      every own in occurrences_in(shape, series, least_score, options, limit) {
+        any listed in result { identical(listed, Occurrence { ..own, index }) }
+      }
+    }
+  }
+
   // Even if there are no series.
   options.check()
   settings.check_cutoffs(least_score, limit)
 
   var found = List<Occurrence>()
   for index, series in all_series {
-    own = occurrences_in(shape, series, least_score, options, limit)
-    found.append(own.map(occurrence => Occurrence { ..occurrence, index }))
+    // The sort is stable, so those that tie have to be in order already.
+    invariant every j in 0..found.size {
+      every i in 0..j {
+        found[i].index < found[j].index
+          or (found[i].index == found[j].index and comes_before(found[i], found[j]))
+      }
+    }
+
+    invariant every listed in found {
+      listed.index < index
+        and any own in occurrences_in(
+          shape,
+          all_series[listed.index],
+          least_score,
+          options,
+          limit,
+        ) {
+          identical(listed, Occurrence { ..own, index: listed.index })
+        }
+    }
+
+    invariant every earlier in 0..index {
+      every own in occurrences_in(shape, all_series[earlier], least_score, options, limit) {
+        any listed in found { identical(listed, Occurrence { ..own, index: earlier }) }
+      }
+    }
+
+    in_series = occurrences_in(shape, series, least_score, options, limit)
+    found.append(in_series.map(own => Occurrence { ..own, index }))
   }
 
   found.sort_with((a, b) => a.score > b.score)
   found
+}
+
+spec fn comes_before(a: Occurrence, b: Occurrence) -> Bool {
+  a.score > b.score or (a.score == b.score and (a.index, a.core_start) < (b.index, b.core_start))
 }
 
 // Finds the shape's occurrences in one series, from best to worst. Each is the best division of any
@@ -214,6 +281,32 @@ pub fn occurrences_in(
   options: Options = Options {},
   limit: Int = Int.max_value(),
 ) -> List<Occurrence> fails SearchError {
+  claim if succeeds { 0.0 <= least_score <= 1.0 and result.size <= limit }
+  claim if succeeds {
+    every it in result {
+      it.index == 0
+        and it.name == series.name
+        and it.score >= least_score
+        and rules.is_occurrence(it, shape, series, options)
+    }
+  }
+
+  claim if succeeds {
+    every j in 0..result.size {
+      every i in 0..j { comes_before(result[i], result[j]) }
+    }
+  }
+
+  // No moment is inside two cores, so no event is counted twice.
+  claim if succeeds {
+    every j in 0..result.size {
+      every i in 0..j {
+        max(result[i].core_start, result[j].core_start)
+          >= min(result[i].core_end, result[j].core_end)
+      }
+    }
+  }
+
   options.check()
   settings.check_cutoffs(least_score, limit)
   if series.size() < 2 { return [] }
@@ -229,6 +322,11 @@ pub fn occurrences_in(
   })
 
   found.sort_with((a, b) => a.core_start < b.core_start)
+  if not (rules.are_apart(found)
+      and found.all(it => rules.is_occurrence(it, shape, series, options))) {
+    panic("the search found occurrences that break the rules")
+  }
+
   found.sort_with((a, b) => a.score > b.score)
   found
 }
