@@ -59,8 +59,24 @@ fn many_rounds() {
   expect_breakpoints(found, with_flat.map(corner => corner.0))
 }
 
+// Each of 5,000 steps shares its flats with its neighbors.
+fn many_occurrences() {
+  corners = List.filled_by(10_002, at => (200 * (at / 2) + 100 * (at % 2), F64(at / 2)))
+  level = flat().at_most(100).as_context()
+  shape = Shape.of([level, rise().at_most(100), level])
+  options = Options { time_scale: 200, value_scale: 1.0 }
+  found = trends.occurrences_in(shape, through(corners), 0.85, options)
+  if found.size != 5000 { panic("found {found.size} steps") }
+  for at, step in found.sorted_by(it => it.core_start) {
+    if step.breakpoints() != corners[2 * at..2 * at + 4].map(corner => corner.0) {
+      panic("step {at} is at {step.breakpoints()}")
+    }
+  }
+}
+
 fn main() {
   long_segments()
   many_readings()
   many_rounds()
+  many_occurrences()
 }

@@ -1,0 +1,57 @@
+// Times searches for occurrences in long records, for the figures in README.md.
+
+import random
+import trends { Group, Options, Series, Shape, fall, flat, once, repeat, rise }
+
+// Every 200 readings, a tank fills, stays full and drains. Each event is `growth` taller than the
+// one before.
+fn cycles(events: Size, noise: F64, growth: F64 = 0.0) -> Series {
+  var rng = random.new(1)
+  values = List.filled_by(200 * events, at => {
+    level = F64(min(at % 200 - 20, 180 - at % 200).clamp(0, 50)) / 50.0
+    level * (1.0 + growth * F64(at / 200)) + noise * rng.normal()
+  })
+
+  Series.evenly_spaced("tank", values)
+}
+
+fn time(title: Str, groups: [Group], series: Series) {
+  start = Clock.monotonic()
+  found = trends.occurrences_in(Shape.new(groups), series, 0.85, Options { time_scale: 200 })
+  elapsed = Clock.monotonic() - start
+  Console.print("{title}: {found.size} in {series.size()} readings, in {elapsed.ms()} ms")
+  _ = Stdout.flush()
+}
+
+fn main() {
+  (up, level, down) = (rise().named("up").at_most(100), flat().at_most(100), fall().at_most(100))
+  edge = level.as_context()
+  noisy = cycles(5000, 0.02)
+  records = [
+    ("identical", cycles(5000, 0.0)),
+    ("better", cycles(5000, 0.0, 1e-4)),
+    ("worse", cycles(5000, 0.0, -1e-4)),
+    ("noisy", noisy),
+  ]
+
+  (cycle, step) = ([once([up, level, down])], [once([edge, up, edge])])
+  for (kind, series) in records {
+    time("three parts, {kind}", cycle, series)
+    time("context, {kind}", step, series)
+  }
+
+  time("optional context", [repeat([edge], 0, 1), once([up]), repeat([edge], 0, 1)], noisy)
+  time("one or more cycles", [repeat([up, level, down], 1)], noisy)
+  time("a comparison that's met", [once([up, level, down.as_steep_as("up")])], noisy)
+  time("one that's missed", [once([up, level, down.steeper_than("up", 3.0)])], cycles(500, 0.0))
+
+  for events in [15, 100] {
+    time("no limits", [once([rise(), flat(), fall()])], cycles(events, 0.02))
+  }
+
+  time(
+    "context with no limits",
+    [once([flat().as_context(), up, flat().as_context()])],
+    cycles(15, 0.02),
+  )
+}
