@@ -120,6 +120,32 @@ test "a wildcard is longer where the next one couldn't otherwise keep its limits
   expect told(found) == ["1.00 at [1, 4, 6, 7, 9, 12]"]
 }
 
+test "the shortest wildcards are those that keep the core clear" {
+  shape = Shape.new([
+    once([rise().at_most(1)]),
+    repeat([wildcard().at_most(1)], 0, 1),
+    repeat([wildcard().lasting(4, 4).as_context()], 0, 1),
+    once([wildcard().lasting(3, 3).as_context()]),
+  ])
+
+  times = [0, 1, 2, 5, 8]
+  alone = occurrences_in(shape, Series.new("a", times, [0.0, 9.0, 9.0, 9.0, 9.0]), 0.9)
+  expect told(alone) == ["1.00 at [0, 1, 2, 5]"] and cores(alone) == [(0, 2)]
+
+  crowded = occurrences_in(shape, Series.new("a", times, [0.0, 1.0, 9.0, 9.0, 9.0]), 0.9)
+  expect told(crowded) == ["1.00 at [1, 2, 5]", "1.00 at [0, 1, 5, 8]"]
+}
+
+test "an occurrence isn't hidden by one that's below the least score by a rounding error" {
+  // These peaks are all as tall, apart from rounding.
+  step = each(1..20)
+  values = List.filled_by(40, at => F64(Int(at % 4 == 1)) * 0.3 + F64(step * (at / 4)) * 0.1)
+  series = Series.evenly_spaced("a", values)
+  shape = Shape.of([rise().at_most(1), fall()])
+  found = occurrences_in(shape, series, 0.0)
+  for it in found { expect occurrences_in(shape, series, it.score).has(it) }
+}
+
 test "rounds and comparisons start afresh in each occurrence" {
   shape = Shape.new([repeat([rise().named("up").steeper_than("up", 2.0)], 2)])
   found = occurrences_in(shape, series_of([0, 2, 6, 14, 0, 2, 8]), 0.9)
