@@ -1,7 +1,8 @@
 # Notes
 
 ## Open questions
-None.
+- Does the minute for 5,000 events in 1,000,000 readings cover events that go against a comparison? It's taken not to, since comparisons are slow on such series in any search. If the events meet the comparison, it takes about 4 s. If all of them miss it, it would take about four minutes.
+- Does it cover a repeat with no maximum beside other parts? It's taken to be a shape "without such limits", since an occurrence could be any length.
 
 ## Rules that must always hold
 1. A match's segments are consecutive, and come in the order that I described, each repeated as often as I allowed.
@@ -40,4 +41,5 @@ None.
 - Rounds start afresh in each occurrence, and a comparison never reaches into another.
 - Of occurrences that differ only in the wildcards at their ends, the shortest is taken, counting its context. So an optional wildcard there is left out unless the rest needs it.
 - Occurrences come best first, then in the order of their series, and then by their cores' starts. A score equal to the least counts.
+- Raising the least score only leaves out the occurrences below it, and changes none of the rest. So a division that ties with the least to within rounding may still keep out one that overlaps it.
 - A least score outside 0 to 1, or a limit below 1, fails even with no series.

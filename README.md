@@ -1,6 +1,6 @@
 # trends
 
-Ranks numeric series against a described shape, such as a slow rise, a plateau and then a sharp fall, without needing an example curve. It finds the best division of each series, and returns the breakpoints, the fitted lines and a score for every part.
+Ranks numeric series against a described shape, such as a slow rise, a plateau and then a sharp fall, without needing an example curve. It finds the best division of each series, and returns the breakpoints, the fitted lines and a score for every part. It can also find every occurrence of a shape in a long record.
 
 Add it to a project with `stet add DIR local/trends`, where DIR is this folder.
 
@@ -40,6 +40,7 @@ demo/main.stet is a longer program, with noise, a gap and a comparison.
 | `.named("up")` | A name, for the results and for comparisons |
 | `.steeper_than("up")`, `.gentler_than("up", 2.0)` | At least that many times steeper or gentler, by default 1.25 |
 | `.as_steep_as("up")` | As steep, to within a factor of 1 or more, by default 1.25 |
+| `.as_context()` | A part at the shape's start or end that occurrences may share (see below) |
 | `Shape.of([…])` | Parts that each come once |
 | `Shape.new([once([…]), repeat([…], 2, 4)])` | Groups of parts. Leave out the 4 for "2 or more", or start from 0 for an optional group |
 
@@ -59,6 +60,43 @@ A shape that makes no sense, such as one with a minimum above its maximum, fails
 | `time_scale`, `value_scale` | The series' span and range | The width and height of the chart that it's judged on (see below) |
 
 A `Match` has the series' `index` and `name`, a `score`, `breakpoints()` and `segments`. Each `Segment` has its `part`, `name` and `round`, its `first` and `last` readings, their times `start` and `end`, its line's `slope`, `start_value` and `end_value`, and a `score`. A segment has at least two readings, and shares its last with the next one.
+
+## Occurrences
+`occurrences_in(shape, series, least_score, options, limit)` finds every occurrence in one series, and `occurrences(shape, all_series, …)` makes one list for many. The options and the `limit` for each series may be left out.
+
+```stet
+import local/trends { Options, Series, Shape, fall, flat, rise }
+
+fn main() {
+  // Every 600 minutes, a tank fills for 40, stays full for 60 and drains for 20.
+  levels = List.filled_by(3000, minute => {
+    F64(min(minute % 600 - 100, 2 * (220 - minute % 600)).clamp(0, 40))
+  })
+
+  cycle = Shape.of([rise().at_most(100), flat().at_most(100), fall().at_most(100)])
+  tank = Series.evenly_spaced("tank", levels)
+  for found in trends.occurrences_in(cycle, tank, 0.85, Options { time_scale: 120 }) {
+    Console.print("{found.score.to_fixed(2)} at {found.breakpoints()}")
+  }
+}
+```
+```text
+1.00 at [100, 140, 200, 220]
+1.00 at [700, 740, 800, 820]
+1.00 at [1300, 1340, 1400, 1420]
+1.00 at [1900, 1940, 2000, 2020]
+1.00 at [2500, 2540, 2600, 2620]
+```
+**Set `time_scale` to about one event's length.** Each occurrence is judged on the whole series' chart, and without that scale these flats are too short to count, so nothing is found.
+
+An `Occurrence` has all that a `Match` has, and the times `core_start` and `core_end`. Its core is all of its segments but the context. The first occurrence is the best division of any stretch, whatever the `extent`, and each next one is the best whose core shares no more than an end reading with an earlier core. They stop when nothing fits, when the best is below `least_score`, or at the limit. Wildcards at an occurrence's ends are as short as they can be. The list is best first, and equal scores go by series and then by `core_start`.
+
+**Use context for a part that neighboring events share.** In a staircase, the flat after one step is the flat before the next, so "flat, rise, flat" would miss about half of the steps. This finds them all:
+```stet
+level = flat().at_most(100).as_context()
+step = Shape.of([level, rise().at_most(100), level])
+```
+Context is matched, limited, compared and scored like any other part, but may overlap other occurrences. It can't stand between two parts that aren't context, or be in a group that may take more than one round, and the shape has to require a rise, fall or flat outside it. `search` and `best_match` ignore the mark.
 
 ## Scores
 Scores run from 0 to 1. A part's score is the mean of its segments' scores, and a match's score is the mean of its parts' scores. So each part that you wrote counts once, however many rounds it takes, and a part that you list twice is two parts. The mean leaves out wildcards, which always show 1, and the parts of an optional group that takes no rounds.
@@ -105,19 +143,36 @@ Comparisons cost far more on a series that goes against them, and nothing limits
 
 Limits on duration don't keep such a shape quick if it takes hundreds of rounds. On 50,000 readings, that last one took over 100 s and 3 GB. To keep it quick, give each repeat a low maximum or a fixed count. If you need a great many rounds, put all of the rises, falls and flats in the repeat, and let wildcards cover the rest.
 
+**For occurrences, give every part a limit on duration, even wildcards and context,** and give a repeat a low maximum unless it's the whole shape. The record is then searched once in short stretches, and each occurrence costs another short search or two. These are from bench/occurrences.stet, on the slower machine, with an event in every 200 readings and a least score of 0.85:
+
+| Shape | Readings | Time |
+|-|-|-|
+| Three parts of at most 100, whether the events are identical, or get better or worse | 1,000,000 | 4 s |
+| The same, with two of them as context | 1,000,000 | 6 to 8 s |
+| The same, with optional context | 1,000,000 | 11 s |
+| One or more rounds of three such parts | 1,000,000 | 6 s |
+| Three such parts, with a comparison that the events meet | 1,000,000 | 4 s |
+| The same, with one that every event misses | 100,000 | 23 s |
+| Three parts with no limits | 3,000, and 20,000 | 0.1 s, and 4 s |
+| A rise between flats that are context, and have no limits | 3,000 | 1 s |
+
+Without those limits, each occurrence costs another search of all that's clear around it, or of the whole series if it's context that has no limit. A higher least score or a `limit` only saves the later searches. An event that misses a comparison is slow even with limits, at up to about 50 ms for three parts of 100 readings, so thousands of them take minutes.
+
 ## What's proved, checked and tested
 The proofs are about calls that return. They don't rule out a panic, or show that a search ends.
 
 **Proved:**
-- **A shape is what you wrote.** Each of `.named`, `.at_least`, `.at_most`, `.lasting` and the comparisons sets what it says and keeps the rest, and a shape has just your parts, counts and comparisons. The arguments' defaults, and which shapes are refused, are only tested.
+- **A shape is what you wrote.** Each of `.named`, `.at_least`, `.at_most`, `.lasting`, `.as_context` and the comparisons sets what it says and keeps the rest, and a shape has just your parts, counts and comparisons. The arguments' defaults, and which shapes are refused, are only tested.
 - **A series is what you gave.** It keeps its name, times and values, and every valid one is accepted.
 - **`search` returns just what `best_match` finds** in each series with the same options, so it drops, changes and repeats nothing, and fails only where `best_match` would. Better scores come first, and ties stay in the order given. Whether `best_match` finds what it should is only tested.
-- **Three steps inside the search lose nothing.** A part's candidates are all the segments that obey its limits and bridge no long gap. Splitting a range of rounds keeps every number in it. And where partial divisions compete, one is dropped for another only if that one leads by as much as the comparisons could cost it, and, inside a wildcard, can go on as long. That bound, the one that rules out a range of rounds, the rest of the pruning and the choice among candidates are only tested.
+- **`occurrences` lists just the ones that `occurrences_in` finds** in each series with the same settings. Both put better scores first, and ties in the order of their series and cores. No series has more than the limit, no score is below the least, and a least score or a limit that's out of range fails.
+- **Three steps inside the search lose nothing.** A part's candidates are all the segments that obey its limits and bridge no long gap, and, for an occurrence's core, lie in the stretch that's being searched. Splitting a range of rounds keeps every number in it. And where partial divisions compete, one is dropped for another only if that one leads by as much as the comparisons could cost it, and, inside a wildcard, can go on as long. That bound, the one that rules out a range of rounds, the rest of the pruning and the choice among candidates are only tested.
 
-**Checked on every call:** a match's segments are consecutive, cover the series unless it may be `:anywhere`, follow the shape's order and counts, obey every duration limit and bridge no gap that's too long. It's proved that no match is returned without passing that check (rules.stet), and that passing it means all of those things. A match that failed it would be a panic, and it's only tested that none does.
+**Checked on every call:** a match's segments are consecutive, cover the series unless it may be `:anywhere`, follow the shape's order and counts, obey every duration limit and bridge no gap that's too long. It's proved that no match is returned without passing that check (rules.stet), and that passing it means all of those things. A match that failed it would be a panic, and it's only tested that none does. Each occurrence passes the same check, with its context. It's also checked that its core is just its segments that aren't context, and that no two cores in a series overlap.
 
 **Only tested:**
 - **The match is the best of all divisions, and a series is left out only if it can't fit.** These are compared with two plain searches (tests/model.tests). One tries every division, on up to 18 readings. The other goes to 365 readings on chosen shapes, and on random ones to 120, or 14 with comparisons (30 for a few shapes with wildcards). Random shapes get at most two rounds on the longer series, so a repeat is also compared with the best of its fixed counts, on up to 60 readings and without comparisons. Beyond that there are only a few drawn examples, of up to 1,000,000 readings (test/long_series.stet).
+- **Each occurrence is the best that the earlier ones left room for, none is missed, and its end wildcards are the shortest.** Random shapes with context are compared with the same two searches, on up to 14 readings, or 48 for shapes with short limits (tests/picking.tests). That covers their scores and lines too. The wildcards are compared on up to 16 readings. Beyond that there are drawn examples, of up to 5,000 events in 1,000,000 readings, and slow/long_records.stet checks that those take under a minute. It's also only tested that marking context changes no match.
 - **The scores follow the formulas above, with an equal share for each part, and each line is the least-squares one,** in the series' own units. They're compared with the model in the same cases, except the drawn ones, and on short series with one far-off reading. The segments' names and `breakpoints()` are only tested too.
 - **Adding a constant** to a series changes its score by no more than rounding, and not at all if the additions are exact. That's tried on random series of up to 24 readings, and the first part on two that last a year. A series that varies only by rounding error is an exception, since the addition can make it constant. Set `value_scale` if you may have those.
 - **Extreme values, scales and factors** don't change whether a series fits, and a search fails only for a bad option or a `value_scale` that's too small.
