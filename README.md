@@ -87,7 +87,7 @@ fn main() {
 1.00 at [1900, 1940, 2000, 2020]
 1.00 at [2500, 2540, 2600, 2620]
 ```
-**Set `time_scale` to about one event's length.** Each occurrence is judged on the whole series' chart, and without that scale these flats are too short to count, so nothing is found.
+**Set `time_scale` to about one event's length.** Each occurrence is judged on the whole series' chart, and without that scale these flats are too short to score well, so nothing is found.
 
 An `Occurrence` has all that a `Match` has, and the times `core_start` and `core_end`. Its core is all of its segments but the context. The first occurrence is the best division of any stretch, whatever the `extent`, and each next one is the best whose core shares no more than an end reading with an earlier core. They stop when nothing fits, when the best is below `least_score`, or at the limit. Wildcards at an occurrence's ends are as short as they can be. The list is best first, and equal scores go by series and then by `core_start`.
 
@@ -156,7 +156,7 @@ Limits on duration don't keep such a shape quick if it takes hundreds of rounds.
 | Three parts with no limits | 3,000, and 20,000 | 0.1 s, and 4 s |
 | A rise between flats that are context, and have no limits | 3,000 | 1 s |
 
-Without those limits, each occurrence costs another search of all that's clear around it, or of the whole series if it's context that has no limit. A higher least score or a `limit` only saves the later searches. An event that misses a comparison is slow even with limits, at up to about 50 ms for three parts of 100 readings, so thousands of them take minutes.
+Without those limits, each occurrence costs another search of all that's clear around it, or of the whole series if it's context that has no limit. A higher least score or a `limit` only saves the later searches. An event that misses a comparison is slow even with limits, at about 50 ms for three parts of 100 readings, so thousands of them take minutes.
 
 ## What's proved, checked and tested
 The proofs are about calls that return. They don't rule out a panic, or show that a search ends.

@@ -281,7 +281,10 @@ pub fn occurrences_in(
   options: Options = Options {},
   limit: Int = Int.max_value(),
 ) -> List<Occurrence> fails SearchError {
-  claim if succeeds { 0.0 <= least_score <= 1.0 and result.size <= limit }
+  claim if succeeds {
+    0.0 <= least_score <= 1.0 and limit >= 1 and result.size <= limit
+  }
+
   claim if succeeds {
     every it in result {
       it.index == 0
