@@ -1,8 +1,7 @@
 # Notes
 
 ## Open questions
-- Does the minute for 5,000 events in 1,000,000 readings cover events that go against a comparison? It's taken not to, since comparisons are slow on such series in any search. If the events meet the comparison, it takes about 4 s. If all of them miss it, it would take about four minutes.
-- Does it cover a repeat with no maximum beside other parts? It's taken to be a shape "without such limits", since an occurrence could be any length.
+- May a move that's short of its amount by less than a millionth of it still score? An exact cutoff clashes with rule 6: a rise from 0 to 0.3 reaches 0.3, but with 1,000 added it's short by a rounding error, and would drop from 1 to 0. Rule 6 is taken to come first. So a move that's short by up to 4e-7 of the amount loses nothing, and its score then fades, to 0 at 8e-7. That covers the rounding of readings up to about a billion times the amount.
 
 ## Rules that must always hold
 1. A match's segments are consecutive, and come in the order that I described, each repeated as often as I allowed.
@@ -17,6 +16,7 @@
 10. No two cores in a series overlap, and each occurrence is the best that the earlier ones left room for.
 11. No occurrence is missed: short of my limit, no division with its core clear of theirs reaches my least score.
 12. Every occurrence, with its context, obeys rules 1 to 3, and is judged on the whole series' chart.
+13. A move that falls short of my amount by a millionth of it or more earns its part nothing, and one that reaches it loses nothing. Rules 5, 10 and 11 hold with the amounts counted.
 
 ## Other rules
 - A shape covers the whole series by default.
@@ -43,3 +43,8 @@
 - Occurrences come best first, then in the order of their series, and then by their cores' starts. A score equal to the least counts.
 - Raising the least score only leaves out the occurrences below it, and changes none of the rest. So a division that ties with the least to within rounding may still keep out one that overlaps it.
 - A least score outside 0 to 1, or a limit below 1, fails even with no series.
+- An amount is in the series' own units, and is measured along each segment's fitted line, in the part's direction. Each round is measured by itself, and so is context.
+- A segment that falls short of its amount still fits, and a later comparison uses its steepness.
+- Of two amounts on a part, the later one stands, and only that one is checked. An amount of 0 asks for nothing.
+- An amount has to be finite and not negative, and a flat or a wildcard can have none but 0.
+- 5,000 events in 1,000,000 readings take under a minute if the parts have limits on duration, with or without amounts. That doesn't cover events that go against a comparison, or a repeat with no maximum beside other parts.
