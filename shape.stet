@@ -22,6 +22,7 @@ pub data Part {
   max_duration: Int = Int.max_value(),
   comparisons: List<Comparison> = [],
   is_context: Bool = false,
+  min_change: F64 = 0.0,
 }
 
 // Names the part. Its segments carry the name, and comparisons refer to it.
@@ -69,6 +70,16 @@ spec fn has_limits(part: Part, original: Part, least: Int, most: Int) -> Bool {
     and part.name == original.name
     and part.is_context == original.is_context
     and identical(part.comparisons, original.comparisons)
+    and identical(part.min_change, original.min_change)
+}
+
+// Sets how far a rise's or a fall's fitted line has to go, in the series' own units. A segment that
+// falls short still fits, but scores 0. An amount of 0 asks for nothing.
+pub fn Part.by_at_least(self, amount: F64) -> Part {
+  claim identical(result.min_change, amount)
+  claim identical(Part { ..result, min_change: @min_change }, self)
+
+  Part { ..self, min_change: amount }
 }
 
 // Within a repeat, a part may name itself, and then each round is compared with the one before. A
@@ -144,6 +155,8 @@ pub type ShapeError =
   | context_inside(Int)
   | context_repeats(Int)
   | only_context_to_score
+  | bad_amount(Int)
+  | amount_without_direction(Int)
 
 ShapeError is Shown {
   fn text(self) -> Text {
@@ -163,6 +176,8 @@ ShapeError is Shown {
       :context_repeats(part) => "part {part} is context, but its group may take more than one round"
       :only_context_to_score =>
         "a shape has to require at least one rise, fall or flat outside its context"
+      :bad_amount(part) => "part {part} needs its amount to be finite and not negative"
+      :amount_without_direction(part) => "part {part} has an amount, but isn't a rise or a fall"
     }
   }
 }
@@ -261,11 +276,19 @@ spec fn have_distinct_names(parts: [Part]) -> Bool {
 fn check_parts(parts: [Part]) fails ShapeError {
   claim succeeds
     == (have_distinct_names(parts) and every part in parts {
-      0 <= part.min_duration <= part.max_duration and part.max_duration > 0
+      0 <= part.min_duration <= part.max_duration
+        and part.max_duration > 0
+        and 0.0 <= part.min_change < F64.infinity()
+        and (part.min_change == 0.0 or part.trend is :rise(_) | :fall(_))
     })
 
   for at, part in parts {
     if not is_range(part.min_duration, part.max_duration) { fail :bad_duration(at) }
+    if not (part.min_change.is_finite() and part.min_change >= 0.0) { fail :bad_amount(at) }
+    if part.min_change > 0.0 and part.trend is :flat | :wildcard {
+      fail :amount_without_direction(at)
+    }
+
     if part.name is some(name) and parts[..at].any(other => other.name == name) {
       fail :duplicate_name(name)
     }

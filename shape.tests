@@ -79,3 +79,23 @@ test "a shape needs something to score outside its context" {
   expect Shape.of([level]) fails :only_context_to_score
   expect Shape.new([once([level]), repeat([rise()], 0, 1)]) fails :only_context_to_score
 }
+
+test "of two amounts, the later one stands" {
+  part = fall().by_at_least(each(50.0, 1.0, -1.0)).by_at_least(8.0).lasting(2, 9).named("drop")
+  expect Shape.of([part]).parts[0].min_change == 8.0
+}
+
+test "an amount has to be finite and not negative" {
+  part = each(rise(), fall()).by_at_least(each(-1.0, F64.infinity(), -F64.infinity(), F64.nan()))
+  expect Shape.of([part]) fails :bad_amount(0)
+  expect Shape.new([once([flat()]), repeat([part], 0, 1)]) fails :bad_amount(1)
+}
+
+test "a flat or a wildcard can have no amount but 0" {
+  expect Shape.of([flat().by_at_least(5.0)]) fails :amount_without_direction(0)
+  expect Shape.of([rise(), wildcard().by_at_least(5.0)]) fails :amount_without_direction(1)
+
+  part = each(flat(), wildcard())
+  expect Shape.of([rise(), part.by_at_least(each(-1.0, F64.nan()))]) fails :bad_amount(1)
+  expect Shape.of([rise(), part.by_at_least(each(0.0, -0.0))]).parts.size == 2
+}

@@ -63,12 +63,13 @@ pub fn wildcard() -> Part {
   Part { trend: :wildcard }
 }
 
-// Whether a part has this trend, and no name, limit, comparison or mark.
+// Whether a part has this trend, and no name, limit, amount, comparison or mark.
 spec fn asks_only(part: Part, trend: Trend) -> Bool {
   part.trend == trend
     and part.name is none
     and part.min_duration == 0
     and part.max_duration == Int.max_value()
+    and part.min_change == 0.0
     and part.comparisons.is_empty()
     and not part.is_context
 }
