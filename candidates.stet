@@ -59,7 +59,11 @@ pub fn Candidates.load(edit self, chart: Chart, parts: [Part], first: Size) {
     @scores[at].clear()
     if part.is_scored() and low < high {
       @scores[at].grow_to(high - low, 0.0)
-      scoring.score_all(part.trend, @lines[low - first - 1..high - first - 1], edit @scores[at])
+      lines = @lines[low - first - 1..high - first - 1]
+      scoring.score_all(part.trend, lines, edit @scores[at])
+      if part.min_change > 0.0 {
+        scoring.count_amount(chart.height(part.min_change), lines, edit @scores[at])
+      }
     }
   }
 }

@@ -114,6 +114,9 @@ pub fn Chart.latest_within(self, at: Size, duration: Int) -> Size {
   at + @times[at + 1..@reach[at] + 1].partition_point(time => time - @times[at] <= duration)
 }
 
+// An amount in the series' own units, as a height on the chart.
+pub fn Chart.height(self, amount: F64) -> F64 { amount / @value_unit }
+
 fn bounds_of(values: [F64]) -> (F64, F64) {
   (values.min() else panic("there are readings"), values.max() else panic("there are readings"))
 }

@@ -21,6 +21,10 @@ const size_bonus = 1e-4
 // Below this steepness, a line is too level to be called steeper than another.
 const least_steepness = 0.01
 
+// A move may be short of its amount by this share, since rounding alone can do that to one that
+// just reaches it. Its score then fades to 0 over as much again, so that it never jumps.
+const amount_margin = 4e-7
+
 // Keeps a divisor away from 0.
 const tiny = 1e-12
 
@@ -87,6 +91,25 @@ inline fn pace_score(steepness: F64, pace: Pace) -> F64 {
   }
 
   ratio * ratio
+}
+
+// Takes away the scores of the lines that change by less than `amount`, in the chart's heights. The
+// direction needn't be looked at, since a line that goes the wrong way has 0 already.
+pub fn count_amount(amount: F64, lines: [Line], edit scores: [F64]) {
+  require scores.size == lines.size
+
+  for at, line in lines {
+    scores[at] *= amount_credit(line.slope.abs() * line.duration / amount)
+  }
+}
+
+// What a score is multiplied by, if its line covers this share of the amount.
+inline fn amount_credit(share: F64) -> F64 {
+  claim 0.0 <= result <= 1.0
+  claim if share >= 1.0 { result == 1.0 }
+  claim if share <= 0.999999 { result == 0.0 }
+
+  lesser(greater(2.0 + (share - 1.0) * (1.0 / amount_margin), 0.0), 1.0)
 }
 
 // What a part's score is multiplied by for one comparison. It's 1 if the comparison is met.

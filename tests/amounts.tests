@@ -1,0 +1,133 @@
+// A rise or a fall may have to move by at least some amount.
+
+import trends {
+  Match, Occurrence, Options, Series, Shape, fall, flat, occurrences_in, repeat, rise, search,
+}
+import ./helpers { match_of }
+
+fn series_of(values: [Int], name: Str = "a") -> Series {
+  Series.evenly_spaced(name, values.map(value => F64(value)))
+}
+
+fn summary(found: Match) -> Text { "{found.score.to_fixed(2)} at {found.breakpoints()}" }
+
+fn segment_scores(found: Match) -> Text {
+  found.segments.map(segment => segment.score.to_fixed(2)).join(" ")
+}
+
+fn told(found: [Occurrence]) -> List<Text> {
+  found.map(it => "{it.score.to_fixed(2)} at {it.breakpoints()}")
+}
+
+fn rise_by(amount: F64) -> Shape { Shape.of([rise().by_at_least(amount)]) }
+
+test "an amount is in the series' own units, and leaves no series out" {
+  (a, b) = (series_of([0, 1, 2, 3], "A"), series_of([0, 10, 20, 30], "B"))
+  expect search(rise_by(15.0), [a, b]).map(it => "{it.name}: {summary(it)}")
+    == ["B: 1.00 at [0, 3]", "A: 0.00 at [0, 3]"]
+
+  tall = Options { value_scale: 1000.0 }
+  expect summary(match_of(rise_by(15.0), b, tall)) == "0.30 at [0, 3]"
+  expect match_of(rise_by(15.0), b, tall) == match_of(Shape.of([rise()]), b, tall)
+  expect match_of(rise_by(15.0), a, Options { value_scale: 0.1 }).score == 0.0
+}
+
+test "a change is the fitted line's, and not the readings'" {
+  (late, step) = (series_of([0, 0, 0, 0, 10]), series_of([0, 0, 10, 10]))
+  expect match_of(rise_by(9.0), late).score == 0.0
+  expect summary(match_of(Shape.of([rise()]), late)) == "0.40 at [0, 4]"
+  expect summary(match_of(rise_by(11.0), step)) == "0.71 at [0, 3]"
+}
+
+test "a move in the other direction doesn't count, however far it goes" {
+  expect match_of(rise_by(5.0), series_of([20, 10, 0])).score == 0.0
+  expect match_of(Shape.of([fall().by_at_least(5.0)]), series_of([0, 10, 20])).score == 0.0
+}
+
+test "the best stretch is the best with the amount counted" {
+  (part, expected) = each(
+    (fall().by_at_least(8.0), "0.94 at [2, 5]"),
+    (fall().by_at_least(0.0), "1.00 at [0, 1]"),
+    (fall().by_at_least(50.0).by_at_least(8.0), "0.94 at [2, 5]"),
+    (fall().by_at_least(8.0).by_at_least(0.0), "1.00 at [0, 1]"),
+  )
+
+  found = match_of(Shape.of([part]), series_of([7, 0, 12, 10, 5, 3]), Options { extent: :anywhere })
+  expect summary(found) == expected
+}
+
+test "an occurrence whose move falls short keeps its other parts' scores" {
+  shape = Shape.of([rise(), fall().by_at_least(8.0)])
+  series = series_of([0, 6, 0, 10, 20, 10, 0, 1, 0])
+  expect told(occurrences_in(shape, series, 0.6)) == ["1.00 at [2, 4, 6]"]
+
+  found = occurrences_in(shape, series, 0.4)
+  expect told(found) == ["1.00 at [2, 4, 6]", "0.50 at [0, 1, 2]"]
+  expect found[1].segments[1].score == 0.0
+}
+
+test "a small step between flats is no occurrence" {
+  times = [0, 10, 20, 25, 40, 50, 60, 70, 80]
+  stairs = Series.new("a", times, [0.0, 0.0, 0.0, 5.0, 5.0, 5.0, 6.0, 6.0, 6.0])
+  level = flat().as_context()
+  expect told(occurrences_in(Shape.of([level, rise().by_at_least(3.0), level]), stairs, 0.9))
+    == ["1.00 at [0, 20, 25, 50]"]
+  expect occurrences_in(Shape.of([level, rise(), level]), stairs, 0.9).size == 2
+}
+
+test "context is measured like any other part" {
+  series = series_of([12, 8, 4, 0, 4, 8, 5, 10])
+  before = fall().as_context()
+  expect told(occurrences_in(Shape.of([before.by_at_least(8.0), rise()]), series, 0.9))
+    == ["1.00 at [0, 3, 5]"]
+  expect occurrences_in(Shape.of([before, rise()]), series, 0.9).size == 2
+}
+
+test "each round is measured by itself" {
+  shape = Shape.new([repeat([rise().by_at_least(5.0), fall()], 2, 2)])
+  found = match_of(shape, series_of([0, 10, 0, 3, 0]))
+  expect summary(found) == "0.75 at [0, 1, 2, 3, 4]"
+  expect segment_scores(found) == "1.00 1.00 0.00 1.00"
+}
+
+test "a later comparison uses the steepness of a segment that falls short" {
+  shape = Shape.of([rise().by_at_least(10.0).named("up"), fall().steeper_than("up", 2.0)])
+  missed = match_of(shape, series_of([0, 4, 0]))
+  expect summary(missed) == "0.03 at [0, 1, 2]" and segment_scores(missed) == "0.00 0.06"
+
+  met = match_of(shape, series_of([0, 4, -8]))
+  expect summary(met) == "0.50 at [0, 1, 2]" and segment_scores(met) == "0.00 1.00"
+}
+
+test "a move of just the amount loses nothing, whatever the constant and the scales" {
+  (steps, tenths, shift) = (each(1, 2, 7, 300), each(1, 3, 11), each(0.0, 0.1, 1000.0, -1e6, 1e8))
+  values = List.filled_by(steps + 1, at => F64(at * tenths) / 10.0 + shift)
+  series = Series.evenly_spaced("a", values)
+  options = Options { time_scale: each(none, 7), value_scale: each(none, 0.7, 1000.0) }
+  expect match_of(rise_by(F64(steps * tenths) / 10.0), series, options)
+    == match_of(Shape.of([rise()]), series, options)
+}
+
+test "a move that's short by a millionth earns nothing, whatever the constant and the scales" {
+  shift = each(0, -1000, 1_000_000_000_000_000)
+  series = series_of([shift, shift + 333_333, shift + 666_666, shift + 999_999])
+  options = Options { time_scale: each(none, 7), value_scale: each(none, 0.7, 1e7) }
+  expect match_of(rise_by(1e6), series, options).score == 0.0
+}
+
+test "there's no amount at which adding a constant makes a score jump" {
+  shape = rise_by(0.3 * (1.0 + 1e-7 * F64(each(-1..12))))
+  shift = each(0.1, 7.0, 1000.0, -1000.0)
+  before = match_of(shape, Series.evenly_spaced("a", [0.0, 0.3]))
+  after = match_of(shape, Series.evenly_spaced("a", [shift, shift + 0.3]))
+  expect before.score.is_near(after.score, 1e-6)
+}
+
+test "the largest and smallest moves are measured too" {
+  sizes = [F64.from_bits(1), 1e-300, 1.0, 1e300, F64.max_value()]
+  (change, amount) = (each(sizes), each(sizes))
+  series = Series.evenly_spaced("a", [0.0, change])
+  plain = match_of(Shape.of([rise()]), series).score
+  expect match_of(rise_by(amount), series).score == if change >= amount { plain } else { 0.0 }
+  expect match_of(rise_by(amount), Series.evenly_spaced("a", [change, change])).score == 0.0
+}
