@@ -83,6 +83,22 @@ pub fn with_context(take groups: List<Group>, edit rng: Rng) -> List<Group> {
   groups
 }
 
+// Gives most of the rises and falls an amount. On a coarse series, many moves just reach theirs.
+pub fn with_amounts(take example: Case, seed: Int) -> Case {
+  var rng = random.new(~seed)
+  for edit group in example.groups {
+    for edit part in group.parts {
+      if part.trend is :rise(_) | :fall(_) { part = part.by_at_least(F64(rng.below(7)) / 2.0) }
+    }
+  }
+
+  example
+}
+
+pub fn with_or_without_amounts(example: Case, seed: Int) -> Case {
+  each(example, with_amounts(example, seed))
+}
+
 fn random_part(edit rng: Rng) -> Part {
   kinds = [rise(), rise(:slow), rise(:sharp), fall(), fall(:slow), fall(:sharp), flat(), wildcard()]
   var part = kinds[rng.below(kinds.size)]

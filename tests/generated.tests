@@ -2,9 +2,14 @@
 
 import random
 import trends {
-  Group, Options, Series, Shape, best_match, fall, flat, once, repeat, rise, wildcard,
+  Comparison, Group, Options, Part, Series, Shape, best_match, fall, flat, once, repeat, rise,
+  wildcard,
 }
-import ./cases { Case, expect_best, random_case, random_series, with_context }
+import ./cases {
+  Case, expect_best, random_case, random_series, with_amounts, with_context,
+  with_or_without_amounts,
+}
+import ./helpers { match_of }
 import ./model
 
 fn changed(series: Series, change: fn(F64) -> F64) -> Series {
@@ -71,6 +76,53 @@ test "that also holds of comparisons across wildcards with any limits, on up to 
   expect_best(Case { groups, series, options }, model.best_score_by_parts(groups, series, options))
 }
 
+test "that also holds with amounts" (seed: Int) {
+  expect_same_as_model(with_amounts(random_case(seed, 8), seed))
+
+  example = with_amounts(random_case(seed, 14), seed)
+  expect_best(example, model.best_score_by_parts(example.groups, example.series, example.options))
+}
+
+// This goes by the line that the user is shown, and not by the model.
+test "a move that falls short earns nothing, and one that reaches its amount loses nothing" (
+  seed: Int,
+) {
+  Case { groups, series, options } = with_amounts(random_case(seed, 24), seed)
+  shape = Shape.new(groups)
+  found = best_match(shape, series, options) else return
+
+  // The same division, with every duration fixed and no amount.
+  var pinned = List<Part>()
+  for at, segment in found.segments {
+    part = shape.parts[segment.part]
+    duration = segment.end - segment.start
+    comparisons = part.comparisons.filter_map(wish => {
+      earlier = try found.segments[..at].find_last_where(it => it.name == wish.than)
+      Comparison { ..wish, than: "{earlier}" }
+    })
+
+    pinned.push(Part { trend: part.trend, comparisons }.named("{at}").lasting(duration, duration))
+  }
+
+  (first, last) = (found.segments[0].first, found.segments[found.segments.size - 1].last)
+  for (from, to) in [(0, first), (last, series.size() - 1)] {
+    duration = series.times[to] - series.times[from]
+    if duration == 0 { continue }
+    pinned.insert(if from == 0 { 0 } else { pinned.size }, wildcard().lasting(duration, duration))
+  }
+
+  plain = match_of(Shape.of(pinned), series, Options { ..options, max_gap: Int.max_value() })
+  for at, segment in found.segments {
+    Part { trend, min_change, .. } = shape.parts[segment.part]
+    change = (segment.end_value - segment.start_value) * if trend is :fall(_) { -1.0 } else { 1.0 }
+    if min_change == 0.0 or change >= min_change * (1.0 - 1e-12) {
+      expect segment.score == plain.segments[at + Int(first > 0)].score
+    } else if change <= min_change * 0.999999 {
+      expect segment.score == 0.0
+    }
+  }
+}
+
 test "the model for long series agrees with the one that tries every division" (seed: Int) {
   Case { groups, series, options } = random_case(seed, 9)
   by_parts = model.best_score_by_parts(groups, series, options)
@@ -89,7 +141,7 @@ test "adding a constant without rounding changes no score, breakpoint or slope" 
   seed: Int,
   shift: i32,
 ) {
-  Case { groups, series, options } = random_case(seed, 24)
+  Case { groups, series, options } = with_or_without_amounts(random_case(seed, 24), seed)
   before = best_match(Shape.new(groups), series, options)
   after = best_match(Shape.new(groups), changed(series, value => value + F64(shift)), options)
   expect before?.score == after?.score
@@ -108,6 +160,21 @@ test "adding any constant changes a score by no more than rounding" (seed: Int, 
   if before is some(a) and after is some(b) { expect a.score.is_near(b.score, 1e-9) }
 }
 
+// In thirds, a move that just reaches its amount is left a little to either side of it.
+test "that also holds with amounts that are just reached" (seed: Int, tenths: i16) {
+  var example = with_amounts(random_case(seed, 24), seed)
+  for edit group in example.groups {
+    for edit part in group.parts { part.min_change /= 3.0 }
+  }
+
+  Case { groups, series, options } = example
+  uneven = changed(series, value => value / 3.0)
+  shifted = changed(uneven, value => value + F64(tenths) / 10.0)
+  before = best_match(Shape.new(groups), uneven, options)
+  after = best_match(Shape.new(groups), shifted, options)
+  expect (before?.score else -1.0).is_near(after?.score else -1.0, 1e-9)
+}
+
 test "any finite readings can be searched" (seed: Int, readings: List<(Int, F64)>) {
   // The times are halved so that their span fits in an Int.
   finite = readings.filter(reading => reading.1.is_finite())
@@ -123,7 +190,7 @@ test "any finite readings can be searched" (seed: Int, readings: List<(Int, F64)
 }
 
 // A score that came out as a NaN would lose every comparison, and so hide a division that fits.
-test "whether a series fits doesn't depend on its values, the scales or the factors" (seed: Int) {
+test "whether a series fits doesn't depend on its values, scales, factors or amounts" (seed: Int) {
   Case { groups, series, options } = random_case(seed, 12)
   fits = best_match(Shape.new(groups), series, options) is not none
 
@@ -136,6 +203,14 @@ test "whether a series fits doesn't depend on its values, the scales or the fact
       for edit wish in part.comparisons {
         size = sizes[rng.below(sizes.size)]
         wish.times = if wish.relation is :as_steep { max(size, 1.0) } else { size }
+      }
+    }
+  }
+
+  if each(false, true) {
+    for edit group in extreme {
+      for edit part in group.parts {
+        if part.trend is :rise(_) | :fall(_) { part.min_change = sizes[rng.below(sizes.size)] }
       }
     }
   }

@@ -6,7 +6,8 @@ import trends {
   rise, wildcard,
 }
 import ./cases {
-  Case, cuts_of, expect_lines, expect_scores, random_case, random_series, with_context,
+  Case, cuts_of, expect_lines, expect_scores, random_case, random_series, with_amounts,
+  with_context, with_or_without_amounts,
 }
 import ./model { Core, Cut, Picture }
 
@@ -58,7 +59,7 @@ fn expect_each_best(example: Case, least_score: F64, best_beside: fn([Core]) -> 
 }
 
 test "each occurrence is the best of all divisions that are left, and none is missed" (seed: Int) {
-  example = marked_case(seed, 9)
+  example = with_or_without_amounts(marked_case(seed, 9), seed)
   Case { groups, series, options } = example
   if series.size() < 2 {
     expect example.find(0.0).is_empty()
@@ -85,8 +86,14 @@ test "that also holds of short shapes, on up to 48 readings" (seed: Int) {
   expect_each_best(example, 0.3, taken => model.best_score_by_parts(groups, series, options, taken))
 }
 
+test "that also holds with amounts, on as many readings" (seed: Int) {
+  example = with_amounts(each(marked_case(seed, 14), short_case(seed, 48)), seed)
+  Case { groups, series, options } = example
+  expect_each_best(example, 0.3, taken => model.best_score_by_parts(groups, series, options, taken))
+}
+
 test "that also holds of a short repeat by itself, with no limit on its rounds" (seed: Int) {
-  Case { groups, series, options } = short_case(seed, 30)
+  Case { groups, series, options } = with_or_without_amounts(short_case(seed, 30), seed)
   parts = groups[0].parts.map(part => Part { ..part, is_context: false })
   alone: List<Group> = [repeat(parts, each(1, 2, 3))]
   _ = Shape.new(alone) catch :nothing_to_score { return }
@@ -177,7 +184,7 @@ test "a limit keeps the best occurrences" (seed: Int) {
 }
 
 test "adding a constant without rounding changes no occurrence" (seed: Int, shift: i32) {
-  example = marked_case(seed, 24)
+  example = with_or_without_amounts(marked_case(seed, 24), seed)
   values = example.series.values.map(value => value + F64(shift))
   shifted = Case { ..example, series: Series.new("a", example.series.times, values) }
   expect shifted.find(0.3).map(it => (it.score, it.breakpoints(), it.core_start, it.core_end))
