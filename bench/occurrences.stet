@@ -45,6 +45,12 @@ fn main() {
   time("a comparison that's met", [once([up, level, down.as_steep_as("up")])], noisy)
   time("one that's missed", [once([up, level, down.steeper_than("up", 3.0)])], cycles(500, 0.0))
 
+  (far_up, far_down) = (up.by_at_least(0.5), down.by_at_least(0.5))
+  time("three parts, with amounts", [once([far_up, level, far_down])], noisy)
+  time("context, with an amount", [once([edge, far_up, edge])], noisy)
+  time("an amount that's never reached", [once([edge, up.by_at_least(2.0), edge])], noisy)
+  time("a comparison, with amounts", [once([far_up, level, far_down.as_steep_as("up")])], noisy)
+
   for events in [15, 100] {
     time("no limits", [once([rise(), flat(), fall()])], cycles(events, 0.02))
   }

@@ -1,6 +1,6 @@
 // Finds 5,000 events in 1,000,000 readings, which has to take under a minute. It's tried with and
-// without context, on events that are identical, and that get steadily better or worse. Build it
-// with `stet build`, so that it's optimized.
+// without context and amounts, on events that are identical, and that get steadily better or worse.
+// Build it with `stet build`, so that it's optimized.
 
 import trends { Options, Series, Shape, fall, flat, rise }
 
@@ -36,8 +36,12 @@ fn main() {
   (up, level, down) = (rise().at_most(100), flat().at_most(100), fall().at_most(100))
   plain = Shape.of([up, level, down])
   marked = Shape.of([up.as_context(), level, down.as_context()])
+
+  // The smallest event is just over 25 high.
+  measured = Shape.of([up.by_at_least(25.0), level, down.by_at_least(25.0).as_context()])
   for growth in [0.0, 1e-4, -1e-4] {
     expect_all(plain, growth, (20, 180))
     expect_all(marked, growth, (70, 130))
+    expect_all(measured, growth, (20, 130))
   }
 }

@@ -1,6 +1,7 @@
 // Searches series as long as the longest that README.md gives a time for. They're too long for the
 // model, so each is drawn with corners that are known.
 
+import random
 import trends { Match, Options, Series, Shape, fall, flat, once, repeat, rise, wildcard }
 
 // Readings at the times 0, 1, 2 and so on, along straight lines between (time, value) corners.
@@ -74,9 +75,33 @@ fn many_occurrences() {
   }
 }
 
+// Noise on the flats makes false steps, which an amount keeps out.
+fn steps_among_blips() {
+  var rng = random.new(1)
+  values = List.filled_by(1_000_000, at => {
+    F64(at / 200) + F64((at % 200 - 80).clamp(0, 40)) / 40.0 + 0.02 * rng.normal()
+  })
+
+  (level, up) = (flat().at_most(100).as_context(), rise().at_most(100))
+  options = Options { time_scale: 200, value_scale: 1.0 }
+  first_hundred = Series.evenly_spaced("a", values[..20_000])
+  with_blips = trends.occurrences_in(Shape.of([level, up, level]), first_hundred, 0.85, options)
+  if with_blips.size <= 100 { panic("there are no false steps to keep out") }
+
+  shape = Shape.of([level, up.by_at_least(0.5), level])
+  found = trends.occurrences_in(shape, Series.evenly_spaced("a", values), 0.85, options)
+  if found.size != 5000 { panic("found {found.size} steps") }
+  for at, step in found.sorted_by(it => it.core_start) {
+    if not (200 * at < step.core_start < 200 * at + 100 < step.core_end < 200 * at + 200) {
+      panic("step {at} is at {step.breakpoints()}")
+    }
+  }
+}
+
 fn main() {
   long_segments()
   many_readings()
   many_rounds()
   many_occurrences()
+  steps_among_blips()
 }
