@@ -43,8 +43,5 @@
 - Occurrences come best first, then in the order of their series, and then by their cores' starts. A score equal to the least counts.
 - Raising the least score only leaves out the occurrences below it, and changes none of the rest. So a division that ties with the least to within rounding may still keep out one that overlaps it.
 - A least score outside 0 to 1, or a limit below 1, fails even with no series.
-- An amount is in the series' own units, and is measured along each segment's fitted line, in the part's direction. Each round is measured by itself, and so is context.
-- A segment that falls short of its amount still fits, and a later comparison uses its steepness.
-- Of two amounts on a part, the later one stands, and only that one is checked. An amount of 0 asks for nothing.
-- An amount has to be finite and not negative, and a flat or a wildcard can have none but 0.
+- Of two amounts on a part, only the later one is checked, so a bad one that's replaced isn't refused.
 - 5,000 events in 1,000,000 readings take under a minute if the parts have limits on duration, with or without amounts. That doesn't cover events that go against a comparison, or a repeat with no maximum beside other parts.

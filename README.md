@@ -37,6 +37,7 @@ demo/main.stet is a longer program, with noise, a gap and a comparison.
 | `flat()` | A level stretch |
 | `wildcard()` | A stretch that may do anything |
 | `.at_least(5)`, `.at_most(20)`, `.lasting(5, 20)` | Inclusive limits on a part's duration |
+| `.by_at_least(20.0)` | How far a rise or a fall has to move, in the series' own units (see Scores) |
 | `.named("up")` | A name, for the results and for comparisons |
 | `.steeper_than("up")`, `.gentler_than("up", 2.0)` | At least that many times steeper or gentler, by default 1.25 |
 | `.as_steep_as("up")` | As steep, to within a factor of 1 or more, by default 1.25 |
@@ -98,6 +99,27 @@ step = Shape.of([level, rise().at_most(100), level])
 ```
 Context is matched, limited, compared and scored like any other part, but may overlap other occurrences. It can't stand between two parts that aren't context, or be in a group that may take more than one round, and the shape has to require a rise, fall or flat outside it. `search` and `best_match` ignore the mark.
 
+**To keep small blips out of the list, say how far a rise or a fall has to move.** A small but clean move scores nearly as well as a large one, so a noisy record can have many false events. Here the level steps up by 1 twice, with a blip of 0.15 between:
+```stet
+import local/trends { Options, Series, Shape, flat, rise }
+
+fn main() {
+  levels = [0.0, 1.0, 1.15, 2.15].flat_map(height => List.filled(10, height))
+  stairs = Series.evenly_spaced("stairs", levels)
+  level = flat().at_most(20).as_context()
+  for amount in [0.0, 0.5] {
+    step = Shape.of([level, rise().at_most(20).by_at_least(amount), level])
+    found = trends.occurrences_in(step, stairs, 0.85, Options { time_scale: 20, value_scale: 1.0 })
+    Console.print("by {amount}: steps at {found.map(it => it.core_start).sorted()}")
+  }
+}
+```
+```text
+by 0: steps at [9, 19, 29]
+by 0.5: steps at [9, 29]
+```
+A move that falls short only loses its own part's share, so the blip still scores 0.67 for its two flats. **Set `least_score` above what the other parts can earn,** which is 2/3 for three parts and 3/4 for four. In a repeat, one round that falls short costs less than that, so look at the segments' scores too.
+
 ## Scores
 Scores run from 0 to 1. A part's score is the mean of its segments' scores, and a match's score is the mean of its parts' scores. So each part that you wrote counts once, however many rounds it takes, and a part that you list twice is two parts. The mean leaves out wildcards, which always show 1, and the parts of an optional group that takes no rounds.
 
@@ -112,9 +134,14 @@ A segment's least-squares line has a width `w`, a steepness `s` and a variance `
 | Rise or fall | `size(s·w) · clarity(s·w)`, or 0 if it goes the other way |
 | `:slow`, `:sharp` | That times `min(1, 3/s)²`, or times `min(1, s/5)²` |
 | Flat | `size(w) · clarity(0.5·w / (w + 0.15)) · max(0, 1 − s²)` |
+| `.by_at_least(amount)` | The part's score, or 0 if its line changes by less than the amount |
 | Each comparison | The part's score times `min(1, steeper / max(factor · gentler, 0.01))⁴` |
 
 Here `size(x)` is about `min(1, x/0.1)`, and `clarity(h)` is about `h² / (h² + 12·v)`. With a factor of 1 or less, `steeper` counts as at least 0.01, and `as_steep_as` is a comparison each way with the inverse of its factor. tests/model.tests has the exact forms.
+
+**An amount is in the series' own units, whatever the scales.** A segment's change is how far its line goes in the part's direction, from `start_value` to `end_value`. That can be less or more than its readings move: the line through 0, 0, 10, 10 rises by 12. Each round is measured by itself, and so is context. A segment that falls short still fits, and a later comparison uses its steepness. Of two amounts on a part the later one stands, and 0 asks for nothing. A shape is refused if an amount is negative or isn't finite, or if a flat or a wildcard has one other than 0.
+
+So that rounding doesn't cost a move that just reaches its amount, one that's short by up to 4e-7 of it loses nothing. Its score then fades, to 0 at 8e-7.
 
 ## Speed
 The search is exact, to within rounding. Its time grows with the number of readings times the longest that a rise, fall or flat may be, so it's quadratic unless you give them limits. Wildcards need no limits. Time and memory also grow with the number of parts, where a repeat counts once for each round up to its maximum, or up to its minimum if it has no maximum. These are from bench/main.stet, on one core:
@@ -149,7 +176,8 @@ Limits on duration don't keep such a shape quick if it takes hundreds of rounds.
 |-|-|-|
 | Three parts of at most 100, whether the events are identical, or get better or worse | 1,000,000 | 4 s |
 | The same, with two of them as context | 1,000,000 | 6 to 8 s |
-| The same, with optional context | 1,000,000 | 11 s |
+| Either of those, with amounts | 1,000,000 | 4 to 7 s |
+| Two of them as optional context | 1,000,000 | 11 s |
 | One or more rounds of three such parts | 1,000,000 | 6 s |
 | Three such parts, with a comparison that the events meet | 1,000,000 | 4 s |
 | The same, with one that every event misses | 100,000 | 23 s |
@@ -162,10 +190,11 @@ Without those limits, each occurrence costs another search of all that's clear a
 The proofs are about calls that return. They don't rule out a panic, or show that a search ends.
 
 **Proved:**
-- **A shape is what you wrote.** Each of `.named`, `.at_least`, `.at_most`, `.lasting`, `.as_context` and the comparisons sets what it says and keeps the rest, and a shape has just your parts, counts and comparisons. The arguments' defaults, and which shapes are refused, are only tested.
+- **A shape is what you wrote.** Each of `.named`, `.at_least`, `.at_most`, `.lasting`, `.by_at_least`, `.as_context` and the comparisons sets what it says and keeps the rest, and a shape has just your parts, counts and comparisons. The arguments' defaults, and which shapes are refused, are only tested.
 - **A series is what you gave.** It keeps its name, times and values, and every valid one is accepted.
 - **`search` returns just what `best_match` finds** in each series with the same options, so it drops, changes and repeats nothing, and fails only where `best_match` would. Better scores come first, and ties stay in the order given. Whether `best_match` finds what it should is only tested.
 - **`occurrences` lists just the ones that `occurrences_in` finds** in each series with the same settings. Both put better scores first, and ties in the order of their series and cores. No series has more than the limit, no score is below the least, and a least score or a limit that's out of range fails.
+- **The factor that an amount puts on a score** is 1 if the share of the amount that's covered is 1 or more, 0 if it's short by a millionth or more, and never outside 0 to 1. Measuring that share and applying the factor are only tested.
 - **Three steps inside the search lose nothing.** A part's candidates are all the segments that obey its limits and bridge no long gap, and, for an occurrence's core, lie in the stretch that's being searched. Splitting a range of rounds keeps every number in it. And where partial divisions compete, one is dropped for another only if that one leads by as much as the comparisons could cost it, and, inside a wildcard, can go on as long. That bound, the one that rules out a range of rounds, the rest of the pruning and the choice among candidates are only tested.
 
 **Checked on every call:** a match's segments are consecutive, cover the series unless it may be `:anywhere`, follow the shape's order and counts, obey every duration limit and bridge no gap that's too long. It's proved that no match is returned without passing that check (rules.stet), and that passing it means all of those things. A match that failed it would be a panic, and it's only tested that none does. Each occurrence passes the same check, with its context. It's also checked that its core is just its segments that aren't context, and that no two cores in a series overlap.
@@ -174,6 +203,7 @@ The proofs are about calls that return. They don't rule out a panic, or show tha
 - **The match is the best of all divisions, and a series is left out only if it can't fit.** These are compared with two plain searches (tests/model.tests). One tries every division, on up to 18 readings. The other goes to 365 readings on chosen shapes, and on random ones to 120, or 14 with comparisons (30 for a few shapes with wildcards). Random shapes get at most two rounds on the longer series, so a repeat is also compared with the best of its fixed counts, on up to 60 readings and without comparisons. Beyond that there are only a few drawn examples, of up to 1,000,000 readings (test/long_series.stet).
 - **Each occurrence is the best that the earlier ones left room for, none is missed, and its end wildcards are the shortest.** Random shapes with context are compared with the same two searches, on up to 14 readings, or 48 for shapes with short limits (tests/picking.tests). That covers their scores and lines too. The wildcards are compared on up to 16 readings. Beyond that there are drawn examples, of up to 5,000 events in 1,000,000 readings, and slow/long_records.stet checks that those take under a minute. It's also only tested that marking context changes no match.
 - **The scores follow the formulas above, with an equal share for each part, and each line is the least-squares one,** in the series' own units. They're compared with the model in the same cases, except the drawn ones, and on short series with one far-off reading. The segments' names and `breakpoints()` are only tested too.
-- **Adding a constant** to a series changes its score by no more than rounding, and not at all if the additions are exact. That's tried on random series of up to 24 readings, and the first part on two that last a year. A series that varies only by rounding error is an exception, since the addition can make it constant. Set `value_scale` if you may have those.
-- **Extreme values, scales and factors** don't change whether a series fits, and a search fails only for a bad option or a `value_scale` that's too small.
+- **A move that falls short of its amount earns nothing, one that reaches it loses nothing, and the search counts that.** Random shapes with amounts are compared with the two searches, on up to 14 readings, or 48 for the occurrences of short shapes. On up to 24, each segment of a match is also compared with its score without the amount. Beyond that there are drawn examples, such as 5,000 noisy steps in 1,000,000 readings.
+- **Adding a constant** to a series changes its score by no more than rounding, and not at all if the additions are exact. That's tried on random series of up to 24 readings, and the first part on two that last a year. A series that varies only by rounding error is an exception, since the addition can make it constant. Set `value_scale` if you may have those. Rounding counts for more where a move's score is fading, just short of its amount. A move that just reaches its amount can be rounded that far short if the readings are over a billion times the amount.
+- **Extreme values, scales, factors and amounts** don't change whether a series fits, and a search fails only for a bad option or a `value_scale` that's too small.
 - **Wildcards stay quick on long series.** That's tried on one pattern of 200,000 readings, and with a comparison on another of 30,000 (tests/speed.tests). With comparisons, or a repeat among other parts, other patterns may be slower.
