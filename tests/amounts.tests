@@ -116,11 +116,20 @@ test "a move that's short by a millionth earns nothing, whatever the constant an
 }
 
 test "there's no amount at which adding a constant makes a score jump" {
-  shape = rise_by(0.3 * (1.0 + 1e-7 * F64(each(-1..12))))
+  series = Series.evenly_spaced("a", [0.0, 0.3])
+
+  // Closes in on the amount at which the score drops below a level, since a jump would be there.
+  level = each(0.01, 0.5, 0.99)
+  var low = 0.2, high = 0.4
+  for _ in 0..60 {
+    middle = (low + high) / 2.0
+    if match_of(rise_by(middle), series).score >= level { low = middle } else { high = middle }
+  }
+
+  shape = rise_by(each([low, high] + List.filled_by(13, at => 0.3 * (1.0 + 1e-7 * F64(at - 1)))))
   shift = each(0.1, 7.0, 1000.0, -1000.0)
-  before = match_of(shape, Series.evenly_spaced("a", [0.0, 0.3]))
-  after = match_of(shape, Series.evenly_spaced("a", [shift, shift + 0.3]))
-  expect before.score.is_near(after.score, 1e-6)
+  shifted = Series.evenly_spaced("a", [shift, shift + 0.3])
+  expect match_of(shape, series).score.is_near(match_of(shape, shifted).score, 1e-6)
 }
 
 test "the largest and smallest moves are measured too" {
