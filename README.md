@@ -192,12 +192,14 @@ The proofs are about calls that return. They don't rule out a panic, or show tha
 **Proved:**
 - **A shape is what you wrote.** Each of `.named`, `.at_least`, `.at_most`, `.lasting`, `.by_at_least`, `.as_context` and the comparisons sets what it says and keeps the rest, and a shape has just your parts, counts and comparisons. The arguments' defaults, and which shapes are refused, are only tested.
 - **A series is what you gave.** It keeps its name, times and values, and every valid one is accepted.
-- **`search` returns just what `best_match` finds** in each series with the same options, so it drops, changes and repeats nothing, and fails only where `best_match` would. Better scores come first, and ties stay in the order given. Whether `best_match` finds what it should is only tested.
-- **`occurrences` lists just the ones that `occurrences_in` finds** in each series with the same settings. Both put better scores first, and ties in the order of their series and cores. No series has more than the limit, no score is below the least, and a least score or a limit that's out of range fails.
-- **The factor that an amount puts on a score** is 1 if the share of the amount that's covered is 1 or more, 0 if it's short by a millionth or more, and never outside 0 to 1. Measuring that share and applying the factor are only tested.
-- **Three steps inside the search lose nothing.** A part's candidates are all the segments that obey its limits and bridge no long gap, and, for an occurrence's core, lie in the stretch that's being searched. Splitting a range of rounds keeps every number in it. And where partial divisions compete, one is dropped for another only if that one leads by as much as the comparisons could cost it, and, inside a wildcard, can go on as long. That bound, the one that rules out a range of rounds, the rest of the pruning and the choice among candidates are only tested.
+- **Searching many series gives the same answers as searching each by itself.** `search` returns just what `best_match` finds, and fails only where that would. `occurrences` lists just what `occurrences_in` finds. Neither drops, changes or repeats anything.
+- **Better scores come first.** Ties go in the order of their series, and then of their cores.
+- **Occurrences keep to your least score and your limit.** None scores below the least, no series has more than the limit, and the call fails if either is out of range.
+- **The cutoff for an amount is in the right place.** It takes nothing from a move that reaches the amount, and everything from one that's short by a millionth of it or more. Measuring the move, and applying the cutoff to its score, are only tested.
 
-**Checked on every call:** a match's segments are consecutive, cover the series unless it may be `:anywhere`, follow the shape's order and counts, obey every duration limit and bridge no gap that's too long. It's proved that no match is returned without passing that check (rules.stet), and that passing it means all of those things. A match that failed it would be a panic, and it's only tested that none does. Each occurrence passes the same check, with its context. It's also checked that its core is just its segments that aren't context, and that no two cores in a series overlap.
+None of that says that the best match or every occurrence is found, or that a valid search succeeds. Those are only tested (see below). A few steps inside the search have proofs, such as listing the segments that fit a part's limits, but the steps around them don't.
+
+**Checked on every call:** a match's segments are consecutive, cover the series unless it may be `:anywhere`, follow the shape's order and counts, obey every duration limit and bridge no gap that's too long. It's proved that no match is returned without passing that check (rules.stet), and that passing it means all of those things. A match that failed the check would cause a panic, and it's only tested that none does. Each occurrence passes the same check, with its context. It's also checked that its core is just its segments that aren't context, and that no two cores in a series overlap.
 
 **Only tested:**
 - **The match is the best of all divisions, and a series is left out only if it can't fit.** These are compared with two plain searches (tests/model.tests). One tries every division, on up to 18 readings. The other goes to 365 readings on chosen shapes, and on random ones to 120, or 14 with comparisons (30 for a few shapes with wildcards). Random shapes get at most two rounds on the longer series, so a repeat is also compared with the best of its fixed counts, on up to 60 readings and without comparisons. Beyond that there are only a few drawn examples, of up to 1,000,000 readings (test/long_series.stet).
