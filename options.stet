@@ -13,6 +13,10 @@ pub data Options {
   // each series' own span and range.
   time_scale: Int? = none,
   value_scale: F64? = none,
+
+  // The standard deviation of one reading, in the series' own units. By default it's estimated from
+  // each series.
+  noise: F64? = none,
 }
 
 // `scale_too_small` names a series whose range is so many times `value_scale` that its sums would

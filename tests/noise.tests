@@ -1,0 +1,66 @@
+// The caller may state the noise, since the readings alone can't always show it.
+
+import trends { Occurrence, Options, Series, Shape, fall, flat, occurrences_in, rise, search }
+import ./helpers { match_of, through, with_noise }
+
+fn told(found: [Occurrence]) -> List<Text> {
+  found.sorted_by(it => it.core_start).map(it => "{it.score.to_fixed(2)} at {it.breakpoints()}")
+}
+
+fn short_peak() -> Shape { Shape.of([rise().at_most(10), fall().at_most(10)]) }
+
+test "a reading that was rounded up is no peak, once the noise is stated" {
+  room = Series.evenly_spaced("a", List.filled_by(100, at => 20.0 + F64(Int(at % 20 == 10))))
+  blips = List.filled_by(5, at => [9, 10, 11].map(time => 20 * at + time))
+  expect told(occurrences_in(short_peak(), room, 0.85, Options { time_scale: 20 }))
+    == blips.map(times => "1.00 at {times}")
+
+  stated = Options { time_scale: 20, noise: 0.3 }
+  expect occurrences_in(short_peak(), room, 0.85, stated).is_empty()
+  expect told(occurrences_in(short_peak(), room, 0.4, stated))
+    == blips.map(times => "0.48 at {times}")
+}
+
+test "a steady room has no peaks after an idle stretch, once the noise is stated" {
+  readings = with_noise(through([(0, 20.0), (1999, 20.0)]), 0.3, 1).values
+  room = Series.evenly_spaced("a", List.filled(3000, 20.0) + readings)
+  expect occurrences_in(short_peak(), room, 0.85, Options { time_scale: 20 }).size > 100
+  expect occurrences_in(short_peak(), room, 0.85, Options { time_scale: 20, noise: 0.3 }).is_empty()
+}
+
+test "a real hill outranks a stray reading, once the noise is stated" {
+  all_series = [
+    Series.evenly_spaced("A", [20.0, 20.0, 20.0, 21.0, 20.0, 20.0, 20.0, 20.0, 20.0]),
+    Series.evenly_spaced("B", [20.0, 22.0, 25.0, 28.0, 30.0, 27.0, 25.0, 23.0, 20.0]),
+  ]
+
+  peak = Shape.of([rise(), fall()])
+  found = search(peak, all_series, Options { extent: :anywhere, noise: 0.3 })
+  expect found.map(it => "{it.name}: {it.score.to_fixed(2)} at {it.breakpoints()}")
+    == ["B: 0.99 at [0, 4, 8]", "A: 0.48 at [2, 3, 4]"]
+  expect search(peak, all_series, Options { extent: :anywhere }).map(it => it.score.to_fixed(2))
+    == ["1.00", "1.00"]
+}
+
+test "every week of a clean cycle is found, with a noise of 0" {
+  year = Series.evenly_spaced("a", List.filled_by(365, day => 10.0 * F64(Int(day % 7 < 5))))
+  week = Shape.of([flat().at_most(5), fall().at_most(2), flat().at_most(3), rise().at_most(2)])
+  expect told(occurrences_in(week, year, 0.85, Options { time_scale: 7, noise: 0.0 }))
+    == List.filled_by(52, at => "1.00 at {[0, 4, 5, 6, 7].map(day => 7 * at + day)}")
+  expect occurrences_in(week, year, 0.85, Options { time_scale: 7 }).is_empty()
+}
+
+test "a noise is in the series' own units, and is used even above a fifth of the range" {
+  (low, value_scale) = (each(0.0, 1000.0), each(none, 50.0))
+  (noise, expected) = each((1.0, "0.89"), (10.0, "0.08"))
+  series = Series.evenly_spaced("a", [low, low + 10.0])
+  found = match_of(Shape.of([rise()]), series, Options { value_scale, noise })
+  expect found.score.to_fixed(2) == expected
+}
+
+test "a constant series ignores the noise, unless it has a value scale" {
+  (value_scale, expected) = each<(F64?, Str)>((none, "1.00"), (10.0, "0.70"))
+  series = Series.evenly_spaced("a", [5.0, 5.0, 5.0])
+  found = match_of(Shape.of([flat()]), series, Options { value_scale, noise: 1.0 })
+  expect found.score.to_fixed(2) == expected
+}
