@@ -99,6 +99,13 @@ pub fn with_or_without_amounts(example: Case, seed: Int) -> Case {
   each(example, with_amounts(example, seed))
 }
 
+// States a noise, which may be 0, or far more than the series' range.
+pub fn with_stated_noise(example: Case, seed: Int) -> Case {
+  var rng = random.new(seed ^ 1)
+  noise = if rng.chance(0.2) { 0.0 } else { 10.0.pow(3.0 * rng.float() - 2.0) }
+  Case { ..example, options: Options { ..example.options, noise } }
+}
+
 fn random_part(edit rng: Rng) -> Part {
   kinds = [rise(), rise(:slow), rise(:sharp), fall(), fall(:slow), fall(:sharp), flat(), wildcard()]
   var part = kinds[rng.below(kinds.size)]

@@ -7,7 +7,7 @@ import trends {
 }
 import ./cases {
   Case, expect_best, random_case, random_series, with_amounts, with_context,
-  with_or_without_amounts,
+  with_or_without_amounts, with_stated_noise,
 }
 import ./helpers { match_of }
 import ./model
@@ -81,6 +81,31 @@ test "that also holds with amounts" (seed: Int) {
 
   example = with_amounts(random_case(seed, 14), seed)
   expect_best(example, model.best_score_by_parts(example.groups, example.series, example.options))
+}
+
+test "that also holds with a stated noise" (seed: Int) {
+  expect_same_as_model(with_stated_noise(with_or_without_amounts(random_case(seed, 8), seed), seed))
+
+  example = with_stated_noise(with_amounts(random_case(seed, 14), seed), seed)
+  expect_best(example, model.best_score_by_parts(example.groups, example.series, example.options))
+}
+
+// This doesn't go by the model. The other readings come after a gap that no segment may bridge.
+test "with the noise and the scales stated, no other reading has a say in a score" (seed: Int) {
+  Case { groups, series, options } = with_stated_noise(random_case(seed, 24), seed)
+  stated = Options { ..options, max_gap: 5, extent: :anywhere, time_scale: 9, value_scale: 4.0 }
+
+  // They're idle, or a short cycle, or wild.
+  swing = each(0.0, 1.0, 1000.0)
+  longer = Series.new(
+    "a",
+    series.times + List.filled_by(100, at => 1000 + 10 * at),
+    series.values + List.filled_by(100, at => swing * F64(at % 2)),
+  )
+
+  alone = best_match(Shape.new(groups), series, stated)
+  among_others = best_match(Shape.new(groups), longer, stated)
+  expect (alone?.score else -1.0).is_near(among_others?.score else -1.0, 1e-12)
 }
 
 // This goes by the line that the user is shown, and not by the model.
@@ -175,6 +200,16 @@ test "that also holds with amounts that are just reached" (seed: Int, tenths: i1
   expect (before?.score else -1.0).is_near(after?.score else -1.0, 1e-9)
 }
 
+test "that also holds with a stated noise, even on a constant series" (seed: Int, tenths: i16) {
+  Case { groups, series, options } = with_stated_noise(random_case(seed, 24), seed)
+  factor = each(1.0 / 3.0, 0.0)
+  uneven = changed(series, value => factor * value)
+  shifted = changed(uneven, value => value + F64(tenths) / 10.0)
+  before = best_match(Shape.new(groups), uneven, options)
+  after = best_match(Shape.new(groups), shifted, options)
+  expect (before?.score else -1.0).is_near(after?.score else -1.0, 1e-9)
+}
+
 test "any finite readings can be searched" (seed: Int, readings: List<(Int, F64)>) {
   // The times are halved so that their span fits in an Int.
   finite = readings.filter(reading => reading.1.is_finite())
@@ -190,7 +225,9 @@ test "any finite readings can be searched" (seed: Int, readings: List<(Int, F64)
 }
 
 // A score that came out as a NaN would lose every comparison, and so hide a division that fits.
-test "whether a series fits doesn't depend on its values, scales, factors or amounts" (seed: Int) {
+test "whether a series fits doesn't depend on its values, scales, noise, factors or amounts" (
+  seed: Int,
+) {
   Case { groups, series, options } = random_case(seed, 12)
   fits = best_match(Shape.new(groups), series, options) is not none
 
@@ -221,6 +258,7 @@ test "whether a series fits doesn't depend on its values, scales, factors or amo
     ..options,
     time_scale: each(none, 1, Int.max_value()),
     value_scale: each(none, largest / 4e99, F64.max_value()),
+    noise: each(none, sizes[rng.below(sizes.size)]),
   }
 
   found = best_match(Shape.new(extreme), Series.new("a", series.times, values), scaled)

@@ -187,7 +187,8 @@ pub fn Picture.new(series: Series, options: Options) -> Picture {
   width = options.time_scale else (series.times[size - 1] - series.times[0])
   height = options.value_scale else (if range == 0.0 { 1.0 } else { range })
   xs = series.times.map(time => F64(time - series.times[0]) / F64(width))
-  noise = min(noise_of(xs, series.values), 0.2 * range) / height
+  deviation = options.noise else min(noise_of(xs, series.values), 0.2 * range)
+  noise = if range == 0.0 and options.value_scale is none { 0.0 } else { deviation / height }
   Picture {
     fits: List.filled_by(size, first => {
       ys = series.values.map(value => (value - series.values[first]) / height)

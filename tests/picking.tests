@@ -7,7 +7,7 @@ import trends {
 }
 import ./cases {
   Case, cuts_of, expect_lines, expect_scores, random_case, random_series, with_amounts,
-  with_context, with_or_without_amounts,
+  with_context, with_or_without_amounts, with_stated_noise,
 }
 import ./model { Core, Cut, Picture }
 
@@ -88,6 +88,13 @@ test "that also holds of short shapes, on up to 48 readings" (seed: Int) {
 
 test "that also holds with amounts, on as many readings" (seed: Int) {
   example = with_amounts(each(marked_case(seed, 14), short_case(seed, 48)), seed)
+  Case { groups, series, options } = example
+  expect_each_best(example, 0.3, taken => model.best_score_by_parts(groups, series, options, taken))
+}
+
+test "that also holds with a stated noise, on as many readings" (seed: Int) {
+  plain = each(marked_case(seed, 14), short_case(seed, 48))
+  example = with_stated_noise(with_or_without_amounts(plain, seed), seed)
   Case { groups, series, options } = example
   expect_each_best(example, 0.3, taken => model.best_score_by_parts(groups, series, options, taken))
 }
