@@ -17,6 +17,7 @@
 11. No occurrence is missed: short of my limit, no division with its core clear of theirs reaches my least score.
 12. Every occurrence, with its context, obeys rules 1 to 3, and is judged on the whole series' chart.
 13. A move that falls short of my amount by a millionth of it or more earns its part nothing, and one that reaches it loses nothing. Rules 5, 10 and 11 hold with the amounts counted.
+14. A noise that I state is the only noise allowed for. Rules 5, 6, 10 and 11 hold with it counted.
 
 ## Other rules
 - A shape covers the whole series by default.

@@ -59,6 +59,7 @@ A shape that makes no sense, such as one with a minimum above its maximum, fails
 | `max_gap` | No limit | The longest time between neighboring readings of any segment, even a wildcard |
 | `extent` | `:whole` | The shape covers the series, so a longer gap leaves it out. With `:anywhere`, it covers the best stretch |
 | `time_scale`, `value_scale` | The series' span and range | The width and height of the chart that it's judged on (see below) |
+| `noise` | Estimated from each series | One reading's standard deviation, in the series' own units (see Noise) |
 
 A `Match` has the series' `index` and `name`, a `score`, `breakpoints()` and `segments`. Each `Segment` has its `part`, `name` and `round`, its `first` and `last` readings, their times `start` and `end`, its line's `slope`, `start_value` and `end_value`, and a `score`. A segment has at least two readings, and shares its last with the next one.
 
@@ -127,7 +128,7 @@ A series that has room for the shape but looks nothing like it gets a low score,
 
 Each series is judged as it would look on a chart that's 1 wide and 1 high, so the diagonal has a slope of 1. By default it fills the chart. **To look for a short event in a long series, set `time_scale`** to about the event's length. To keep small wiggles from counting as much as another series' big moves, set `value_scale`.
 
-A segment's least-squares line has a width `w`, a steepness `s` and a variance `v` around it. The variance includes an allowance for the series' noise, so that a stray reading doesn't make a perfect rise.
+A segment's least-squares line has a width `w`, a steepness `s` and a variance `v` around it. The variance includes an allowance for the series' noise, so that a stray reading doesn't make a perfect rise (see Noise).
 
 | Part | Score |
 |-|-|
@@ -142,6 +143,17 @@ Here `size(x)` is about `min(1, x/0.1)`, and `clarity(h)` is about `h² / (h² +
 **An amount is in the series' own units, whatever the scales.** A segment's change is how far its line goes in the part's direction, from `start_value` to `end_value`. That can be less or more than its readings move: the line through 0, 0, 10, 10 rises by 12. Each round is measured by itself, and so is context. A segment that falls short still fits, and a later comparison uses its steepness. Of two amounts on a part the later one stands, and 0 asks for nothing. A shape is refused if an amount is negative or isn't finite, or if a flat or a wildcard has one other than 0.
 
 So that rounding doesn't cost a move that just reaches its amount, one that's short by up to 4e-7 of it loses nothing. Its score then fades, to 0 at 8e-7.
+
+## Noise
+By default, each series' noise is estimated from how far a typical reading lies off the line between its neighbors, and is taken to be at most a fifth of its range. **Readings alone can't always say what's noise, so state it in these cases:**
+
+| The series | What the estimate does | What to state |
+|-|-|-|
+| Its readings are rounded, so most equal their neighbors | It finds no noise, and a stray reading is a perfect peak | The sensor's own noise, and at least 0.3 of the step that it's rounded to |
+| It's idle, at one exact value, for about half of its readings or more | It finds too little or none, with the same result | The noise of the readings while it's active |
+| It has a cycle of just a few readings, such as days of the week | It takes the corners for noise, and every cycle scores badly | The noise around the cycle, or 0 if it's clean |
+
+`Options { noise: 0.3 }` takes the estimate's place in every score, for every series of the call. It's in the series' own units whatever the scales, and is used as given, however large. 0 means none. A constant series with no `value_scale` ignores it. If it's negative or isn't finite, the call fails, even with no series.
 
 ## Speed
 The search is exact, to within rounding. Its time grows with the number of readings times the longest that a rise, fall or flat may be, so it's quadratic unless you give them limits. Wildcards need no limits. Time and memory also grow with the number of parts, where a repeat counts once for each round up to its maximum, or up to its minimum if it has no maximum. These are from bench/main.stet, on one core:

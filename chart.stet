@@ -61,6 +61,13 @@ pub fn Chart.new(series: Series, options: Options = Options {}) -> Chart fails S
   top = height_of(highest, lowest, value_unit)
   if not (top <= greatest_height) { fail :scale_too_small(series.name) }
 
+  noise = match options.noise {
+    none => min(noise_of(series.times, series.values, value_unit), most_noise * top)
+    // This chart's height is arbitrary, so a noise has no size on it.
+    some(_) if lowest == highest and options.value_scale is none => 0.0
+    some(stated) => stated / value_unit
+  }
+
   span = series.times[series.size() - 1] - series.times[0]
   Chart {
     times: series.times,
@@ -69,7 +76,7 @@ pub fn Chart.new(series: Series, options: Options = Options {}) -> Chart fails S
     time_unit: F64(options.time_scale else span),
     value_unit,
     values: series.values,
-    noise: min(noise_of(series.times, series.values, value_unit), most_noise * top),
+    noise,
   }
 }
 

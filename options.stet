@@ -28,6 +28,7 @@ pub type SearchError =
   | scale_too_small(Text)
   | bad_least_score
   | bad_limit
+  | bad_noise
 
 SearchError is Shown {
   fn text(self) -> Text {
@@ -38,16 +39,21 @@ SearchError is Shown {
       :scale_too_small(name) => "the range of series {name} is over 1e100 times value_scale"
       :bad_least_score => "least_score has to be from 0 to 1"
       :bad_limit => "limit has to be at least 1"
+      :bad_noise => "noise has to be finite and not negative"
     }
   }
 }
 
 pub fn Options.check(self) fails SearchError {
+  claim if succeeds and @noise is some(noise) { 0.0 <= noise < F64.infinity() }
+
   if @max_gap <= 0 { fail :bad_max_gap }
   if @time_scale is some(scale) and scale <= 0 { fail :bad_time_scale }
   if @value_scale is some(scale) and not (scale.is_finite() and scale > 0.0) {
     fail :bad_value_scale
   }
+
+  if @noise is some(noise) and not (noise.is_finite() and noise >= 0.0) { fail :bad_noise }
 }
 
 // Checks the settings that only a search for occurrences has.

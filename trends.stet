@@ -121,13 +121,16 @@ pub fn search(shape: Shape, all_series: [Series], options: Options = Options {})
     }
   }
 
+  // Bad options are refused even if there are no series.
+  claim if succeeds { options.check() succeeds }
+
   // It fails only where `best_match` would.
   claim if options.check() succeeds
       and every series in all_series { best_match(shape, series, options) succeeds } {
     succeeds
   }
 
-  options.check()  // Even if there are no series.
+  options.check()
 
   var found = List<Match>()
   for index, series in all_series {

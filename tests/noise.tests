@@ -1,6 +1,9 @@
 // The caller may state the noise, since the readings alone can't always show it.
 
-import trends { Occurrence, Options, Series, Shape, fall, flat, occurrences_in, rise, search }
+import trends {
+  Occurrence, Options, Series, Shape, fall, flat, best_match, occurrences, occurrences_in, rise,
+  search,
+}
 import ./helpers { match_of, through, with_noise }
 
 fn told(found: [Occurrence]) -> List<Text> {
@@ -21,10 +24,11 @@ test "a reading that was rounded up is no peak, once the noise is stated" {
     == blips.map(times => "0.48 at {times}")
 }
 
-test "a steady room has no peaks after an idle stretch, once the noise is stated" {
+test "a steady room has no peaks if it's rounded or long idle, once the noise is stated" {
   readings = with_noise(through([(0, 20.0), (1999, 20.0)]), 0.3, 1).values
-  room = Series.evenly_spaced("a", List.filled(3000, 20.0) + readings)
-  expect occurrences_in(short_peak(), room, 0.85, Options { time_scale: 20 }).size > 100
+  logged = each(readings.map(value => value.round()), List.filled(3000, 20.0) + readings)
+  room = Series.evenly_spaced("a", logged)
+  expect occurrences_in(short_peak(), room, 0.85, Options { time_scale: 20 }).size > 90
   expect occurrences_in(short_peak(), room, 0.85, Options { time_scale: 20, noise: 0.3 }).is_empty()
 }
 
@@ -63,4 +67,19 @@ test "a constant series ignores the noise, unless it has a value scale" {
   series = Series.evenly_spaced("a", [5.0, 5.0, 5.0])
   found = match_of(Shape.of([flat()]), series, Options { value_scale, noise: 1.0 })
   expect found.score.to_fixed(2) == expected
+}
+
+test "a noise applies to every series of a call" {
+  all_series = [Series.evenly_spaced("a", [0.0, 1.0]), Series.evenly_spaced("b", [0.0, 10.0])]
+  found = occurrences(Shape.of([rise()]), all_series, 0.0, Options { noise: 1.0 })
+  expect found.map(it => "{it.name}: {it.score.to_fixed(2)}") == ["b: 0.89", "a: 0.08"]
+}
+
+test "a noise that's negative or isn't finite is refused, even with no series" {
+  options = Options { noise: each(-1.0, -1e-300, F64.infinity(), F64.nan()) }
+  series = Series.evenly_spaced("a", List.filled(each(0, 9), 5.0))
+  expect search(short_peak(), [], options) fails :bad_noise
+  expect occurrences(short_peak(), [], 0.85, options) fails :bad_noise
+  expect best_match(short_peak(), series, options) fails :bad_noise
+  expect occurrences_in(short_peak(), series, 0.85, options) fails :bad_noise
 }
