@@ -3,7 +3,7 @@
 import trends {
   Match, Occurrence, Options, Series, Shape, fall, flat, occurrences_in, repeat, rise, search,
 }
-import ./helpers { match_of }
+import ./helpers { match_of, through }
 
 fn series_of(values: [Int], name: Str = "a") -> Series {
   Series.evenly_spaced(name, values.map(value => F64(value)))
@@ -32,11 +32,27 @@ test "an amount is in the series' own units, and leaves no series out" {
   expect match_of(rise_by(15.0), a, Options { value_scale: 0.1 }).score == 0.0
 }
 
-test "a change is the fitted line's, and not the readings'" {
-  (late, step) = (series_of([0, 0, 0, 0, 10]), series_of([0, 0, 10, 10]))
+test "a change is no more than the fitted line's" {
+  late = series_of([0, 0, 0, 0, 10])
   expect match_of(rise_by(9.0), late).score == 0.0
   expect summary(match_of(Shape.of([rise()]), late)) == "0.40 at [0, 4]"
-  expect summary(match_of(rise_by(11.0), step)) == "0.71 at [0, 3]"
+}
+
+test "a change is no more than the highest reading less the lowest, and the line stays as it is" {
+  step = series_of([0, 0, 10, 10])
+  short = match_of(rise_by(11.0), step)
+  expect short.score == 0.0
+  expect (short.segments[0].end_value - short.segments[0].start_value).is_near(12.0, 1e-12)
+  expect summary(match_of(rise_by(10.0), step)) == "0.71 at [0, 3]"
+  expect summary(match_of(rise_by(10.0), series_of([1, 0, 10, 9]))) == "0.59 at [0, 3]"
+}
+
+test "an oven that dips by 16 degrees doesn't fall by 20" {
+  oven = through([(0, 80.0), (70, 80.0), (90, 64.0), (130, 64.0), (160, 80.0), (199, 80.0)])
+  (amount, expected) = each<(F64, List<Text>)>((20.0, []), (16.0, ["1.00 at [70, 90, 130, 160]"]))
+  (down, up) = (fall().at_most(60).by_at_least(amount), rise().at_most(60).by_at_least(amount))
+  dip = Shape.of([down, flat().at_most(80), up])
+  expect told(occurrences_in(dip, oven, 0.85, Options { time_scale: 100 })) == expected
 }
 
 test "a move in the other direction doesn't count, however far it goes" {
