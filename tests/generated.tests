@@ -2,8 +2,8 @@
 
 import random
 import trends {
-  Comparison, Group, Options, Part, Series, Shape, best_match, fall, flat, once, repeat, rise,
-  wildcard,
+  Comparison, Group, Options, Part, Segment, Series, Shape, best_match, fall, flat, occurrences_in,
+  once, repeat, rise, wildcard,
 }
 import ./cases {
   Case, expect_best, random_case, random_series, with_amounts, with_context,
@@ -14,6 +14,12 @@ import ./model
 
 fn changed(series: Series, change: fn(F64) -> F64) -> Series {
   Series.new(series.name, series.times, series.values.map(value => change(value)))
+}
+
+// The most that any two of a segment's readings differ by.
+fn span_of(segment: Segment, series: Series) -> F64 {
+  readings = series.values[segment.first..segment.last + 1]
+  readings.flat_map(a => readings.map(b => a - b)).max() else panic("a segment has readings")
 }
 
 fn expect_same_as_model(example: Case) {
@@ -108,7 +114,7 @@ test "with the noise and the scales stated, no other reading has a say in a scor
   expect (alone?.score else -1.0).is_near(among_others?.score else -1.0, 1e-12)
 }
 
-// This goes by the line that the user is shown, and not by the model.
+// This goes by the readings and the line that the user is shown, and not by the model.
 test "a move that falls short earns nothing, and one that reaches its amount loses nothing" (
   seed: Int,
 ) {
@@ -139,10 +145,28 @@ test "a move that falls short earns nothing, and one that reaches its amount los
   plain = match_of(Shape.of(pinned), series, Options { ..options, max_gap: Int.max_value() })
   for at, segment in found.segments {
     Part { trend, min_change, .. } = shape.parts[segment.part]
-    change = (segment.end_value - segment.start_value) * if trend is :fall(_) { -1.0 } else { 1.0 }
+    direction = if trend is :fall(_) { -1.0 } else { 1.0 }
+    change = min(direction * (segment.end_value - segment.start_value), span_of(segment, series))
     if min_change == 0.0 or change >= min_change * (1.0 - 1e-12) {
       expect segment.score == plain.segments[at + Int(first > 0)].score
     } else if change <= min_change * 0.999999 {
+      expect segment.score == 0.0
+    }
+  }
+}
+
+// Readings on a few levels have sharp corners, so that many lines overshoot them.
+test "no segment earns anything for an amount that's more than its readings span" (seed: Int) {
+  Case { groups, series, options } = with_amounts(random_case(seed, 24), seed)
+  shape = Shape.new(groups)
+  step = each(0.45, 0.9, 1.4)
+  stepped = changed(series, value => step * (value / 2.0).floor())
+  segments = (best_match(shape, stepped, options)?.segments else [])
+    + occurrences_in(shape, stepped, 0.0, options).flat_map(found => found.segments)
+
+  for segment in segments {
+    amount = shape.parts[segment.part].min_change
+    if amount > 0.0 and span_of(segment, stepped) <= 0.999999 * amount {
       expect segment.score == 0.0
     }
   }

@@ -97,7 +97,12 @@ fn best_in_order(
         if not (part.is_context or covered.is_clear_of(taken)) { break }
 
         line = picture.fit_of(first, last)
-        var score = if part.trend is :wildcard { 0.0 } else { picture.score_uncompared(part, line) }
+        var score = if part.trend is :wildcard {
+          0.0
+        } else {
+          picture.score_uncompared(part, first, last)
+        }
+
         for (wish, other) in wishes {
           earlier = progress.recalled.first_where(it => it.position == other) else panic("not kept")
           score *= credit(wish, line, picture.fit_of(earlier.first, earlier.last))
@@ -177,8 +182,8 @@ pub fn line_through(series: Series, first: Int, last: Int) -> Line {
 data Fit { width: F64, slope: F64, variance: F64 }
 
 // `fits[first][last]` is the line through those readings on the chart, which is `height` high in
-// the series' own units.
-pub type Picture { fits: List<List<Fit?>>, height: F64 }
+// the units of `values`.
+pub type Picture { fits: List<List<Fit?>>, height: F64, values: List<F64> }
 
 pub fn Picture.new(series: Series, options: Options) -> Picture {
   size = series.times.size
@@ -197,6 +202,7 @@ pub fn Picture.new(series: Series, options: Options) -> Picture {
       })
     }),
     height,
+    values: series.values,
   }
 }
 
@@ -243,7 +249,7 @@ fn mean(scores: [F64]) -> F64 { scores.sum() / F64(scores.size) }
 pub fn Picture.score_of_last(self, cuts: [Cut]) -> F64 {
   cut = cuts[cuts.size - 1]
   line = @fit_of(cut.first, cut.last)
-  var score = @score_uncompared(cut.part, line)
+  var score = @score_uncompared(cut.part, cut.first, cut.last)
   for wish in cut.part.comparisons {
     earlier = cuts[..cuts.size - 1].last_where(it => it.part.name == wish.than) else continue
     score *= credit(wish, line, @fit_of(earlier.first, earlier.last))
@@ -253,12 +259,15 @@ pub fn Picture.score_of_last(self, cuts: [Cut]) -> F64 {
 }
 
 // A segment that changes by less than its part's amount scores 0, apart from a margin for rounding.
-fn Picture.score_uncompared(self, part: Part, line: Fit) -> F64 {
+fn Picture.score_uncompared(self, part: Part, first: Int, last: Int) -> F64 {
+  line = @fit_of(first, last)
   score = score_alone(part.trend, line)
   if part.min_change == 0.0 { return score }
 
   direction = if part.trend is :rise(_) { 1.0 } else { -1.0 }
-  change = direction * line.slope * line.width * @height
+  readings = @values[first..last + 1].sorted()
+  span = readings[readings.size - 1] - readings[0]
+  change = min(direction * line.slope * line.width * @height, span)
   shortfall = (part.min_change - change) / part.min_change
   if shortfall <= 4e-7 { return score }
   if shortfall >= 8e-7 { return 0.0 }
