@@ -1,7 +1,7 @@
 # Notes
 
 ## Open questions
-- May a move that's short of its amount by less than a millionth of it still score? An exact cutoff clashes with rule 6: a rise from 0 to 0.3 reaches 0.3, but with 1,000 added it's short by a rounding error, and would drop from 1 to 0. Rule 6 is taken to come first. So a move that's short by up to 4e-7 of the amount loses nothing, and its score then fades, to 0 at 8e-7. That covers the rounding of readings up to about a billion times the amount.
+None.
 
 ## Rules that must always hold
 1. A match's segments are consecutive, and come in the order that I described, each repeated as often as I allowed.
@@ -9,14 +9,14 @@
 3. No segment bridges a gap that's longer than I allowed.
 4. A series is left out if it can't fit, and only then.
 5. No other division of a series scores better than the one that I'm given, and better series come first.
-6. Adding a constant to a series doesn't change its score beyond rounding. The exception is a series that varies only by rounding error, with no `value_scale`, since the addition can make it constant.
+6. Adding a constant to a series doesn't change its score beyond rounding. One exception is a series that varies only by rounding error, with no `value_scale`, since the addition can make it constant. The other is readings of over a billion times an amount, whose rounding can leave a move short of it.
 7. Comparisons are as I wrote them, with my factors, and every one counts.
 8. Each segment's line is the least-squares line through its readings, in the series' own units.
 9. Each part that I wrote has an equal share of the score, however often it's repeated.
 10. No two cores in a series overlap, and each occurrence is the best that the earlier ones left room for.
 11. No occurrence is missed: short of my limit, no division with its core clear of theirs reaches my least score.
 12. Every occurrence, with its context, obeys rules 1 to 3, and is judged on the whole series' chart.
-13. A move that falls short of my amount by a millionth of it or more earns its part nothing, and one that reaches it loses nothing. Rules 5, 10 and 11 hold with the amounts counted.
+13. A move that falls short of my amount by a millionth of it or more earns its part nothing, and one that reaches it loses nothing. One that's short by less may score. A move is the smaller of its line's change and its readings' span, so a segment whose readings span that much less than my amount earns nothing. Rules 5, 10 and 11 hold with the amounts counted.
 14. A noise that I state is the only noise allowed for. Rules 5, 6, 10 and 11 hold with it counted.
 
 ## Other rules

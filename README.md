@@ -135,12 +135,12 @@ A segment's least-squares line has a width `w`, a steepness `s` and a variance `
 | Rise or fall | `size(s·w) · clarity(s·w)`, or 0 if it goes the other way |
 | `:slow`, `:sharp` | That times `min(1, 3/s)²`, or times `min(1, s/5)²` |
 | Flat | `size(w) · clarity(0.5·w / (w + 0.15)) · max(0, 1 − s²)` |
-| `.by_at_least(amount)` | The part's score, or 0 if its line changes by less than the amount |
+| `.by_at_least(amount)` | The part's score, or 0 if its segment changes by less than the amount |
 | Each comparison | The part's score times `min(1, steeper / max(factor · gentler, 0.01))⁴` |
 
 Here `size(x)` is about `min(1, x/0.1)`, and `clarity(h)` is about `h² / (h² + 12·v)`. With a factor of 1 or less, `steeper` counts as at least 0.01, and `as_steep_as` is a comparison each way with the inverse of its factor. tests/model.tests has the exact forms.
 
-**An amount is in the series' own units, whatever the scales.** A segment's change is how far its line goes in the part's direction, from `start_value` to `end_value`. That can be less or more than its readings move: the line through 0, 0, 10, 10 rises by 12. Each round is measured by itself, and so is context. A segment that falls short still fits, and a later comparison uses its steepness. Of two amounts on a part the later one stands, and 0 asks for nothing. A shape is refused if an amount is negative or isn't finite, or if a flat or a wildcard has one other than 0.
+**An amount is in the series' own units, whatever the scales.** A segment's change is the smaller of how far its line goes in the part's direction, from `start_value` to `end_value`, and its highest reading less its lowest. So 0, 0, 10, 10 changes by 10, though its line rises by 12, and 0, 0, 0, 0, 10 changes by 8. **Noise can still carry a smaller move over the amount,** since it widens the readings' span, and stating the noise doesn't prevent that. Each round is measured by itself, and so is context. A segment that falls short still fits, and a later comparison uses its steepness. Of two amounts on a part the later one stands, and 0 asks for nothing. A shape is refused if an amount is negative or isn't finite, or if a flat or a wildcard has one other than 0.
 
 So that rounding doesn't cost a move that just reaches its amount, one that's short by up to 4e-7 of it loses nothing. Its score then fades, to 0 at 8e-7.
 

@@ -41,8 +41,9 @@ pub type Chart {
   claim every at, last in @reach { at <= last < @times.size }
 
 // The least-squares line through a segment, in the chart's units. `scatter` is 12 times the
-// variance around the line, which makes it comparable with the square of the line's change.
-pub data Line { duration: F64, slope: F64, scatter: F64 }
+// variance around the line, which makes it comparable with the square of the line's change. `span`
+// is the segment's highest reading less its lowest.
+pub data Line { duration: F64, slope: F64, scatter: F64, span: F64 }
 
 // The same line in the series' own units.
 pub data Fitted { slope: F64, start_value: F64, end_value: F64 }
@@ -178,8 +179,8 @@ fn noise_of(times: [Int], values: [F64], unit: F64) -> F64 {
   deviations[(deviations.size - real_corners) / 2] / median_deviation
 }
 
-// Sums over a segment's readings. They're measured from its first reading, and not taken as
-// differences of sums over the series, which would lose a short segment's digits.
+// Sums over a segment's readings, and their bounds. They're measured from its first reading, and
+// not taken as differences of sums over the series, which would lose a short segment's digits.
 type Sums {
   count: F64 = 1.0,
   x: F64 = 0.0,
@@ -187,6 +188,8 @@ type Sums {
   xx: F64 = 0.0,
   xy: F64 = 0.0,
   yy: F64 = 0.0,
+  lowest: F64 = 0.0,
+  highest: F64 = 0.0,
 }
 
 inline fn Sums.add(edit self, x: F64, y: F64) {
@@ -196,6 +199,8 @@ inline fn Sums.add(edit self, x: F64, y: F64) {
   @xx += x * x
   @xy += x * y
   @yy += y * y
+  @lowest = if y < @lowest { y } else { @lowest }
+  @highest = if y > @highest { y } else { @highest }
 }
 
 inline fn Sums.line(self, duration: F64, noise: F64) -> Line {
@@ -207,7 +212,8 @@ inline fn Sums.line(self, duration: F64, noise: F64) -> Line {
 
   // Fitting a line hides two readings' worth of noise. That's put back, or any two neighbors in a
   // noisy series would make a perfect rise or fall.
-  Line { duration, slope, scatter: 12.0 * (residue + 2.0 * noise * noise) * share }
+  scatter = 12.0 * (residue + 2.0 * noise * noise) * share
+  Line { duration, slope, scatter, span: @highest - @lowest }
 }
 
 // Fits a line from the reading `first` to each later one, up to `last`. `lines[k]` ends at the

@@ -93,17 +93,23 @@ inline fn pace_score(steepness: F64, pace: Pace) -> F64 {
   ratio * ratio
 }
 
-// Takes away the scores of the lines that change by less than `amount`, in the chart's heights. The
-// direction needn't be looked at, since a line that goes the wrong way has 0 already.
+// Takes away the scores of the segments that change by less than `amount`, in the chart's heights.
 pub fn count_amount(amount: F64, lines: [Line], edit scores: [F64]) {
   require scores.size == lines.size
 
-  for at, line in lines {
-    scores[at] *= amount_credit(line.slope.abs() * line.duration / amount)
-  }
+  for at, line in lines { scores[at] *= amount_credit(change_of(line) / amount) }
 }
 
-// What a score is multiplied by, if its line covers this share of the amount.
+// How far a segment moves. Its direction needn't be looked at, since a line that goes the wrong way
+// has 0 already.
+inline fn change_of(line: Line) -> F64 {
+  // A line can overshoot its readings, but a move can't.
+  claim if line.span >= 0.0 { result <= line.span }
+
+  lesser(line.slope.abs() * line.duration, line.span)
+}
+
+// What a score is multiplied by, if its segment's change is this share of the amount.
 inline fn amount_credit(share: F64) -> F64 {
   claim 0.0 <= result <= 1.0
   claim if share >= 1.0 { result == 1.0 }

@@ -1,7 +1,7 @@
 import ./shape { Relation }
 
 fn straight(change: F64, duration: F64) -> Line {
-  Line { duration, slope: change / duration, scatter: 0.0 }
+  Line { duration, slope: change / duration, scatter: 0.0, span: change.abs() }
 }
 
 fn is_about(score: F64, expected: F64) -> Bool { score.is_near(expected, 1e-3) }
@@ -33,8 +33,8 @@ test "all of a straight stretch beats a piece of it" {
 }
 
 test "scatter lowers a score" {
-  expect is_about(score(:rise(:any_pace), Line { duration: 1.0, slope: 1.0, scatter: 1.0 }), 0.5)
-  expect score(:flat, Line { duration: 1.0, slope: 0.0, scatter: 1.0 }) < 0.2
+  expect is_about(score(:rise(:any_pace), Line { ..straight(1.0, 1.0), scatter: 1.0 }), 0.5)
+  expect score(:flat, Line { ..straight(0.0, 1.0), scatter: 1.0 }) < 0.2
 }
 
 test "a score is from 0 to 1" (trend: Trend) {
@@ -42,6 +42,7 @@ test "a score is from 0 to 1" (trend: Trend) {
     duration: each(1e-19, 0.3, 1e19),
     slope: each(-1e120, -2.0, 0.0, 1e-300, 7.0, 1e120),
     scatter: each(0.0, 0.1, 1e200),
+    span: 1.0,
   }
 
   expect 0.0 <= score(trend, line) <= 1.0
