@@ -1,6 +1,7 @@
 // Once its rises, falls and flats have limits, a search takes time in proportion to the number of
 // readings. These series are long enough that one which took quadratic time would run out of steps.
 
+import math { tau }
 import trends {
   Group, Options, Part, Series, Shape, fall, flat, occurrences_in, once, repeat, rise, wildcard,
 }
@@ -84,4 +85,28 @@ test "a repeat by itself needs no limit on its rounds for its occurrences to be 
   shape = Shape.new([repeat([rise().at_most(3), fall().at_most(1)], 2)])
   found = occurrences_in(shape, sawtooth(40_001), 0.85)
   expect 10_000 / 3 <= found.size <= 10_000 / 2
+}
+
+// Every second event is half as high. Each falls as steeply as it rises.
+fn tall_and_short(size: Size) -> Series {
+  Series.evenly_spaced("a", List.filled_by(size, at => {
+    F64(min(at % 200 - 20, 180 - at % 200).clamp(0, 50)) / if at % 400 < 200 { 50.0 } else { 100.0 }
+  }))
+}
+
+test "an amount keeps small events out quickly, in a shape with a comparison" {
+  up = rise().named("up").at_most(100).by_at_least(0.8)
+  shape = Shape.of([up, flat().at_most(100), fall().at_most(100).as_steep_as("up")])
+  found = occurrences_in(shape, tall_and_short(100_000), 0.85, Options { time_scale: 200 })
+  expect found.map(it => "{it.score.to_fixed(2)} at {it.breakpoints()}")
+    == List.filled_by(250, at => "1.00 at {[20, 70, 130, 180].map(time => 400 * at + time)}")
+}
+
+test "a smooth year is quick, though its rise falls short of the amount" {
+  temperatures = List.filled_by(365, day => 10.0 - 9.0 * (tau * F64(day) / 365.0).cos())
+  up = rise().named("up").by_at_least(each(30.0, 20.0))
+  shape = Shape.of([up, wildcard(), fall().as_steep_as("up")])
+  found = match_of(shape, Series.evenly_spaced("a", temperatures), Options { extent: :anywhere })
+  expect found.score.to_fixed(2) == "0.50"
+  expect found.segments.map(it => it.score.to_fixed(2)) == ["0.00", "1.00", "1.00"]
 }
