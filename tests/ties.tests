@@ -1,0 +1,50 @@
+// Segments that fall short of an amount all tie at 0, but differ in steepness, so a later
+// comparison has thousands to choose from. The choice has to be the best one, and be quick.
+
+import math { tau }
+import random { Rng }
+import trends { Group, Options, Series, Shape, fall, flat, once, repeat, rise, wildcard }
+import ./cases { Case, expect_best }
+import ./helpers { match_of, with_noise }
+import ./model
+
+// A wave from -1 to 1, which may start anywhere, and speed up or slow down.
+fn wave(edit rng: Rng, size: Size) -> Series {
+  (phase, skew) = (rng.float(), 2.0.pow(2.0 * rng.float() - 1.0))
+  values = List.filled_by(size, at => (tau * (phase + (F64(at) / F64(size)).pow(skew))).cos())
+  with_noise(Series.evenly_spaced("a", values), if rng.chance(0.3) { 0.02 } else { 0.0 }, 1)
+}
+
+// Shapes that compare with a rise by at least this amount.
+fn shapes(amount: F64, within: F64) -> List<List<Group>> {
+  (up, down) = (rise().named("up").by_at_least(amount), fall().as_steep_as("up", within))
+  [
+    [once([up, wildcard(), down])],
+    [once([up, wildcard().lasting(2, 5), wildcard().at_most(40), down])],
+    [once([up, flat(), down])],
+    [once([up, fall().by_at_least(amount), down])],
+    [once([up, wildcard(), fall().steeper_than("up", within)])],
+    [once([up, flat(), fall().gentler_than("up", within)])],
+    [repeat([up, flat(), down], 1, 2)],
+    [repeat([up, wildcard(), down], 1, 2), once([flat()])],
+  ]
+}
+
+test "the best of the segments that fall short is found" (seed: Int) {
+  var rng = random.new(seed)
+  all_shapes = shapes(1.0 + 2.0 * rng.float(), each(1.0 + 0.1 * rng.float(), 1.25, 2.0))
+  groups = all_shapes[rng.below(all_shapes.size)]
+  series = wave(edit rng, 20)
+  options = Options { extent: if rng.chance(0.7) { :anywhere } else { :whole } }
+  expect_best(Case { groups, series, options }, model.best_score_by_parts(groups, series, options))
+}
+
+// A search that tried them in pairs would run out of steps.
+test "a year is quick, whichever comparison reads a segment that falls short" {
+  groups = each(shapes(3.0, 1.25))
+  var rng = random.new(1)
+  for _ in 0..4 {
+    found = match_of(Shape.new(groups), wave(edit rng, 365), Options { extent: :anywhere })
+    expect found.segments[0].score == 0.0 and found.score > 0.0
+  }
+}
