@@ -6,6 +6,9 @@
 // - Comparisons only lower scores, so the outlook, which ignores them, is a limit on what's to
 //   come.
 // - Another on the same frontier may be so far ahead that no comparison could close the gap.
+// - Two others may flank it. If a segment is still to be as steep as an earlier one, they're a
+//   little gentler and a little steeper, and one or the other suits it at least as well. This is
+//   what thins out ties, such as all the segments that fall short of an amount.
 
 import ./candidates { Candidates, Ends, Piece }
 import ./chart { Chart }
@@ -27,6 +30,7 @@ type Search {
   plan: read Plan,
   outlook: read Outlook,
   uses: List<List<F64>>,               // The `weighted_uses` of each part and each link.
+  soles: List<Size?>,                  // The `sole_likeness` of each part.
   frontiers: List<List<List<Trail>>>,  // Each is sorted by memory until it's extended.
   // For each wildcard's step, the waiters that can't stop yet, in order, and those that can. They
   // compete once here, which is far quicker than on the frontier at each of their ends.
@@ -47,6 +51,7 @@ pub fn beat(bar: F64, outlook: Outlook, plan: Plan, chart: Chart, is_exact: Bool
     uses: List.filled_by(shape.parts.size, part => {
       shape.links.map(link => if is_exact { weighted_uses(plan, link, part) } else { 0.0 })
     }),
+    soles: List.filled_by(shape.parts.size, part => memory.sole_likeness(shape, part)),
     frontiers: List.filled(plan.steps.size, List.filled(plan.size, List<Trail>())),
     queued: List.filled(plan.steps.size, Deque<Waiter>()),
     ready: List.filled(plan.steps.size, List<Waiter>()),
@@ -101,7 +106,12 @@ fn Search.extend(edit self, step: Size, at: Size, candidates: Candidates) {
   if @frontiers[step][at].is_empty() { return }
 
   links = @plan.shape.links
-  trails = thinned(replace(edit @frontiers[step][at], []), links, @uses[@plan.steps[step].part])
+  var trails = replace(edit @frontiers[step][at], [])
+  if @soles[@plan.steps[step].part] is some(sole) {
+    trails = unflanked(trails, (a, b, c) => b.is_flanked(a, c, links, sole))
+  }
+
+  trails = thinned(trails, links, @uses[@plan.steps[step].part])
   for next in @plan.steps[step].next {
     part = @plan.steps[next].part
     if not @plan.shape.parts[part].is_scored() {
@@ -149,13 +159,22 @@ fn Search.queue(
 fn Search.stop_waiters(edit self, step: Size, last: Size) {
   if @queued[step].is_empty() and @ready[step].is_empty() { return }
 
+  (links, uses) = (@plan.shape.links, @uses[@plan.steps[step].part])
   var ready = replace(edit @ready[step], [])
   while @queued[step].first() is some(next) and next.ends.low <= last {
     waiter = @queued[step].pop_front() else panic("there's a first")
-    join(edit ready, waiter, @plan.shape.links, @uses[@plan.steps[step].part])
+    join(edit ready, waiter, links, uses)
   }
 
   ready.retain(waiter => last < waiter.ends.high)
+  if @soles[@plan.steps[step].part] is some(sole) {
+    ready.sort_with((a, b) => a.trail.memory.sorts_before(b.trail.memory, uses))
+    ready = unflanked(ready, (a, b, c) => {
+      b.ends.high <= min(a.ends.high, c.ends.high)
+        and b.trail.is_flanked(a.trail, c.trail, links, sole)
+    })
+  }
+
   for waiter in ready {
     trail = waiter.trail
     @offer(step, Piece { ..trail.piece, last }, trail.total, trail.memory, trail.previous)
@@ -293,6 +312,26 @@ fn thinned(take trails: List<Trail>, links: [Link], uses: [F64]) -> List<Trail> 
   var kept = List<Trail>()
   for trail in take trails {
     if not kept.any(leader => leader.outdoes(trail, links, uses)) { kept.push(trail) }
+  }
+
+  kept
+}
+
+// Whether one of the other two does at least as well as this trail, however they go on.
+fn Trail.is_flanked(self, gentler: Trail, steeper: Trail, links: [Link], sole: Size) -> Bool {
+  @total <= min(gentler.total, steeper.total)
+    and @memory.is_flanked(gentler.memory, steeper.memory, links, sole)
+}
+
+// Leaves out each item that's flanked by the ones beside it. `flanks` is given the three in order.
+fn unflanked<T: Owned>(take items: List<T>, flanks: fn(T, T, T) -> Bool) -> List<T> {
+  var kept = List<T>()
+  for next in take items {
+    while kept.size >= 2 and flanks(kept[kept.size - 2], kept[kept.size - 1], next) {
+      _ = kept.pop()
+    }
+
+    kept.push(next)
   }
 
   kept

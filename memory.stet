@@ -49,6 +49,22 @@ pub fn Memory.handicap(self, instead: Memory, links: [Link], uses: [F64]) -> F64
   total
 }
 
+// Whether the rest of a division does at least as well with one of the other two memories, whatever
+// it is. `sole` has to be the position that `sole_likeness` gives.
+pub fn Memory.is_flanked(
+  self,
+  gentler: Memory,
+  steeper: Memory,
+  links: [Link],
+  sole: Size,
+) -> Bool {
+  gentler.steepness[sole] is some(low)
+    and @steepness[sole] is some(own)
+    and steeper.steepness[sole] is some(high)
+    and low <= own <= high
+    and scoring.leave_no_gap(links[sole], low, high)
+}
+
 // An order that puts similar memories together, and ignores what won't be read again.
 pub fn Memory.sorts_before(self, other: Memory, uses: [F64]) -> Bool {
   for at, count in uses {
@@ -75,5 +91,17 @@ pub fn most_uses(shape: Shape, link: Link, part: Size) -> Int {
     block.max_rounds
   } else {
     Int(part < link.part)
+  }
+}
+
+// The position of an `as_steep` link, if what's remembered after a segment of `part` is read by no
+// other, and at most once. Two readers might each need a different flank.
+pub fn sole_likeness(shape: Shape, part: Size) -> Size? {
+  uses = shape.links.map(link => most_uses(shape, link, part))
+  sole = try uses.find(1)
+  if shape.links[sole].relation is :as_steep and uses.count(it => it > 0) == 1 {
+    sole
+  } else {
+    none
   }
 }

@@ -1,6 +1,6 @@
 import random
 import ./shape { Relation }
-import ./trends { fall, once, repeat, rise }
+import ./trends { Group, fall, once, repeat, rise }
 
 test "a link never reads a memory more often than `most_uses` says" {
   names = ["a", "b", "c", "d", "e"]
@@ -62,4 +62,43 @@ test "the rest of a division can't lose more than a memory's handicap" (seed: In
 
     expect lost <= memories[0].handicap(memories[1], links, uses) + 1e-12
   }
+}
+
+test "a memory that's flanked never gives more credit than both of its flanks" (seed: Int) {
+  var rng = random.new(seed)
+  links = [
+    Link { part: 1, other: 0, relation: :as_steep, times: each(1.0, 1.25, 1.0 + rng.float()) },
+  ]
+  unit = each(0.004, 1.0)
+  for _ in 0..50 {
+    [gentler, middle, steeper] = List.filled_by(3, _ => {
+      var memory = Memory.new(links)
+      if rng.chance(0.9) {
+        memory.record(copy memory, links, 0, unit * 4.0 * rng.float())
+      }
+
+      memory
+    }) else panic("there are three")
+
+    if not middle.is_flanked(gentler, steeper, links, 0) { continue }
+    for step in 0..100 {
+      own = unit * 0.05 * F64(step)
+      expect middle.credit(links, 1, own)
+        <= max(gentler.credit(links, 1, own), steeper.credit(links, 1, own)) + 1e-12
+    }
+  }
+}
+
+test "a link is the sole likeness only if nothing else will read the memory" {
+  (up, down) = (rise().named("up"), fall().as_steep_as("up"))
+  (groups, expected) = each<(List<Group>, Size?)>(
+    ([once([up, down])], 0),
+    ([repeat([up, down], 1)], 0),
+    ([once([up, fall().steeper_than("up")])], none),
+    ([once([up, down, down])], none),
+    ([once([up, down.gentler_than("up")])], none),
+    ([once([up]), repeat([down], 1, 2)], none),
+  )
+
+  expect sole_likeness(Shape.new(groups), 0) == expected
 }

@@ -145,6 +145,11 @@ pub inline fn most_credit_lost(link: Link, other: F64, instead: F64) -> F64 {
   if low < high { 1.0 - fourth_power(low / high) } else { 0.0 }
 }
 
+// Whether every line from the one steepness to the other meets an `as_steep` link with one of them.
+pub inline fn leave_no_gap(link: Link, gentler: F64, steeper: F64) -> Bool {
+  steeper <= link.times * link.times * greater(gentler, least_steepness)
+}
+
 inline fn fourth_power(x: F64) -> F64 { (x * x) * (x * x) }
 
 // These are quicker than `min` and `max`, which also handle NaNs.

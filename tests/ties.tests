@@ -39,6 +39,16 @@ test "the best of the segments that fall short is found" (seed: Int) {
   expect_best(Case { groups, series, options }, model.best_score_by_parts(groups, series, options))
 }
 
+// A segment that's flanked may still be the only one that a short wildcard can reach from.
+test "that also holds across a wildcard with any limit" (seed: Int) {
+  var rng = random.new(seed)
+  up = rise().named("up").by_at_least(3.0).at_most(1 + rng.below(6))
+  down = fall().as_steep_as("up", 1.1 + 0.5 * rng.float()).at_most(6)
+  groups: List<Group> = [once([up, wildcard().at_most(each(3, 5, 8)), down])]
+  (series, options) = (wave(edit rng, 30), Options { extent: :anywhere })
+  expect_best(Case { groups, series, options }, model.best_score_by_parts(groups, series, options))
+}
+
 // A search that tried them in pairs would run out of steps.
 test "a year is quick, whichever comparison reads a segment that falls short" {
   groups = each(shapes(3.0, 1.25))

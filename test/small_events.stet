@@ -1,0 +1,33 @@
+// Keeps the small events out of 1,000,000 readings with an amount, in a shape that also has a
+// comparison. That has to take under a minute, with or without noise.
+
+import random
+import trends { Options, Series, Shape, fall, flat, rise }
+
+fn expect_tall_events(noise: F64) {
+  var rng = random.new(1)
+  values = List.filled_by(1_000_000, at => {
+    height = if at % 400 < 200 { 1.0 } else { 0.5 }
+    height * F64(min(at % 200 - 20, 180 - at % 200).clamp(0, 50)) / 50.0 + noise * rng.normal()
+  })
+
+  tank = Series.evenly_spaced("tank", values)
+  up = rise().named("up").at_most(100).by_at_least(0.8)
+  shape = Shape.of([up, flat().at_most(100), fall().at_most(100).as_steep_as("up")])
+  start = Clock.monotonic()
+  found = trends.occurrences_in(shape, tank, 0.85, Options { time_scale: 200 })
+  elapsed = Clock.monotonic() - start
+  if found.size != 2500 or elapsed >= 1m { panic("found {found.size}, in {elapsed}") }
+
+  for at, event in found.sorted_by(it => it.core_start) {
+    times = event.breakpoints().map(time => time - 400 * at)
+    if not (0 <= times[0] < 45 < times[1] < 100 < times[2] < 155 < times[3] <= 200)
+        or (noise == 0.0 and times != [20, 70, 130, 180]) {
+      panic("event {at} is at {event.breakpoints()}, with a noise of {noise}")
+    }
+  }
+}
+
+fn main() {
+  for noise in [0.0, 0.02] { expect_tall_events(noise) }
+}
