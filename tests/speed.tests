@@ -105,7 +105,7 @@ test "an amount keeps small events out quickly, in a shape with a comparison" {
 test "a smooth year is quick, though its rise falls short of the amount" {
   temperatures = List.filled_by(365, day => 10.0 - 9.0 * (tau * F64(day) / 365.0).cos())
   up = rise().named("up").by_at_least(each(30.0, 20.0))
-  shape = Shape.of([up, wildcard(), fall().as_steep_as("up")])
+  shape = Shape.of([up, wildcard(), fall().as_steep_as("up", each(1.25, 1.0))])
   found = match_of(shape, Series.evenly_spaced("a", temperatures), Options { extent: :anywhere })
   expect found.score.to_fixed(2) == "0.50"
   expect found.segments.map(it => it.score.to_fixed(2)) == ["0.00", "1.00", "1.00"]

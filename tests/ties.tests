@@ -30,9 +30,22 @@ fn shapes(amount: F64, within: F64) -> List<List<Group>> {
   ]
 }
 
+// With these, hardly any of the rises can stand in for another.
+fn exacting_shapes(amount: F64) -> List<List<Group>> {
+  (up, down) = (rise().named("up").by_at_least(amount), fall().as_steep_as("up"))
+  [
+    [once([up, wildcard(), fall().as_steep_as("up", 1.0)])],
+    [once([up, flat(), fall().as_steep_as("up", 1.0)])],
+    [once([up, wildcard(), fall().steeper_than("up", 1.5).gentler_than("up", 0.5)])],
+    [once([up, wildcard(), down, rise().as_steep_as("up")])],
+    [once([up]), repeat([wildcard(), down], 1, 2)],
+  ]
+}
+
 test "the best of the segments that fall short is found" (seed: Int) {
   var rng = random.new(seed)
-  all_shapes = shapes(1.0 + 2.0 * rng.float(), each(1.0 + 0.1 * rng.float(), 1.25, 2.0))
+  amount = 1.0 + 2.0 * rng.float()
+  all_shapes = shapes(amount, each(1.0 + 0.1 * rng.float(), 1.25, 2.0)) + exacting_shapes(amount)
   groups = all_shapes[rng.below(all_shapes.size)]
   series = wave(edit rng, 20)
   options = Options { extent: if rng.chance(0.7) { :anywhere } else { :whole } }
@@ -51,7 +64,7 @@ test "that also holds across a wildcard with any limit" (seed: Int) {
 
 // A search that tried them in pairs would run out of steps.
 test "a year is quick, whichever comparison reads a segment that falls short" {
-  groups = each(shapes(3.0, 1.25))
+  groups = each(shapes(3.0, 1.25) + exacting_shapes(3.0))
   var rng = random.new(1)
   for _ in 0..4 {
     found = match_of(Shape.new(groups), wave(edit rng, 365), Options { extent: :anywhere })
