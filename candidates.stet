@@ -2,6 +2,7 @@
 
 import ./chart { Chart, Line }
 import ./memory { Memory }
+import ./plan { Band }
 import ./scoring
 import ./series { are_increasing }
 import ./shape { Link, Part }
@@ -68,6 +69,27 @@ pub fn Candidates.load(edit self, chart: Chart, parts: [Part], first: Size) {
   }
 }
 
+// Lowers the scores to the most that they can come to within these bands. That's minus infinity for
+// a candidate that's ruled out.
+pub fn Candidates.narrow(edit self, bands: [Band], links: [Link]) {
+  for link in links {
+    Band { low, high, .. } = bands.first_where(band => band.part == link.other) else continue
+    for at in 0..@scores[link.part].size {
+      own = @steepness(@ends[link.part].low + at)
+      @scores[link.part][at] *= scoring.most_credit(link, own, low, high)
+    }
+  }
+
+  for band in bands {
+    for at in 0..@scores[band.part].size {
+      own = @steepness(@ends[band.part].low + at)
+      if band.rules_out(band.part, own) { @scores[band.part][at] = -F64.infinity() }
+    }
+  }
+}
+
+fn Candidates.steepness(self, last: Size) -> F64 { @lines[last - @first - 1].slope.abs() }
+
 // A scored part's score at each of its ends.
 pub fn Candidates.scores_of(self, part: Size) -> [F64] { @scores[part] }
 
@@ -79,7 +101,7 @@ pub fn Candidates.score(self, part: Size, last: Size) -> F64 {
 // A candidate as the next piece of a division that has this memory.
 pub fn Candidates.piece(self, part: Size, last: Size, memory: Memory, links: [Link]) -> Piece {
   // No comparison reads a wildcard's steepness, so its line may not have been fitted.
-  steepness = if @scores[part].is_empty() { 0.0 } else { @lines[last - @first - 1].slope.abs() }
+  steepness = if @scores[part].is_empty() { 0.0 } else { @steepness(last) }
   score = @score(part, last) * memory.credit(links, part, steepness)
   Piece { part, first: @first, last, score, steepness }
 }

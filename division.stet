@@ -1,5 +1,6 @@
 // A division of a series, its score, and the ways to find the best one in a plan.
 
+import ./bands
 import ./candidates { Candidates, Ends, Piece }
 import ./chart { Chart, Stretch }
 import ./frontier
@@ -35,9 +36,11 @@ pub type Method = greedy | rough | exact
 // Looks for a division with a high total. `greedy` ignores `bar`, and the others return none unless
 // they beat it.
 pub fn Method.find(self, bar: F64, outlook: Outlook, plan: Plan, chart: Chart) -> Division? {
+  crowd = bands.usual_crowd(plan)
   pieces = match self {
     :greedy => follow(outlook, plan, chart)
-    :rough | :exact => frontier.beat(bar, outlook, plan, chart, self is :exact)
+    :rough => frontier.beat(bar, outlook, plan, chart, is_exact: false, crowd).pieces
+    :exact => bands.beat(bar, outlook, plan, chart, crowd)
   }
 
   Division.new(plan.shape.parts, try pieces)

@@ -3,8 +3,8 @@
 // A comparison makes a segment's score depend on an earlier segment, so it's no longer enough to
 // know the best way to reach each step at each reading. This goes through the series and keeps a
 // frontier of partial divisions there instead. It drops one only if it can't win:
-// - Comparisons only lower scores, so the outlook, which ignores them, is a limit on what's to
-//   come.
+// - Comparisons only lower scores, so the outlook, which assumes the best of them, is a limit on
+//   what's to come.
 // - Another on the same frontier may be so far ahead that no comparison could close the gap.
 // - Two others may flank it. If a segment is still to be as steep as an earlier one, they're a
 //   little gentler and a little steeper, and one or the other suits it at least as well. This is
@@ -26,6 +26,13 @@ data Trail { total: F64, memory: Memory, piece: Piece, previous: Address? }
 // A trail whose last piece is a wildcard, which may stop at any of these ends.
 data Waiter { trail: Trail, ends: Ends }
 
+// A steepness that about half of a part's competing segments are below.
+pub data Cut { part: Size, steepness: F64 }
+
+// The best division that beat the bar, if any did, and the total to beat now. If there's a `cut`,
+// the search stopped early, and there may be a better one.
+pub data Outcome { pieces: List<Piece>?, bar: F64, cut: Cut? }
+
 type Search {
   plan: read Plan,
   outlook: read Outlook,
@@ -38,12 +45,23 @@ type Search {
   ready: List<List<Waiter>>,
   bar: F64,  // The total to beat.
   winner: Trail? = none,
+  crowd: Size,
+  tolerated: Int,  // How many may compete in one place before the next look for a cut.
+  cut: Cut? = none,
   scratch: Memory,
 }
 
-// Returns the division with the best total, if that's above `bar`. Unless `is_exact`, each frontier
-// keeps just its leader, which is quick, but may miss the best.
-pub fn beat(bar: F64, outlook: Outlook, plan: Plan, chart: Chart, is_exact: Bool) -> List<Piece>? {
+// Looks for the division with the best total above `bar`. Unless `is_exact`, each frontier keeps
+// just its leader, which is quick, but may miss the best. It stops if more than `crowd` segments of
+// a part that comes just once compete in one place.
+pub fn beat(
+  bar: F64,
+  outlook: Outlook,
+  plan: Plan,
+  chart: Chart,
+  is_exact: Bool,
+  crowd: Size,
+) -> Outcome {
   shape = plan.shape
   var search = Search {
     plan,
@@ -56,6 +74,8 @@ pub fn beat(bar: F64, outlook: Outlook, plan: Plan, chart: Chart, is_exact: Bool
     queued: List.filled(plan.steps.size, Deque<Waiter>()),
     ready: List.filled(plan.steps.size, List<Waiter>()),
     bar,
+    crowd,
+    tolerated: crowd,
     scratch: Memory.new(shape.links),
   }
 
@@ -69,9 +89,10 @@ pub fn beat(bar: F64, outlook: Outlook, plan: Plan, chart: Chart, is_exact: Bool
     }
 
     for step in 0..plan.steps.size { search.stop_waiters(step, first + 1) }
+    if search.cut is not none { break }
   }
 
-  search.pieces()
+  Outcome { pieces: search.pieces(), bar: search.bar, cut: search.cut }
 }
 
 // How often a link may still read the memory after a segment of `part`, times the weight of the
@@ -159,7 +180,8 @@ fn Search.queue(
 fn Search.stop_waiters(edit self, step: Size, last: Size) {
   if @queued[step].is_empty() and @ready[step].is_empty() { return }
 
-  (links, uses) = (@plan.shape.links, @uses[@plan.steps[step].part])
+  part = @plan.steps[step].part
+  (links, uses) = (@plan.shape.links, @uses[part])
   var ready = replace(edit @ready[step], [])
   while @queued[step].first() is some(next) and next.ends.low <= last {
     waiter = @queued[step].pop_front() else panic("there's a first")
@@ -167,12 +189,16 @@ fn Search.stop_waiters(edit self, step: Size, last: Size) {
   }
 
   ready.retain(waiter => last < waiter.ends.high)
-  if @soles[@plan.steps[step].part] is some(sole) {
+  if @soles[part] is some(sole) {
     ready.sort_with((a, b) => a.trail.memory.sorts_before(b.trail.memory, uses))
     ready = unflanked(ready, (a, b, c) => {
       b.ends.high <= min(a.ends.high, c.ends.high)
         and b.trail.is_flanked(a.trail, c.trail, links, sole)
     })
+  }
+
+  if ready.size > @tolerated {
+    @look_for_cut(part, ready.map(waiter => waiter.trail.memory))
   }
 
   for waiter in ready {
@@ -181,6 +207,22 @@ fn Search.stop_waiters(edit self, step: Size, last: Size) {
   }
 
   @ready[step] = ready
+}
+
+// Sets the cut, if these memories have a crowd of steepnesses for a part that a band could narrow.
+// They're all from just after a segment of `part`.
+fn Search.look_for_cut(edit self, part: Size, memories: [Memory]) {
+  @tolerated = 2 * memories.size
+  for at, link in @plan.shape.links {
+    block = @plan.shape.blocks[link.other]
+    if @uses[part][at] == 0.0 or block.min_rounds != 1 or block.max_rounds != 1 { continue }
+
+    var remembered = memories.filter_map(it => it.steepness_for(at)).sorted()
+    remembered.dedup()
+    if remembered.size > @crowd {
+      @cut = Cut { part: link.other, steepness: remembered[remembered.size / 2] }
+    }
+  }
 }
 
 // Adds a waiter to those that can stop.
@@ -227,6 +269,7 @@ fn Search.offer(
   Piece { part, last, .. } = piece
   total = so_far + @outlook.gain(@plan, step, piece.score)
   if total + @outlook.after[step][last] <= @bar { return }
+  if @plan.bands.any(band => band.rules_out(part, piece.steepness)) { return }
 
   @scratch.record(earlier, links, part, piece.steepness)
   if total > @bar and @plan.can_end(step, last) {
@@ -234,6 +277,9 @@ fn Search.offer(
   }
 
   admit(edit @frontiers[step][last], total, @scratch, piece, previous, links, @uses[part])
+  if @frontiers[step][last].size > @tolerated {
+    @look_for_cut(part, @frontiers[step][last].map(trail => trail.memory))
+  }
 }
 
 // Puts a trail on a frontier. It takes the trail's fields, so that the memory is only copied if the

@@ -11,6 +11,8 @@ pub fn Memory.new(links: [Link]) -> Memory { Memory { steepness: List.filled(lin
 
 pub spec fn Memory.is_for(self, links: [Link]) -> Bool { @steepness.size == links.size }
 
+pub fn Memory.steepness_for(self, link: Size) -> F64? { @steepness[link] }
+
 // What a part's score is multiplied by, if its segment has the steepness `own`.
 pub fn Memory.credit(self, links: [Link], part: Size, own: F64) -> F64 {
   var product = 1.0

@@ -1,5 +1,5 @@
 // The best that the rest of a shape can do from each reading on, worked out from the series' end.
-// It ignores comparisons.
+// It ignores comparisons, except as far as the plan's bands settle them.
 //
 // A division's total is the sum of its scores, less a `target` for each one, with its steps'
 // weights and bonuses. So where there are no bonuses, it's above 0 just if the weighted mean score
@@ -38,6 +38,7 @@ pub fn Outlook.new(plan: Plan, chart: Chart, target: F64) -> Outlook {
   var from_here = List.filled(plan.steps.size, impossible)
   for first in reverse 0..plan.size - 1 {
     candidates.load(chart, plan.shape.parts, first)
+    candidates.narrow(plan.bands, plan.shape.links)
     for at, step in plan.steps {
       Ends { low, high } = candidates.ends[step.part]
       if plan.shape.parts[step.part].is_scored() {

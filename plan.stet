@@ -12,6 +12,13 @@ internal data Lane { block: Block, weight: F64 = 1.0, lead: F64 = 0.0 }
 // lane's lead comes to in that round.
 pub data Step { part: Size, next: List<Size>, is_final: Bool, weight: F64, bonus: F64 }
 
+// Keeps a part that comes just once to a steepness from `low` up to, but not including, `high`.
+internal data Band { part: Size, low: F64 = 0.0, high: F64 = F64.infinity() }
+
+internal fn Band.rules_out(self, part: Size, steepness: F64) -> Bool {
+  part == @part and not (@low <= steepness < @high)
+}
+
 pub data Plan {
   shape: read Shape,
   size: Size,  // The number of readings.
@@ -19,7 +26,8 @@ pub data Plan {
   lanes: List<Lane>,
   steps: List<Step>,
   starts: List<Size>,
-  count_varies: Bool,  // Whether two paths may have different numbers of steps.
+  count_varies: Bool,      // Whether two paths may have different numbers of steps.
+  bands: List<Band> = [],  // At most one for each part.
 }
 
 // A plan in which every segment counts the same. Returns none if some group needs more readings
@@ -96,3 +104,6 @@ pub fn Plan.can_start(self, at: Size) -> Bool { at == 0 or @extent is :anywhere 
 pub fn Plan.can_end(self, step: Size, at: Size) -> Bool {
   @steps[step].is_final and (at == @size - 1 or @extent is :anywhere)
 }
+
+// How far rounding can move a mean of as many scores as there are readings.
+pub fn Plan.rounding(self) -> F64 { F64.epsilon() * F64(@size) }

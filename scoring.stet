@@ -127,6 +127,17 @@ pub inline fn credit(link: Link, own: F64, other: F64) -> F64 {
   }
 }
 
+// The most credit that can come of being compared with a steepness from `low` to `high`.
+pub inline fn most_credit(link: Link, own: F64, low: F64, high: F64) -> F64 {
+  kindest = match link.relation {
+    :steeper => low
+    :gentler => high
+    :as_steep => lesser(greater(own, low), high)
+  }
+
+  credit(link, own, kindest)
+}
+
 // The credit for `steep` being at least `times` times `gentle`.
 inline fn steeper_credit(steep: F64, gentle: F64, times: F64) -> F64 {
   // A factor of 1 or less allows equal slopes, so there a level line is steep enough for another.

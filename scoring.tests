@@ -75,3 +75,11 @@ test "no more credit is lost than the search allows for" (own: u8, other: u8, in
   (a, b, c) = (F64(own) * unit, F64(other) * unit, F64(instead) * unit)
   expect credit(link, a, c) - credit(link, a, b) <= most_credit_lost(link, b, c) + 1e-12
 }
+
+test "no steepness in a band gives more credit than the outlook allows for" (own: u8, other: u8) {
+  link = Link { part: 1, other: 0, relation: each(Relation.all), times: each(1.0, 3.0) }
+  unit = each(0.001, 0.1)
+  (a, b) = (F64(own) * unit, F64(other) * unit)
+  (low, high) = (b * each(0.0, 0.7, 1.0), each(b, 1.3 * b, F64.infinity()))
+  expect credit(link, a, b) <= most_credit(link, a, low, high)
+}

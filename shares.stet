@@ -70,7 +70,7 @@ fn contender(branch: [Range], target: F64, full_plan: Plan, chart: Chart) -> Div
   outlook = Outlook.new(plan, chart, target)
 
   // Without a margin, rounding would have every number of rounds tried wherever they tie.
-  margin = 2.0 * rounding(plan) * F64(shape.parts.size)
+  margin = 2.0 * plan.rounding() * F64(shape.parts.size)
   if not outlook.opening.any(total => total > margin) { return none }
 
   for method in Method.all {
@@ -84,9 +84,6 @@ fn contender(branch: [Range], target: F64, full_plan: Plan, chart: Chart) -> Div
 
   none
 }
-
-// How far rounding can move a mean of as many scores as there are readings.
-fn rounding(plan: Plan) -> F64 { F64.epsilon() * F64(plan.size) }
 
 fn Range.lanes(self, shape: Shape, target: F64) -> List<Lane> {
   (fewest, most) = (max(@block.min_rounds, 1), @block.max_rounds)
@@ -109,7 +106,7 @@ fn Range.excess(self, found: Division, shape: Shape) -> F64 {
 // would be multiplied by the number of rounds.
 fn Range.guessing_from(self, found: Division, plan: Plan) -> Range {
   Tally { mean, .. } = tally(@block, found, plan.shape) else return self
-  Range { ..self, guess: mean + rounding(plan) }
+  Range { ..self, guess: mean + plan.rounding() }
 }
 
 // Splits a block's range of rounds. A wide one is split near its low end, since a plan grows with

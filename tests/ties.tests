@@ -52,6 +52,19 @@ test "the best of the segments that fall short is found" (seed: Int) {
   expect_best(Case { groups, series, options }, model.best_score_by_parts(groups, series, options))
 }
 
+// These have enough rises for the search to be split into bands.
+test "that also holds where few of them can stand in for another" {
+  groups = each(exacting_shapes(3.0))
+  var rng = random.new(1)
+  for _ in 0..3 {
+    (series, options) = (wave(edit rng, 40), Options { extent: :anywhere })
+    expect_best(
+      Case { groups, series, options },
+      model.best_score_by_parts(groups, series, options),
+    )
+  }
+}
+
 // A segment that's flanked may still be the only one that a short wildcard can reach from.
 test "that also holds across a wildcard with any limit" (seed: Int) {
   var rng = random.new(seed)
