@@ -4,7 +4,7 @@
 import random
 import trends { Options, Series, Shape, fall, flat, rise }
 
-fn expect_tall_events(noise: F64) {
+fn expect_tall_events(noise: F64, within: F64) {
   var rng = random.new(1)
   values = List.filled_by(1_000_000, at => {
     height = if at % 400 < 200 { 1.0 } else { 0.5 }
@@ -13,7 +13,7 @@ fn expect_tall_events(noise: F64) {
 
   tank = Series.evenly_spaced("tank", values)
   up = rise().named("up").at_most(100).by_at_least(0.8)
-  shape = Shape.of([up, flat().at_most(100), fall().at_most(100).as_steep_as("up")])
+  shape = Shape.of([up, flat().at_most(100), fall().at_most(100).as_steep_as("up", within)])
   start = Clock.monotonic()
   found = trends.occurrences_in(shape, tank, 0.85, Options { time_scale: 200 })
   elapsed = Clock.monotonic() - start
@@ -29,5 +29,7 @@ fn expect_tall_events(noise: F64) {
 }
 
 fn main() {
-  for noise in [0.0, 0.02] { expect_tall_events(noise) }
+  for (noise, within) in [(0.0, 1.25), (0.02, 1.25), (0.0, 1.0)] {
+    expect_tall_events(noise, within)
+  }
 }

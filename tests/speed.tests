@@ -96,7 +96,14 @@ fn tall_and_short(size: Size) -> Series {
 
 test "an amount keeps small events out quickly, in a shape with a comparison" {
   up = rise().named("up").at_most(100).by_at_least(0.8)
-  shape = Shape.of([up, flat().at_most(100), fall().at_most(100).as_steep_as("up")])
+  down = fall().at_most(100)
+  compared = each(
+    down.as_steep_as("up"),
+    down.as_steep_as("up", 1.0),
+    down.steeper_than("up", 0.8).gentler_than("up", 0.8),
+  )
+
+  shape = Shape.of([up, flat().at_most(100), compared])
   found = occurrences_in(shape, tall_and_short(100_000), 0.85, Options { time_scale: 200 })
   expect found.map(it => "{it.score.to_fixed(2)} at {it.breakpoints()}")
     == List.filled_by(250, at => "1.00 at {[20, 70, 130, 180].map(time => 400 * at + time)}")
