@@ -52,12 +52,18 @@ pub fn any_division(plan: Plan, chart: Chart) -> Division? {
 }
 
 // The best division, for a shape in which every scored part that comes takes as many rounds, so
-// that its score is just the mean over its pieces. Returns none if the series can't fit.
-pub fn best_unweighted(plan: Plan, chart: Chart) -> Division? {
+// that its score is just the mean over its pieces. Returns none if the series can't fit, and
+// may if the best scores less than `floor`.
+pub fn best_unweighted(plan: Plan, chart: Chart, floor: F64) -> Division? {
   var outlook = Outlook.new(plan, chart, 1.0)
   var best = Division.new(plan.shape.parts, try follow(outlook, plan, chart))
   for method in Method.all {
     if method is not :greedy and plan.shape.links.is_empty() { break }
+
+    // The floor is never the bar, or else it could change which of two that tie is found.
+    if method is :rough and best.score < floor and not could_reach(floor, plan, chart) {
+      return none
+    }
 
     // If the number of pieces can vary, the best total needn't have the best mean. But a division
     // with a better mean has a total above 0 when the target is the best mean so far. This is
@@ -77,6 +83,11 @@ pub fn best_unweighted(plan: Plan, chart: Chart) -> Division? {
   }
 
   best
+}
+
+// Whether any division would have this score, if it met its comparisons.
+fn could_reach(score: F64, plan: Plan, chart: Chart) -> Bool {
+  Outlook.new(plan, chart, score).opening.any(total => total >= 0.0)
 }
 
 // Goes through the series, taking the piece with the best outlook each time.

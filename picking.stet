@@ -128,7 +128,7 @@ fn Picker.clear_stretches(self, from: Size, to: Size) -> List<Stretch> {
 fn Picker.search(edit self, room: Room) {
   view = with_context(room, @shape, @chart)
   plan = Plan.new(@shape, view.last + 1 - view.first, :anywhere) else return
-  found = shares.best_division(plan, @chart.section(view, room)) else return
+  found = shares.best_division(plan, @chart.section(view, room), @floor) else return
   if found.score < @floor { return }
 
   pieces = found.pieces.map(piece => {

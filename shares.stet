@@ -25,12 +25,12 @@ data Range { block: Block, guess: F64 }
 // What a division has of one block, leaving out wildcards.
 data Tally { parts: F64, rounds: F64, mean: F64 }
 
-// Returns none if the series can't fit.
-pub fn best_division(plan: Plan, chart: Chart) -> Division? {
+// Returns none if the series can't fit, and may if the best scores less than `floor`.
+pub fn best_division(plan: Plan, chart: Chart, floor: F64 = 0.0) -> Division? {
   blocks = plan.shape.distinct_blocks()
   scored = blocks.filter(block => is_scored(block, plan.shape))
   if scored.size == 1 or scored.all(block => block.max_rounds == 1) {
-    return division.best_unweighted(plan, chart)
+    return division.best_unweighted(plan, chart, floor)
   }
 
   var best = try division.any_division(plan, chart)
