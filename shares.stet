@@ -41,6 +41,10 @@ pub fn best_division(plan: Plan, chart: Chart, floor: F64 = 0.0) -> Division? {
     }),
   ]
 
+  // Comparisons are slow to settle, so it's worth a pass to see whether that's needed.
+  is_in_doubt = best.score < floor and not plan.shape.links.is_empty()
+  if is_in_doubt and contender(branches[0], floor, plan, chart) is none { return none }
+
   while branches.pop() is some(branch) {
     found = contender(branch, best.score, plan, chart) else continue
     excesses = branch.map(range => range.excess(found, plan.shape))

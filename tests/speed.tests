@@ -109,6 +109,15 @@ test "an amount keeps small events out quickly, in a shape with a comparison" {
     == List.filled_by(250, at => "1.00 at {[20, 70, 130, 180].map(time => 400 * at + time)}")
 }
 
+test "that also holds in a repeat, by itself or beside another part" {
+  (up, level) = (rise().named("up").at_most(100).by_at_least(0.8), flat().at_most(100))
+  events = repeat([up, level, fall().at_most(100).as_steep_as("up")], 1, 2)
+  shape = Shape.new(each<List<Group>>([events], [events, once([level.as_context()])]))
+  found = occurrences_in(shape, tall_and_short(20_000), 0.85, Options { time_scale: 200 })
+  expect found.map(it => (it.core_start, it.core_end)).sorted()
+    == List.filled_by(50, at => (400 * at + 20, 400 * at + 180))
+}
+
 test "a smooth year is quick, though its rise falls short of the amount" {
   temperatures = List.filled_by(365, day => 10.0 - 9.0 * (tau * F64(day) / 365.0).cos())
   up = rise().named("up").by_at_least(each(30.0, 20.0))
