@@ -45,4 +45,6 @@ None.
 - Raising the least score only leaves out the occurrences below it, and changes none of the rest. So a division that ties with the least to within rounding may still keep out one that overlaps it.
 - A least score outside 0 to 1, or a limit below 1, fails even with no series.
 - Of two amounts on a part, only the later one is checked, so a bad one that's replaced isn't refused.
-- 5,000 events in 1,000,000 readings take under a minute if the parts have limits on duration, with or without amounts. That doesn't cover events that go against a comparison, or a repeat with no maximum beside other parts.
+- 5,000 events in 1,000,000 readings take under a minute if each part is limited to 100 readings or fewer, with or without amounts, and with comparisons that the events meet. That doesn't cover a repeat with a high maximum, or one with no maximum beside other parts.
+- A series of 365 readings takes a few seconds at most if a part that it compares with falls short of its amount.
+- These are still slow, and README.md has their times: longer limits, a repeat with a high maximum, events that go against a comparison, and comparing with a part that's in a repeat. That last is slow on a smooth curve, or if the part falls short and there are two comparisons or a factor near 1. The two promises above don't cover those.

@@ -93,7 +93,7 @@ fn main() {
 
 An `Occurrence` has all that a `Match` has, and the times `core_start` and `core_end`. Its core is all of its segments but the context. The first occurrence is the best division of any stretch, whatever the `extent`, and each next one is the best whose core shares no more than an end reading with an earlier core. They stop when nothing fits, when the best is below `least_score`, or at the limit. Wildcards at an occurrence's ends are as short as they can be. The list is best first, and equal scores go by series and then by `core_start`.
 
-**Use context for a part that neighboring events share.** In a staircase, the flat after one step is the flat before the next, so "flat, rise, flat" would miss about half of the steps. This finds them all:
+**Use context for a part that neighboring events share.** In a staircase, the flat after one step is the flat before the next, so "flat, rise, flat" would miss about half of the steps. This finds them all, if `value_scale` is about one step's height:
 ```stet
 level = flat().at_most(100).as_context()
 step = Shape.of([level, rise().at_most(100), level])
@@ -167,7 +167,9 @@ The search is exact, to within rounding. Its time grows with the number of readi
 | One or two comparisons | Each of 365 | 1 to 6 ms |
 | A repeat that has two comparisons, or compares with a part outside it | Each of 365 | 0.1 to 0.3 s |
 
-Comparisons cost far more on a series that goes against them, and nothing limits a search's time. On 365 readings, one comparison can take half a second, and that last kind several seconds. Two that overlap, with wildcards between their parts, can take minutes. Give the rises, falls and flats limits on duration.
+Comparisons cost far more on a series that goes against them, and nothing limits a search's time. On 365 readings, one or two comparisons can take a second or two, even if the part that they compare with falls short of its amount. Two that overlap, with wildcards between their parts, can take minutes. Give the rises, falls and flats limits on duration.
+
+**Comparing with a part that's in a repeat can be very slow on a smooth curve.** Two or more rounds of a rise as steep as the last and a flat, and then a fall, take 20 s on 365 readings of `ln(t + 1)`. If such a part falls short of its amount, one comparison takes under a second, but two can take half a minute, and `as_steep_as` with a factor at or near 1 longer still.
 
 **A repeat costs more if the shape also has a rise, fall or flat outside it,** since the search then has to settle the number of rounds. It rules out most numbers without trying them, but each range that it does try costs time and memory like a repeat with that maximum, twice over. Several repeats multiply the ranges to try. These times are from a machine that takes about 1.5 times as long for the table above:
 
@@ -192,11 +194,21 @@ Limits on duration don't keep such a shape quick if it takes hundreds of rounds.
 | Two of them as optional context | 1,000,000 | 11 s |
 | One or more rounds of three such parts | 1,000,000 | 6 s |
 | Three such parts, with a comparison that the events meet | 1,000,000 | 4 s |
-| The same, with one that every event misses | 100,000 | 23 s |
+| The same, with an amount that keeps half of the events out (test/small_events.stet) | 1,000,000 | 6 s |
+| The same, with a comparison that every event misses | 100,000 | 15 s |
 | Three parts with no limits | 3,000, and 20,000 | 0.1 s, and 4 s |
 | A rise between flats that are context, and have no limits | 3,000 | 1 s |
 
-Without those limits, each occurrence costs another search of all that's clear around it, or of the whole series if it's context that has no limit. A higher least score or a `limit` only saves the later searches. An event that misses a comparison is slow even with limits, at about 50 ms for three parts of 100 readings, so thousands of them take minutes.
+Without those limits, each occurrence costs another search of all that's clear around it, or of the whole series if it's context that has no limit. A higher least score or a `limit` saves the later searches, and the least score also saves settling the comparisons wherever nothing could reach it. An event that misses a comparison is slow even with limits, at about 30 ms for three parts of 100 readings, so thousands of them take minutes.
+
+**Keep the limits to about 100 readings, and a repeat's maximum low.** These take a minute or more for 5,000 events in 1,000,000 readings:
+
+| Shape | Time |
+|-|-|
+| Three parts of at most 500, and of at most 1,000 | 1 minute, and 4 minutes |
+| 1 to 100 rounds of three parts of at most 100, which is far quicker with no maximum | 1 to 2 minutes |
+| 1 to 30 peaks and then a flat, with each part at most 100 | 6 minutes |
+| A repeat that has an amount and `as_steep_as` with a factor of 1, and then a flat | Over 3 minutes |
 
 ## What's proved, checked and tested
 The proofs are about calls that return. They don't rule out a panic, or show that a search ends.
@@ -207,7 +219,8 @@ The proofs are about calls that return. They don't rule out a panic, or show tha
 - **Searching many series gives the same answers as searching each by itself.** `search` returns just what `best_match` finds, and fails only where that would. `occurrences` lists just what `occurrences_in` finds. Neither drops, changes or repeats anything.
 - **Better scores come first.** Ties go in the order of their series, and then of their cores.
 - **Occurrences keep to your least score and your limit.** None scores below the least, no series has more than the limit, and the call fails if either is out of range.
-- **The cutoff for an amount is in the right place.** It takes nothing from a move that reaches the amount, and everything from one that's short by a millionth of it or more. Measuring the move, and applying the cutoff to its score, are only tested.
+- **The cutoff for an amount is in the right place.** It takes nothing from a move that reaches the amount, and everything from one that's short by a millionth of it or more. A move is never more than the span that was measured for its readings. Measuring that span and the line, and applying the cutoff to the score, are only tested.
+- **A noise that's negative or isn't finite fails `search` and `occurrences`,** even with no series.
 
 None of that says that the best match or every occurrence is found, or that a valid search succeeds. Those are only tested (see below). A few steps inside the search have proofs, such as listing the segments that fit a part's limits, but the steps around them don't.
 
@@ -217,7 +230,9 @@ None of that says that the best match or every occurrence is found, or that a va
 - **The match is the best of all divisions, and a series is left out only if it can't fit.** These are compared with two plain searches (tests/model.tests). One tries every division, on up to 18 readings. The other goes to 365 readings on chosen shapes, and on random ones to 120, or 14 with comparisons (30 for a few shapes with wildcards). Random shapes get at most two rounds on the longer series, so a repeat is also compared with the best of its fixed counts, on up to 60 readings and without comparisons. Beyond that there are only a few drawn examples, of up to 1,000,000 readings (test/long_series.stet).
 - **Each occurrence is the best that the earlier ones left room for, none is missed, and its end wildcards are the shortest.** Random shapes with context are compared with the same two searches, on up to 14 readings, or 48 for shapes with short limits (tests/picking.tests). That covers their scores and lines too. The wildcards are compared on up to 16 readings. Beyond that there are drawn examples, of up to 5,000 events in 1,000,000 readings, and slow/long_records.stet checks that those take under a minute. It's also only tested that marking context changes no match.
 - **The scores follow the formulas above, with an equal share for each part, and each line is the least-squares one,** in the series' own units. They're compared with the model in the same cases, except the drawn ones, and on short series with one far-off reading. The segments' names and `breakpoints()` are only tested too.
-- **A move that falls short of its amount earns nothing, one that reaches it loses nothing, and the search counts that.** Random shapes with amounts are compared with the two searches, on up to 14 readings, or 48 for the occurrences of short shapes. On up to 24, each segment of a match is also compared with its score without the amount. Beyond that there are drawn examples, such as 5,000 noisy steps in 1,000,000 readings.
-- **Adding a constant** to a series changes its score by no more than rounding, and not at all if the additions are exact. That's tried on random series of up to 24 readings, and the first part on two that last a year. A series that varies only by rounding error is an exception, since the addition can make it constant. Set `value_scale` if you may have those. Rounding counts for more where a move's score is fading, just short of its amount. A move that just reaches its amount can be rounded that far short if the readings are over a billion times the amount.
-- **Extreme values, scales, factors and amounts** don't change whether a series fits, and a search fails only for a bad option or a `value_scale` that's too small.
+- **A move that falls short of its amount earns nothing, one that reaches it loses nothing, and the search counts that.** Random shapes with amounts are compared with the two searches, on up to 14 readings, or 48 for the occurrences of short shapes. On up to 24, each segment of a match is also compared with its score without the amount, and matches and occurrences are checked against their readings' spans. Comparisons with a rise that falls short are compared with the model on up to 40 (tests/ties.tests). Beyond that there are drawn examples, such as 5,000 noisy steps in 1,000,000 readings.
+- **A stated noise is the only one allowed for, and the search counts it.** Random shapes are compared with the two searches, on the same sizes as for amounts. On up to 24 readings, it's also tested that with the scales stated too, readings beyond a gap change no score.
+- **Adding a constant** to a series changes its score by no more than rounding, and not at all if the additions are exact. That's tried on random series of up to 24 readings, with and without a stated noise, and the first part on two that last a year. A series that varies only by rounding error is an exception, since the addition can make it constant. Set `value_scale` if you may have those. Rounding counts for more where a move's score is fading, just short of its amount. A move that just reaches its amount can be rounded that far short if the readings are over a billion times the amount.
+- **Extreme values, scales, noises, factors and amounts** don't change whether a series fits, and a search fails only for a bad option or a `value_scale` that's too small.
 - **Wildcards stay quick on long series.** That's tried on one pattern of 200,000 readings, and with a comparison on another of 30,000 (tests/speed.tests). With comparisons, or a repeat among other parts, other patterns may be slower.
+- **An amount doesn't make a comparison take minutes,** apart from the repeats that Speed warns of. That's tried with 13 shapes on four waves of 365 readings (tests/ties.tests), and test/small_events.stet checks that 1,000,000 readings take under a minute.
