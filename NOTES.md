@@ -47,4 +47,4 @@ None.
 - Of two amounts on a part, only the later one is checked, so a bad one that's replaced isn't refused.
 - 5,000 events in 1,000,000 readings take under a minute if each part is limited to 100 readings or fewer, with or without amounts, and with comparisons that the events meet. That doesn't cover a repeat with a high maximum, or one with no maximum beside other parts.
 - A series of 365 readings takes a few seconds at most if a part that it compares with falls short of its amount.
-- These are still slow, and README.md has their times: longer limits, a repeat with a high maximum, events that go against a comparison, and comparing with a part that's in a repeat. That last is slow on a smooth curve, or if the part falls short and there are two comparisons or a factor near 1. The two promises above don't cover those.
+- These are still slow, and README.md has their times: longer limits, a repeat with a high maximum, events that go against a comparison, two comparisons that overlap across wildcards, and comparing with a part that's in a repeat. That last is slow on a smooth curve, or if the part falls short and there are two comparisons or a factor near 1. The two promises above don't cover those.

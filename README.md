@@ -195,18 +195,18 @@ Limits on duration don't keep such a shape quick if it takes hundreds of rounds.
 | One or more rounds of three such parts | 1,000,000 | 6 s |
 | Three such parts, with a comparison that the events meet | 1,000,000 | 4 s |
 | The same, with an amount that keeps half of the events out (test/small_events.stet) | 1,000,000 | 6 s |
-| The same, with a comparison that every event misses | 100,000 | 15 s |
+| Three such parts, with a comparison that every event misses | 100,000 | 15 s |
 | Three parts with no limits | 3,000, and 20,000 | 0.1 s, and 4 s |
 | A rise between flats that are context, and have no limits | 3,000 | 1 s |
 
 Without those limits, each occurrence costs another search of all that's clear around it, or of the whole series if it's context that has no limit. A higher least score or a `limit` saves the later searches, and the least score also saves settling the comparisons wherever nothing could reach it. An event that misses a comparison is slow even with limits, at about 30 ms for three parts of 100 readings, so thousands of them take minutes.
 
-**Keep the limits to about 100 readings, and a repeat's maximum low.** These take a minute or more for 5,000 events in 1,000,000 readings:
+**Keep the limits to about 100 readings, and a repeat's maximum low.** These take about a minute or more for 5,000 events in 1,000,000 readings:
 
 | Shape | Time |
 |-|-|
 | Three parts of at most 500, and of at most 1,000 | 1 minute, and 4 minutes |
-| 1 to 100 rounds of three parts of at most 100, which is far quicker with no maximum | 1 to 2 minutes |
+| 1 to 100 rounds of three parts of at most 100, which is far quicker with no maximum | 1 minute |
 | 1 to 30 peaks and then a flat, with each part at most 100 | 6 minutes |
 | A repeat that has an amount and `as_steep_as` with a factor of 1, and then a flat | Over 3 minutes |
 
