@@ -47,11 +47,12 @@ test "a real hill outranks a stray reading, once the noise is stated" {
 }
 
 test "every week of a clean cycle is found, with a noise of 0" {
-  year = Series.evenly_spaced("a", List.filled_by(365, day => 10.0 * F64(Int(day % 7 < 5))))
+  weeks = each(52, 1000)
+  days = Series.evenly_spaced("a", List.filled_by(7 * weeks + 1, at => 10.0 * F64(Int(at % 7 < 5))))
   week = Shape.of([flat().at_most(5), fall().at_most(2), flat().at_most(3), rise().at_most(2)])
-  expect told(occurrences_in(week, year, 0.85, Options { time_scale: 7, noise: 0.0 }))
-    == List.filled_by(52, at => "1.00 at {[0, 4, 5, 6, 7].map(day => 7 * at + day)}")
-  expect occurrences_in(week, year, 0.85, Options { time_scale: 7 }).is_empty()
+  expect told(occurrences_in(week, days, 0.85, Options { time_scale: 7, noise: 0.0 }))
+    == List.filled_by(weeks, at => "1.00 at {[0, 4, 5, 6, 7].map(day => 7 * at + day)}")
+  expect occurrences_in(week, days, 0.85, Options { time_scale: 7 }).is_empty()
 }
 
 test "a noise is in the series' own units, and is used even above a fifth of the range" {

@@ -2,6 +2,7 @@ import trends {
   Group, Occurrence, Options, Series, Shape, best_match, fall, flat, occurrences, occurrences_in,
   once, repeat, rise, wildcard,
 }
+import ./helpers { through }
 
 fn peak() -> Shape { Shape.of([rise(), fall()]) }
 
@@ -23,6 +24,48 @@ test "occurrences come best first, and stop below the least score or at the limi
   expect occurrences_in(peak(), series, 0.4, limit: 2) == found[..2]
   expect occurrences_in(peak(), series, found[2].score) == found
   expect occurrences_in(peak(), series, found[2].score + 1e-15) == found[..2]
+}
+
+test "a perfect event scores just under 1, so a least score of 1 misses it" {
+  expect occurrences_in(peak(), series_of([0, 1, 0]), 1.0).is_empty()
+  expect told(occurrences_in(peak(), series_of([0, 1, 0]), 0.9999)) == ["1.00 at [0, 1, 2]"]
+}
+
+test "a short event is found wherever it lies in a record" {
+  time = each(1..199)
+  spike = series_of(List.filled_by(200, at => Int(at == time)))
+  found = occurrences_in(Shape.of([rise().at_most(1), fall().at_most(1)]), spike, 0.85)
+  expect told(found) == ["1.00 at {[time - 1, time, time + 1]}"]
+}
+
+test "a repeat that needs more than its fewest rounds is found wherever it lies" {
+  zeros = each(0..13)
+  series = series_of(List.filled(zeros, 0) + [0, 50, 51, 52, 100])
+  found = occurrences_in(Shape.new([repeat([rise().at_most(1)], 3)]), series, 0.5)
+  expect told(found) == ["0.55 at {[0, 1, 2, 3, 4].map(time => zeros + time)}"]
+}
+
+test "one bad reading hides every event, unless the value scale is set" {
+  event = through([(0, 0.0), (20, 0.0), (70, 1.0), (130, 1.0), (180, 0.0), (199, 0.0)]).values
+  logged = List.filled_by(3000, at => if at == 1000 { -9999.0 } else { event[at % 200] })
+  series = Series.evenly_spaced("a", logged)
+  shape = Shape.of([rise().at_most(100), flat().at_most(100), fall().at_most(100)])
+  expect occurrences_in(shape, series, 0.85, Options { time_scale: 200 }).is_empty()
+
+  found = occurrences_in(shape, series, 0.85, Options { time_scale: 200, value_scale: 1.0 })
+  expect told(found)
+    == List.filled_by(15, at => "1.00 at {[20, 70, 130, 180].map(time => 200 * at + time)}")
+}
+
+test "a long staircase's steps are found only if the value scale is set" {
+  stairs = series_of(List.filled_by(2050, at => at / 50))
+  level = flat().at_most(100).as_context()
+  shape = Shape.of([level, rise().at_most(100), level])
+  expect occurrences_in(shape, stairs, 0.85, Options { time_scale: 100 }).is_empty()
+
+  found = occurrences_in(shape, stairs, 0.85, Options { time_scale: 100, value_scale: 1.0 })
+  expect found.all(it => it.score.to_fixed(2) == "1.00")
+  expect cores(found) == List.filled_by(40, at => (50 * at + 49, 50 * at + 50))
 }
 
 test "two steps can share a flat only if it's context" {

@@ -61,6 +61,12 @@ test "it may also have fewer" {
   expect summary(match_of(shape, series_of([1, 4, 1, 0, 2, 0, 2, 1]))) == "0.75 at [0, 1, 2, 7]"
 }
 
+test "the best division may take a round for nearly every reading" {
+  found = match_of(rises_then_fall(), series_of([1, 2, 3, 5, 7, 8, 9, 9, 8, 6, 7, 5]))
+  expect found.score.to_fixed(3) == "0.937"
+  expect found.segments.count(segment => segment.part == 0) == 8
+}
+
 test "rounds that are compared with each other are still one part" {
   shape = Shape.new([repeat([rise().named("up").steeper_than("up", 2.0)], 2), once([fall()])])
   found = match_of(shape, series_of([0, 1, 3, 7, 15, 31]))
