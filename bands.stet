@@ -1,4 +1,4 @@
-// The exact search for a shape with comparisons, when too many segments compete.
+// Runs the search in frontier.stet, and splits it when too many segments compete.
 //
 // If thousands of a part's segments tie, and none can stand in for another, a frontier would have
 // to keep them all. So the search stops, and starts again on the gentler half and on the steeper
@@ -10,14 +10,28 @@ import ./chart { Chart }
 import ./frontier { Cut }
 import ./outlook { Outlook }
 import ./plan { Band, Plan }
+import ./stages { Effort }
 
 // It's quicker to carry this many of a part's segments than to start again, which costs more on a
 // longer series. It's about 300 for a year of days.
-pub fn usual_crowd(plan: Plan) -> Size { 16 * plan.size.isqrt() }
+fn usual_crowd(plan: Plan) -> Size { 16 * plan.size.isqrt() }
 
-// Returns the division with the best total, if that's above `bar`. `crowd` only changes the speed.
-pub fn beat(bar: F64, outlook: Outlook, plan: Plan, chart: Chart, crowd: Size) -> List<Piece>? {
-  var best = frontier.beat(bar, outlook, plan, chart, is_exact: true, crowd)
+// Returns the division with the best total that this effort finds, if that's above `bar`. A rough
+// search tells no steepnesses apart, so it never meets a crowd, and is never split.
+pub fn beat(bar: F64, outlook: Outlook, plan: Plan, chart: Chart, effort: Effort) -> List<Piece>? {
+  beat_in_bands(bar, outlook, plan, chart, effort, usual_crowd(plan))
+}
+
+// `crowd` only changes the speed.
+fn beat_in_bands(
+  bar: F64,
+  outlook: Outlook,
+  plan: Plan,
+  chart: Chart,
+  effort: Effort,
+  crowd: Size,
+) -> List<Piece>? {
+  var best = frontier.beat(bar, outlook, plan, chart, effort, crowd)
 
   // Wide bands go first, since they soon give the narrow ones a good total to beat.
   var waiting = Deque<List<Band>>()
@@ -26,11 +40,11 @@ pub fn beat(bar: F64, outlook: Outlook, plan: Plan, chart: Chart, crowd: Size) -
   while waiting.pop_front() is some(bands) {
     narrowed = Plan { ..copy plan, bands }
     closer = Outlook.new(narrowed, chart, outlook.target)
-    for is_exact in [false, true] {
+    for band_effort in Effort.all {
       // Without a margin, rounding would have every band searched wherever they tie.
       if not closer.opening.any(total => total > best.bar + plan.rounding()) { break }
 
-      found = frontier.beat(best.bar, closer, narrowed, chart, is_exact, crowd)
+      found = frontier.beat(best.bar, closer, narrowed, chart, band_effort, crowd)
       for half in halves(bands, found.cut) { waiting.push_back(half) }
       if found.pieces is not none { best = found }
     }

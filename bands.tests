@@ -14,7 +14,7 @@ fn expect_same_in_any_crowd(example: Case) {
   chart = Chart.new(series, options)
   outlook = Outlook.new(plan, chart, 0.5)
   totals = [1, 4, 1_000_000].map(crowd => {
-    pieces = beat(impossible, outlook, plan, chart, crowd) else return -99.0
+    pieces = beat_in_bands(impossible, outlook, plan, chart, :exact, crowd) else return -99.0
     pieces.filter(it => shape.parts[it.part].is_scored()).sum(it => it.score - outlook.target)
   })
 
@@ -38,4 +38,15 @@ test "that also holds where several parts are compared, or one may be missing" (
   )
 
   expect_same_in_any_crowd(with_or_without_amounts(Case { ..random_case(seed, 14), groups }, seed))
+}
+
+test "a rough search is never split, however small a crowd is" (seed: Int) {
+  Case { groups, series, options } = with_or_without_amounts(random_case(seed, 14), seed)
+  if series.size() < 2 { return }
+
+  shape = Shape.new(groups)
+  plan = Plan.new(shape, series.size(), options.extent) else return
+  chart = Chart.new(series, options)
+  outlook = Outlook.new(plan, chart, 0.5)
+  expect frontier.beat(impossible, outlook, plan, chart, :rough, 1).cut is none
 }

@@ -16,6 +16,7 @@ import ./memory { Memory }
 import ./outlook { Outlook }
 import ./plan { Plan }
 import ./shape { Link }
+import ./stages { Effort }
 
 // Where a trail is kept: `frontiers[step][at][index]`.
 data Address { step: Size, at: Size, index: Size }
@@ -51,15 +52,14 @@ type Search {
   scratch: Memory,
 }
 
-// Looks for the division with the best total above `bar`. Unless `is_exact`, each frontier keeps
-// just its leader, which is quick, but may miss the best. It stops if more than `crowd` segments of
-// a part that comes just once compete in one place.
+// Looks for the division with the best total above `bar`. It stops if more than `crowd` segments
+// of a part that comes just once compete in one place.
 pub fn beat(
   bar: F64,
   outlook: Outlook,
   plan: Plan,
   chart: Chart,
-  is_exact: Bool,
+  effort: Effort,
   crowd: Size,
 ) -> Outcome {
   shape = plan.shape
@@ -67,7 +67,7 @@ pub fn beat(
     plan,
     outlook,
     uses: List.filled_by(shape.parts.size, part => {
-      shape.links.map(link => if is_exact { weighted_uses(plan, link, part) } else { 0.0 })
+      shape.links.map(link => if effort is :exact { weighted_uses(plan, link, part) } else { 0.0 })
     }),
     soles: List.filled_by(shape.parts.size, part => memory.sole_likeness(shape, part)),
     frontiers: List.filled(plan.steps.size, List.filled(plan.size, List<Trail>())),

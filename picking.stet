@@ -12,8 +12,8 @@ import ./candidates { Piece }
 import ./chart { Chart, Room, Stretch }
 import ./division { Division }
 import ./plan { Plan }
+import ./searching
 import ./shape { Block, Shape }
-import ./shares
 import ./trimming
 
 // Far more than rounding can move a score. A division that's just below the least score may tie
@@ -128,7 +128,7 @@ fn Picker.clear_stretches(self, from: Size, to: Size) -> List<Stretch> {
 fn Picker.search(edit self, room: Room) {
   view = with_context(room, @shape, @chart)
   plan = Plan.new(@shape, view.last + 1 - view.first, :anywhere) else return
-  found = shares.best_division(plan, @chart.section(view, room), @floor) else return
+  found = searching.best_division(plan, @chart.section(view, room), @floor) else return
   if found.score < @floor { return }
 
   pieces = found.pieces.map(piece => {

@@ -48,23 +48,28 @@ internal fn room_for(block: Block, size: Size) -> Int {
   (size - 1) / (block.last + 1 - block.first)
 }
 
-// `stages` has the lanes of each block in turn, and a path takes one lane from each.
-internal fn Plan.of_lanes(shape: Shape, size: Size, extent: Extent, stages: [List<Lane>]) -> Plan {
+// A path takes one lane from each block in turn.
+internal fn Plan.of_lanes(
+  shape: Shape,
+  size: Size,
+  extent: Extent,
+  lanes_by_block: [List<Lane>],
+) -> Plan {
   // The graph is built from its end, so `ahead` is the steps that can begin what's been laid out,
   // and `is_final` says whether all of that is optional.
   var steps = List<Step>(), ahead = List<Size>(), is_final = true
-  for stage in reverse stages {
+  for choices in reverse lanes_by_block {
     var entries = List<Size>()
-    for lane in stage {
+    for lane in choices {
       entries.push(steps.size)
       lane.lay_out(edit steps, size, ahead, is_final)
     }
 
-    if stage.all(lane => lane.block.min_rounds > 0) { (ahead, is_final) = ([], false) }
+    if choices.all(lane => lane.block.min_rounds > 0) { (ahead, is_final) = ([], false) }
     ahead.extend(entries)
   }
 
-  lanes = stages.flat_map(stage => stage)
+  lanes = lanes_by_block.flat_map(choices => choices)
   count_varies = lanes.any(lane => lane.block.min_rounds != lane.block.max_rounds)
   Plan { shape, size, extent, lanes, steps, starts: ahead, count_varies }
 }

@@ -257,6 +257,8 @@ internal fn Shape.distinct_blocks(self) -> List<Block> {
   blocks
 }
 
+internal fn Shape.has_comparisons(self) -> Bool { not @links.is_empty() }
+
 // The positions of the first and last parts that aren't context.
 internal fn Shape.core_parts(self) -> (Size, Size) {
   (

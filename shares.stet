@@ -17,6 +17,7 @@ import ./division { Division, Method }
 import ./outlook { Outlook }
 import ./plan { Lane, Plan, room_for }
 import ./shape { Block, Shape }
+import ./stages
 
 // A block with its rounds narrowed to a range, and a guess at its mean score. A branch has one of
 // these for each block.
@@ -25,26 +26,34 @@ data Range { block: Block, guess: F64 }
 // What a division has of one block, leaving out wildcards.
 data Tally { parts: F64, rounds: F64, mean: F64 }
 
-// Returns none if the series can't fit, and may if the best scores less than `floor`.
-pub fn best_division(plan: Plan, chart: Chart, floor: F64 = 0.0) -> Division? {
-  blocks = plan.shape.distinct_blocks()
-  scored = blocks.filter(block => is_scored(block, plan.shape))
-  if scored.size == 1 or scored.all(block => block.max_rounds == 1) {
-    return division.best_unweighted(plan, chart, floor)
-  }
+// `root` is the branch that allows every number of rounds.
+pub type Branching { plan: read Plan, chart: read Chart, draft: Division, root: List<Range> }
 
-  var best = try division.any_division(plan, chart)
-  var branches: List<List<Range>> = [
-    blocks.map(block => {
-      max_rounds = min(block.max_rounds, max(room_for(block, plan.size), 1))
-      Range { block: Block { ..block, max_rounds }, guess: best.score }.guessing_from(best, plan)
-    }),
-  ]
+// Whether a repeat has to share the score with another group.
+pub fn need_weights(shape: Shape) -> Bool {
+  scored = shape.distinct_blocks().filter(block => is_scored(block, shape))
+  scored.size > 1 and scored.any(block => block.max_rounds > 1)
+}
 
-  // Comparisons are slow to settle, so it's worth a pass to see whether that's needed.
-  is_in_doubt = best.score < floor and not plan.shape.links.is_empty()
-  if is_in_doubt and contender(branches[0], floor, plan, chart) is none { return none }
+// Returns none if the series can't fit.
+pub fn Branching.new(plan: Plan, chart: Chart) -> Branching? {
+  draft = try division.greedy(Outlook.new(plan, chart, 1.0), plan, chart)
+  root = plan.shape.distinct_blocks().map(block => {
+    max_rounds = min(block.max_rounds, max(room_for(block, plan.size), 1))
+    Range { block: Block { ..block, max_rounds }, guess: draft.score }.guessing_from(draft, plan)
+  })
 
+  Branching { plan, chart, draft, root }
+}
+
+pub Branching is Method {
+  fn draft_score(self) -> F64 { @draft.score }
+  fn could_reach(self, score: F64) -> Bool { contender(@root, score, @plan, @chart) is not none }
+  fn finish(take self) -> Division { best_within(@root, @draft, @plan, @chart) }
+}
+
+fn best_within(take root: List<Range>, take draft: Division, plan: Plan, chart: Chart) -> Division {
+  var best = draft, branches: List<List<Range>> = [root]
   while branches.pop() is some(branch) {
     found = contender(branch, best.score, plan, chart) else continue
     excesses = branch.map(range => range.excess(found, plan.shape))
@@ -69,18 +78,16 @@ pub fn best_division(plan: Plan, chart: Chart, floor: F64 = 0.0) -> Division? {
 // Returns a division that the branch rates above the target, if there is one.
 fn contender(branch: [Range], target: F64, full_plan: Plan, chart: Chart) -> Division? {
   shape = full_plan.shape
-  stages = branch.map(range => range.lanes(shape, target))
-  plan = Plan.of_lanes(shape, full_plan.size, full_plan.extent, stages)
+  lanes_by_block = branch.map(range => range.lanes(shape, target))
+  plan = Plan.of_lanes(shape, full_plan.size, full_plan.extent, lanes_by_block)
   outlook = Outlook.new(plan, chart, target)
 
   // Without a margin, rounding would have every number of rounds tried wherever they tie.
   margin = 2.0 * plan.rounding() * F64(shape.parts.size)
   if not outlook.opening.any(total => total > margin) { return none }
 
-  for method in Method.all {
-    if method is not :greedy and shape.links.is_empty() { break }
-
-    found = method.find(margin, outlook, plan, chart) else continue
+  for stage in stages.in_order(shape) {
+    found = division.find(stage, margin, outlook, plan, chart) else continue
     parts = branch.sum(range => tally(range.block, found, shape)?.parts else 0.0)
     excess = branch.sum(range => range.excess(found, shape))
     if parts * (found.score - target) + excess > margin { return found }

@@ -10,9 +10,9 @@ import ./picking
 import ./options as settings
 import ./plan { Plan }
 import ./rules
+import ./searching
 import ./series as readings
 import ./shape as shapes
-import ./shares
 
 pub type Series = readings.Series
 pub type SeriesError = readings.SeriesError
@@ -176,7 +176,7 @@ pub fn best_match(shape: Shape, series: Series, options: Options = Options {}) -
 
   chart = Chart.new(series, options)
   plan = try Plan.new(shape, series.size(), options.extent)
-  best = try shares.best_division(plan, chart)
+  best = try searching.best_division(plan, chart)
   segments = segments_of(best.pieces, shape, chart)
   if not rules.are_obeyed(segments, shape, series, options) {
     panic("the search found a match that breaks the shape's rules")
