@@ -5,10 +5,7 @@
 // frontier of partial divisions there instead. It drops one only if it can't win:
 // - Comparisons only lower scores, so the outlook, which assumes the best of them, is a limit on
 //   what's to come.
-// - Another on the same frontier may be so far ahead that no comparison could close the gap.
-// - Two others may flank it. If a segment is still to be as steep as an earlier one, they're a
-//   little gentler and a little steeper, and one or the other suits it at least as well. This is
-//   what thins out ties, such as all the segments that fall short of an amount.
+// - Others on the same frontier may be sure to do as well (trails.stet).
 
 import ./candidates { Candidates, Ends, Piece }
 import ./chart { Chart }
@@ -17,15 +14,11 @@ import ./outlook { Outlook }
 import ./plan { Plan }
 import ./shape { Link }
 import ./stages { Effort }
+import ./trails { Address, Contest, Trail }
 
-// Where a trail is kept: `frontiers[step][at][index]`.
-data Address { step: Size, at: Size, index: Size }
-
-// The last piece of a partial division, and the way back to the rest.
-data Trail { total: F64, memory: Memory, piece: Piece, previous: Address? }
-
-// A trail whose last piece is a wildcard, which may stop at any of these ends.
-data Waiter { trail: Trail, ends: Ends }
+// A trail whose last piece is a wildcard, which may stop anywhere from the reading `earliest` to
+// that piece's last.
+data Waiter { trail: Trail, earliest: Size }
 
 // A steepness that about half of a part's competing segments are below.
 pub data Cut { part: Size, steepness: F64 }
@@ -37,13 +30,12 @@ pub data Outcome { pieces: List<Piece>?, bar: F64, cut: Cut? }
 type Search {
   plan: read Plan,
   outlook: read Outlook,
-  uses: List<List<F64>>,               // The `weighted_uses` of each part and each link.
-  soles: List<Size?>,                  // The `sole_likeness` of each part.
+  contests: List<Contest>,             // For each part.
   frontiers: List<List<List<Trail>>>,  // Each is sorted by memory until it's extended.
   // For each wildcard's step, the waiters that can't stop yet, in order, and those that can. They
   // compete once here, which is far quicker than on the frontier at each of their ends.
   queued: List<Deque<Waiter>>,
-  ready: List<List<Waiter>>,
+  ready: List<List<Trail>>,
   bar: F64,  // The total to beat.
   winner: Trail? = none,
   crowd: Size,
@@ -66,13 +58,10 @@ pub fn beat(
   var search = Search {
     plan,
     outlook,
-    uses: List.filled_by(shape.parts.size, part => {
-      shape.links.map(link => if effort is :exact { weighted_uses(plan, link, part) } else { 0.0 })
-    }),
-    soles: List.filled_by(shape.parts.size, part => memory.sole_likeness(shape, part)),
+    contests: List.filled_by(shape.parts.size, part => Contest.new(plan, part, effort)),
     frontiers: List.filled(plan.steps.size, List.filled(plan.size, List<Trail>())),
     queued: List.filled(plan.steps.size, Deque<Waiter>()),
-    ready: List.filled(plan.steps.size, List<Waiter>()),
+    ready: List.filled(plan.steps.size, List<Trail>()),
     bar,
     crowd,
     tolerated: crowd,
@@ -93,15 +82,6 @@ pub fn beat(
   }
 
   Outcome { pieces: search.pieces(), bar: search.bar, cut: search.cut }
-}
-
-// How often a link may still read the memory after a segment of `part`, times the weight of the
-// score that it lowers.
-fn weighted_uses(plan: Plan, link: Link, part: Size) -> F64 {
-  lanes = plan.lanes.filter(lane => lane.block.first <= link.part <= lane.block.last)
-  uses = memory.most_uses(plan.shape, link, part)
-  lanes.map(lane => lane.weight * F64(min(uses, lane.block.max_rounds))).max()
-    else panic("every part has a lane")
 }
 
 // Starts divisions with each of the candidates, which start at the reading `at`.
@@ -127,16 +107,14 @@ fn Search.extend(edit self, step: Size, at: Size, candidates: Candidates) {
   if @frontiers[step][at].is_empty() { return }
 
   links = @plan.shape.links
-  var trails = replace(edit @frontiers[step][at], [])
-  if @soles[@plan.steps[step].part] is some(sole) {
-    trails = unflanked(trails, (a, b, c) => b.is_flanked(a, c, links, sole))
-  }
-
-  trails = thinned(trails, links, @uses[@plan.steps[step].part])
+  contest = @contests[@plan.steps[step].part]
+  var rivals = replace(edit @frontiers[step][at], [])
+  contest.drop_flanked(edit rivals)
+  rivals = contest.thinned(rivals)
   for next in @plan.steps[step].next {
     part = @plan.steps[next].part
     if not @plan.shape.parts[part].is_scored() {
-      for index, trail in trails {
+      for index, trail in rivals {
         @queue(next, at, candidates, trail.total, trail.memory, Address { step, at, index })
       }
 
@@ -146,7 +124,7 @@ fn Search.extend(edit self, step: Size, at: Size, candidates: Candidates) {
     Ends { low, high } = candidates.ends[part]
     for last in low..high {
       hope = @outlook.gain(@plan, next, candidates.score(part, last)) + @outlook.after[next][last]
-      for index, trail in trails {
+      for index, trail in rivals {
         if trail.total + hope <= @bar { break }
         piece = candidates.piece(part, last, trail.memory, links)
         @offer(next, piece, trail.total, trail.memory, Address { step, at, index })
@@ -154,7 +132,7 @@ fn Search.extend(edit self, step: Size, at: Size, candidates: Candidates) {
     }
   }
 
-  @frontiers[step][at] = trails
+  @frontiers[step][at] = rivals
 }
 
 // Starts a wildcard after a partial division, unless that can't win wherever the wildcard stops.
@@ -171,9 +149,10 @@ fn Search.queue(
   if total + @outlook.after[step][last] <= @bar { return }
 
   part = @plan.steps[step].part
-  piece = candidates.piece(part, last, earlier, @plan.shape.links)
+  Ends { low, high } = candidates.ends[part]
+  piece = candidates.piece(part, high - 1, earlier, @plan.shape.links)
   trail = Trail { total, memory: earlier, piece, previous }
-  @queued[step].push_back(Waiter { trail, ends: candidates.ends[part] })
+  @queued[step].push_back(Waiter { trail, earliest: low })
 }
 
 // Offers each waiter that may stop at the reading `last`. It goes on waiting too.
@@ -181,28 +160,18 @@ fn Search.stop_waiters(edit self, step: Size, last: Size) {
   if @queued[step].is_empty() and @ready[step].is_empty() { return }
 
   part = @plan.steps[step].part
-  (links, uses) = (@plan.shape.links, @uses[part])
+  contest = @contests[part]
   var ready = replace(edit @ready[step], [])
-  while @queued[step].first() is some(next) and next.ends.low <= last {
+  while @queued[step].first() is some(next) and next.earliest <= last {
     waiter = @queued[step].pop_front() else panic("there's a first")
-    join(edit ready, waiter, links, uses)
+    join(edit ready, take waiter.trail, contest)
   }
 
-  ready.retain(waiter => last < waiter.ends.high)
-  if @soles[part] is some(sole) {
-    ready.sort_with((a, b) => a.trail.memory.sorts_before(b.trail.memory, uses))
-    ready = unflanked(ready, (a, b, c) => {
-      b.ends.high <= min(a.ends.high, c.ends.high)
-        and b.trail.is_flanked(a.trail, c.trail, links, sole)
-    })
-  }
+  ready.retain(trail => last <= trail.piece.last)
+  contest.drop_flanked(edit ready)
+  if ready.size > @tolerated { @look_for_cut(part, ready.map(trail => trail.memory)) }
 
-  if ready.size > @tolerated {
-    @look_for_cut(part, ready.map(waiter => waiter.trail.memory))
-  }
-
-  for waiter in ready {
-    trail = waiter.trail
+  for trail in ready {
     @offer(step, Piece { ..trail.piece, last }, trail.total, trail.memory, trail.previous)
   }
 
@@ -215,7 +184,9 @@ fn Search.look_for_cut(edit self, part: Size, memories: [Memory]) {
   @tolerated = 2 * memories.size
   for at, link in @plan.shape.links {
     block = @plan.shape.blocks[link.other]
-    if @uses[part][at] == 0.0 or block.min_rounds != 1 or block.max_rounds != 1 { continue }
+    if @contests[part].uses[at] == 0.0 or block.min_rounds != 1 or block.max_rounds != 1 {
+      continue
+    }
 
     var remembered = memories.filter_map(it => it.steepness_for(at)).sorted()
     remembered.dedup()
@@ -226,33 +197,35 @@ fn Search.look_for_cut(edit self, part: Size, memories: [Memory]) {
 }
 
 // Adds a waiter to those that can stop.
-fn join(edit ready: List<Waiter>, take waiter: Waiter, links: [Link], uses: [F64]) {
+fn join(edit ready: List<Trail>, take waiter: Trail, contest: Contest) {
+  spec links = contest.links
+  spec uses = contest.uses
+
   // No waiter is turned away or pushed out, except by one that's too far ahead and can wait as
   // long.
   claim if uses.size == links.size
-      and (old waiter).trail.memory.is_for(links)
-      and every rival in old ready { rival.trail.memory.is_for(links) } {
+      and (old waiter).memory.is_for(links)
+      and every rival in old ready { rival.memory.is_for(links) } {
     is_stood_for(old waiter, ready, links, uses)
       and every rival in old ready { is_stood_for(rival, ready, links, uses) }
   }
 
-  if ready.any(rival => rival.outlasts(waiter, links, uses)) { return }
+  if ready.any(rival => outlasts(rival, waiter, contest)) { return }
 
-  ready.retain(rival => not waiter.outlasts(rival, links, uses))
+  ready.retain(rival => not outlasts(waiter, rival, contest))
   ready.push(waiter)
 }
 
-// Whether this waiter outdoes the rival, and can wait as long.
-fn Waiter.outlasts(self, rival: Waiter, links: [Link], uses: [F64]) -> Bool {
-  @ends.high >= rival.ends.high and @trail.outdoes(rival.trail, links, uses)
+// Whether the waiter outdoes the rival, and can wait as long.
+fn outlasts(waiter: Trail, rival: Trail, contest: Contest) -> Bool {
+  waiter.piece.last >= rival.piece.last and contest.outdoes(waiter, rival)
 }
 
-spec fn is_stood_for(waiter: Waiter, ready: [Waiter], links: [Link], uses: [F64]) -> Bool {
+spec fn is_stood_for(waiter: Trail, ready: [Trail], links: [Link], uses: [F64]) -> Bool {
   any leader in ready {
     identical(leader, waiter)
-      or (leader.ends.high >= waiter.ends.high
-        and leader.trail.total - leader.trail.memory.handicap(waiter.trail.memory, links, uses)
-          >= waiter.trail.total)
+      or (leader.piece.last >= waiter.piece.last
+        and leader.total - leader.memory.handicap(waiter.memory, links, uses) >= waiter.total)
   }
 }
 
@@ -276,111 +249,10 @@ fn Search.offer(
     (@bar, @winner) = (total, some(Trail { total, memory: @scratch, piece, previous }))
   }
 
-  admit(edit @frontiers[step][last], total, @scratch, piece, previous, links, @uses[part])
+  @contests[part].admit(edit @frontiers[step][last], total, @scratch, piece, previous)
   if @frontiers[step][last].size > @tolerated {
     @look_for_cut(part, @frontiers[step][last].map(trail => trail.memory))
   }
-}
-
-// Puts a trail on a frontier. It takes the trail's fields, so that the memory is only copied if the
-// trail is kept.
-inline fn admit(
-  edit frontier: List<Trail>,
-  total: F64,
-  own: Memory,
-  piece: Piece,
-  previous: Address?,
-  links: [Link],
-  uses: [F64],
-) {
-  // No trail is turned away or pushed out unless one that stays is too far ahead of it.
-  claim if uses.size == links.size
-      and own.is_for(links)
-      and every trail in old frontier { trail.memory.is_for(links) } {
-    is_covered(total, own, frontier, links, uses)
-      and are_covered(old frontier, frontier, links, uses)
-  }
-
-  // Only the trails with the most similar memories are looked at here. `thinned` does the rest.
-  place = frontier.partition_point(rival => rival.memory.sorts_before(own, uses))
-  for rival in frontier[max(place - 1, 0)..min(place + 1, frontier.size)] {
-    if rival.total - rival.memory.handicap(own, links, uses) >= total { return }
-  }
-
-  trail = Trail { total, memory: own, piece, previous }
-  var low = place, high = place
-  while low > 0 and trail.outdoes(frontier[low - 1], links, uses) { low -= 1 }
-
-  while high < frontier.size and trail.outdoes(frontier[high], links, uses) {
-    invariant place <= high <= frontier.size and every at in low..high {
-      total - own.handicap(frontier[at].memory, links, uses) >= frontier[at].total
-    }
-
-    high += 1
-  }
-
-  if low == high {
-    frontier.insert(low, trail)
-  } else {
-    frontier[low] = trail
-    frontier.remove_range(low + 1, high)
-
-    // The new trail stands in for those that were removed, and the ones before it haven't moved.
-    prove identical(frontier[low].total, total) and identical(frontier[low].memory, own)
-    prove every at in 0..low { identical(frontier[at], (old frontier)[at]) }
-  }
-}
-
-// Whether this trail does at least as well as the rival, however the two go on.
-fn Trail.outdoes(self, rival: Trail, links: [Link], uses: [F64]) -> Bool {
-  @total >= rival.total and @total - @memory.handicap(rival.memory, links, uses) >= rival.total
-}
-
-// Whether each of the trails is on the frontier, or else couldn't overtake one that is.
-spec fn are_covered(trails: [Trail], frontier: [Trail], links: [Link], uses: [F64]) -> Bool {
-  every trail in trails { is_covered(trail.total, trail.memory, frontier, links, uses) }
-}
-
-spec fn is_covered(total: F64, own: Memory, frontier: [Trail], links: [Link], uses: [F64]) -> Bool {
-  any leader in frontier {
-    (identical(leader.total, total) and identical(leader.memory, own))
-      or leader.total - leader.memory.handicap(own, links, uses) >= total
-  }
-}
-
-// The trails that no other outdoes, with the highest total first.
-fn thinned(take trails: List<Trail>, links: [Link], uses: [F64]) -> List<Trail> {
-  claim if uses.size == links.size and every trail in old trails { trail.memory.is_for(links) } {
-    are_covered(old trails, result, links, uses)
-  }
-
-  trails.sort_by(trail => -trail.total)
-  var kept = List<Trail>()
-  for trail in take trails {
-    if not kept.any(leader => leader.outdoes(trail, links, uses)) { kept.push(trail) }
-  }
-
-  kept
-}
-
-// Whether one of the other two does at least as well as this trail, however they go on.
-fn Trail.is_flanked(self, gentler: Trail, steeper: Trail, links: [Link], sole: Size) -> Bool {
-  @total <= min(gentler.total, steeper.total)
-    and @memory.is_flanked(gentler.memory, steeper.memory, links, sole)
-}
-
-// Leaves out each item that's flanked by the ones beside it. `flanks` is given the three in order.
-fn unflanked<T: Owned>(take items: List<T>, flanks: fn(T, T, T) -> Bool) -> List<T> {
-  var kept = List<T>()
-  for next in take items {
-    while kept.size >= 2 and flanks(kept[kept.size - 2], kept[kept.size - 1], next) {
-      _ = kept.pop()
-    }
-
-    kept.push(next)
-  }
-
-  kept
 }
 
 fn Search.pieces(self) -> List<Piece>? {

@@ -52,19 +52,19 @@ pub fn Memory.handicap(self, instead: Memory, links: [Link], uses: [F64]) -> F64
 }
 
 // Whether the rest of a division does at least as well with one of the other two memories, whatever
-// it is. `sole` has to be the position that `sole_likeness` gives.
+// it is. `link` has to be the position that `flanking_link` gives.
 pub fn Memory.is_flanked(
   self,
   gentler: Memory,
   steeper: Memory,
   links: [Link],
-  sole: Size,
+  link: Size,
 ) -> Bool {
-  gentler.steepness[sole] is some(low)
-    and @steepness[sole] is some(own)
-    and steeper.steepness[sole] is some(high)
+  gentler.steepness[link] is some(low)
+    and @steepness[link] is some(own)
+    and steeper.steepness[link] is some(high)
     and low <= own <= high
-    and scoring.leave_no_gap(links[sole], low, high)
+    and scoring.leave_no_gap(links[link], low, high)
 }
 
 // An order that puts similar memories together, and ignores what won't be read again.
@@ -96,13 +96,14 @@ pub fn most_uses(shape: Shape, link: Link, part: Size) -> Int {
   }
 }
 
-// The position of an `as_steep` link, if what's remembered after a segment of `part` is read by no
-// other, and at most once. Two readers might each need a different flank.
-pub fn sole_likeness(shape: Shape, part: Size) -> Size? {
+// The position of the link by which two memories may flank a third, after a segment of `part`. It
+// has to be an `as_steep` link that reads them at most once, and the only link that reads them at
+// all, since two uses might each need a different flank.
+pub fn flanking_link(shape: Shape, part: Size) -> Size? {
   uses = shape.links.map(link => most_uses(shape, link, part))
-  sole = try uses.find(1)
-  if shape.links[sole].relation is :as_steep and uses.count(it => it > 0) == 1 {
-    sole
+  link = try uses.find(1)
+  if shape.links[link].relation is :as_steep and uses.count(it => it > 0) == 1 {
+    link
   } else {
     none
   }

@@ -89,7 +89,7 @@ test "a memory that's flanked never gives more credit than both of its flanks" (
   }
 }
 
-test "a link is the sole likeness only if nothing else will read the memory" {
+test "memories may be flanked by a link only if nothing else will read them" {
   (up, down) = (rise().named("up"), fall().as_steep_as("up"))
   (groups, expected) = each<(List<Group>, Size?)>(
     ([once([up, down])], 0),
@@ -100,5 +100,5 @@ test "a link is the sole likeness only if nothing else will read the memory" {
     ([once([up]), repeat([down], 1, 2)], none),
   )
 
-  expect sole_likeness(Shape.new(groups), 0) == expected
+  expect flanking_link(Shape.new(groups), 0) == expected
 }

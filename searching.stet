@@ -16,7 +16,8 @@
 //
 // Only a shape with comparisons needs more than the greedy stage:
 // - frontier.stet carries partial divisions forward, each with a memory (memory.stet) of the
-//   segments that it will be compared with.
+//   segments that later ones will be compared with.
+// - trails.stet drops those that can't win.
 // - bands.stet splits that search by steepness when too many of them compete.
 
 import ./chart { Chart }
