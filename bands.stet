@@ -7,7 +7,8 @@
 
 import ./candidates { Piece }
 import ./chart { Chart }
-import ./frontier { Cut }
+import ./crowds { Pivot }
+import ./frontier
 import ./outlook { Outlook }
 import ./plan { Band, Plan }
 import ./stages { Effort }
@@ -35,7 +36,7 @@ fn beat_in_bands(
 
   // Wide bands go first, since they soon give the narrow ones a good total to beat.
   var waiting = Deque<List<Band>>()
-  for half in halves([], best.cut) { waiting.push_back(half) }
+  for half in halves([], best.pivot) { waiting.push_back(half) }
 
   while waiting.pop_front() is some(bands) {
     narrowed = Plan { ..copy plan, bands }
@@ -45,7 +46,7 @@ fn beat_in_bands(
       if not closer.opening.any(total => total > best.bar + plan.rounding()) { break }
 
       found = frontier.beat(best.bar, closer, narrowed, chart, band_effort, crowd)
-      for half in halves(bands, found.cut) { waiting.push_back(half) }
+      for half in halves(bands, found.pivot) { waiting.push_back(half) }
       if found.pieces is not none { best = found }
     }
   }
@@ -54,8 +55,8 @@ fn beat_in_bands(
 }
 
 // What's left to search, if the search within these bands had to stop.
-fn halves(bands: [Band], cut: Cut?) -> List<List<Band>> {
-  Cut { part, steepness } = cut else return []
+fn halves(bands: [Band], pivot: Pivot?) -> List<List<Band>> {
+  Pivot { part, steepness } = pivot else return []
   whole = bands.first_where(band => band.part == part) else Band { part }
   others = bands.filter(band => band.part != part)
   [others + [Band { ..whole, high: steepness }], others + [Band { ..whole, low: steepness }]]

@@ -48,5 +48,5 @@ test "a rough search is never split, however small a crowd is" (seed: Int) {
   plan = Plan.new(shape, series.size(), options.extent) else return
   chart = Chart.new(series, options)
   outlook = Outlook.new(plan, chart, 0.5)
-  expect frontier.beat(impossible, outlook, plan, chart, :rough, 1).cut is none
+  expect frontier.beat(impossible, outlook, plan, chart, :rough, 1).pivot is none
 }

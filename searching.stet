@@ -17,8 +17,8 @@
 // Only a shape with comparisons needs more than the greedy stage:
 // - frontier.stet carries partial divisions forward, each with a memory (memory.stet) of the
 //   segments that later ones will be compared with.
-// - trails.stet drops those that can't win.
-// - bands.stet splits that search by steepness when too many of them compete.
+// - trails.stet drops those that can't win, and waitlist.stet holds those that are in a wildcard.
+// - crowds.stet notices when too many compete, and bands.stet then splits the search by steepness.
 
 import ./chart { Chart }
 import ./division { Division, Method }
