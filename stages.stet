@@ -11,12 +11,9 @@ pub type Stage = greedy | frontier(Effort)
 // every partial division that could still win.
 pub type Effort = rough | exact
 
-// Without comparisons, the greedy stage is sure to find the best total, so it's the only one.
-pub fn in_order(shape: Shape) -> List<Stage> {
-  var stages: List<Stage> = [:greedy]
-  if shape.has_comparisons() {
-    stages.extend(Effort.all.map(effort => Stage.frontier(effort)))
-  }
+const all_stages: List<Stage> = [Stage.greedy] + Effort.all.map(effort => Stage.frontier(effort))
 
-  stages
+// Without comparisons, the greedy stage is sure to find the best total, so it's the only one.
+pub fn in_order(shape: Shape) -> [Stage] {
+  if shape.has_comparisons() { all_stages } else { all_stages[..1] }
 }

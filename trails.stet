@@ -128,10 +128,9 @@ pub fn Contest.thinned(self, take trails: List<Trail>) -> List<Trail> {
   kept
 }
 
-// Drops each trail that's flanked by the ones beside it, in the order of their memories.
+// Drops each trail that's flanked by the ones beside it, so they should be sorted by memory.
 pub fn Contest.drop_flanked(self, edit trails: List<Trail>) {
   link = @flanking_link else return
-  trails.sort_with((a, b) => a.memory.sorts_before(b.memory, @uses))
   for next in take replace(edit trails, []) {
     while trails.size >= 2
         and trails[trails.size - 1].is_flanked(trails[trails.size - 2], next, @links, link) {

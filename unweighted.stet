@@ -16,7 +16,6 @@ pub type Passes {
   chart: read Chart,
   outlook: Outlook,  // The latest, which is used again until the target changes.
   best: Division,
-  later_stages: List<Stage>,
 }
 
 // Makes a draft, which is the best that the first stage can do. Returns none if the series can't
@@ -24,10 +23,8 @@ pub type Passes {
 pub fn Passes.new(plan: Plan, chart: Chart) -> Passes? {
   outlook = Outlook.new(plan, chart, 1.0)
   best = try division.greedy(outlook, plan, chart)
-  var later_stages = stages.in_order(plan.shape)
-  first_stage = later_stages.remove(0)
-  var passes = Passes { plan, chart, outlook, best, later_stages }
-  passes.improve(first_stage)
+  var passes = Passes { plan, chart, outlook, best }
+  passes.improve(stages.in_order(plan.shape)[0])
   passes
 }
 
@@ -40,7 +37,7 @@ pub Passes is Method {
   }
 
   fn finish(take self) -> Division {
-    for stage in copy @later_stages { @improve(stage) }
+    for stage in stages.in_order(@plan.shape)[1..] { @improve(stage) }
     @best
   }
 }

@@ -30,7 +30,10 @@ pub fn Waitlist.advance_to(edit self, at: Size, contest: Contest) {
   }
 
   @ready.retain(trail => at <= trail.piece.last)
-  contest.drop_flanked(edit @ready)
+  if contest.flanking_link is not none {
+    @ready.sort_with((a, b) => a.memory.sorts_before(b.memory, contest.uses))
+    contest.drop_flanked(edit @ready)
+  }
 }
 
 // Adds a waiter to those that can stop.
