@@ -41,9 +41,9 @@ pub type Chart {
   claim every at, last in @reach { at <= last < @times.size }
 
 // The least-squares line through a segment, in the chart's units. `scatter` is 12 times the
-// variance around the line, which makes it comparable with the square of the line's change. `span`
-// is the segment's highest reading less its lowest.
-pub data Line { duration: F64, slope: F64, scatter: F64, span: F64 }
+// variance around the line, which makes it comparable with the square of the line's change.
+// `value_range` is the segment's highest reading less its lowest.
+pub data Line { duration: F64, slope: F64, scatter: F64, value_range: F64 }
 
 // The same line in the series' own units.
 pub data Fitted { slope: F64, start_value: F64, end_value: F64 }
@@ -213,7 +213,7 @@ inline fn Sums.line(self, duration: F64, noise: F64) -> Line {
   // Fitting a line hides two readings' worth of noise. That's put back, or any two neighbors in a
   // noisy series would make a perfect rise or fall.
   scatter = 12.0 * (residue + 2.0 * noise * noise) * share
-  Line { duration, slope, scatter, span: @highest - @lowest }
+  Line { duration, slope, scatter, value_range: @highest - @lowest }
 }
 
 // Fits a line from the reading `first` to each later one, up to `last`. `lines[k]` ends at the

@@ -38,13 +38,13 @@ pub fn Plan.new(shape: Shape, size: Size, extent: Extent) -> Plan? {
   claim (result is none)
     == any block in shape.blocks { block.min_rounds * (block.last + 1 - block.first) > size - 1 }
 
-  if shape.blocks.any(block => block.min_rounds > room_for(block, size)) { return none }
+  if shape.blocks.any(block => block.min_rounds > rounds_that_fit(block, size)) { return none }
 
   Plan.of_lanes(shape, size, extent, shape.distinct_blocks().map(block => [Lane { block }]))
 }
 
 // The most rounds of a block that this many readings could hold.
-internal fn room_for(block: Block, size: Size) -> Int {
+internal fn rounds_that_fit(block: Block, size: Size) -> Int {
   (size - 1) / (block.last + 1 - block.first)
 }
 
@@ -80,7 +80,7 @@ fn Lane.lay_out(self, edit steps: List<Step>, size: Size, ahead: [Size], is_fina
 
   // A limit that the series is too short to reach needn't be counted, so the last round loops. That
   // can't be the round that gives the lead back.
-  loops = block.max_rounds >= room_for(block, size)
+  loops = block.max_rounds >= rounds_that_fit(block, size)
   rounds = if loops {
     max(block.min_rounds, if lead == 0.0 { 1 } else { 2 })
   } else {

@@ -104,9 +104,9 @@ pub fn count_amount(amount: F64, lines: [Line], edit scores: [F64]) {
 // has 0 already.
 inline fn change_of(line: Line) -> F64 {
   // A line can overshoot its readings, but a move can't.
-  claim if line.span >= 0.0 { result <= line.span }
+  claim if line.value_range >= 0.0 { result <= line.value_range }
 
-  lesser(line.slope.abs() * line.duration, line.span)
+  lesser(line.slope.abs() * line.duration, line.value_range)
 }
 
 // What a score is multiplied by, if its segment's change is this share of the amount.

@@ -1,7 +1,7 @@
 import ./shape { Relation }
 
 fn straight(change: F64, duration: F64) -> Line {
-  Line { duration, slope: change / duration, scatter: 0.0, span: change.abs() }
+  Line { duration, slope: change / duration, scatter: 0.0, value_range: change.abs() }
 }
 
 fn is_about(score: F64, expected: F64) -> Bool { score.is_near(expected, 1e-3) }
@@ -42,7 +42,7 @@ test "a score is from 0 to 1" (trend: Trend) {
     duration: each(1e-19, 0.3, 1e19),
     slope: each(-1e120, -2.0, 0.0, 1e-300, 7.0, 1e120),
     scatter: each(0.0, 0.1, 1e200),
-    span: 1.0,
+    value_range: 1.0,
   }
 
   expect 0.0 <= score(trend, line) <= 1.0

@@ -73,8 +73,9 @@ spec fn has_limits(part: Part, original: Part, least: Int, most: Int) -> Bool {
     and identical(part.min_change, original.min_change)
 }
 
-// Sets how far a rise's or a fall's fitted line has to go, in the series' own units. A segment that
-// falls short still fits, but scores 0. An amount of 0 asks for nothing.
+// Sets how far a rise or a fall has to move, in the series' own units. A move is the smaller of its
+// fitted line's change, and its highest reading less its lowest. A segment that falls short still
+// fits, but scores 0. An amount of 0 asks for nothing.
 pub fn Part.by_at_least(self, amount: F64) -> Part {
   claim identical(result.min_change, amount)
   claim identical(Part { ..result, min_change: @min_change }, self)

@@ -15,7 +15,7 @@
 import ./chart { Chart }
 import ./division { Division, Method }
 import ./outlook { Outlook }
-import ./plan { Lane, Plan, room_for }
+import ./plan { Lane, Plan, rounds_that_fit }
 import ./shape { Block, Shape }
 import ./stages
 
@@ -39,7 +39,7 @@ pub fn need_weights(shape: Shape) -> Bool {
 pub fn Branching.new(plan: Plan, chart: Chart) -> Branching? {
   draft = try division.greedy(Outlook.new(plan, chart, 1.0), plan, chart)
   root = plan.shape.distinct_blocks().map(block => {
-    max_rounds = min(block.max_rounds, max(room_for(block, plan.size), 1))
+    max_rounds = min(block.max_rounds, max(rounds_that_fit(block, plan.size), 1))
     Range { block: Block { ..block, max_rounds }, guess: draft.score }.guessing_from(draft, plan)
   })
 

@@ -18,19 +18,19 @@ table Side | direction: Int {
 // that, and the first stop is the outermost scored piece.
 data Stop { step: Size, at: Size, previous: Size? }
 
-// Wildcards that aren't context stay in `room`, as they have to be already. The result lies within
-// the original, so it bridges no gap that that didn't.
-pub fn trimmed(pieces: [Piece], plan: Plan, times: [Int], room: Stretch) -> List<Piece> {
+// Wildcards that aren't context stay in the stretch `clear`, as they have to be already. The result
+// lies within the original, so it bridges no gap that that didn't.
+pub fn trimmed(pieces: [Piece], plan: Plan, times: [Int], clear: Stretch) -> List<Piece> {
   parts = plan.shape.parts
   opens = pieces.find_where(it => parts[it.part].is_scored()) else panic("one is scored")
   closes = pieces.find_last_where(it => parts[it.part].is_scored()) else panic("one is scored")
-  Side.before.shortest(pieces[opens], plan, times, room)
+  Side.before.shortest(pieces[opens], plan, times, clear)
     + pieces[opens..closes + 1]
-    + Side.after.shortest(pieces[closes], plan, times, room).reversed()
+    + Side.after.shortest(pieces[closes], plan, times, clear).reversed()
 }
 
 // The shortest run of wildcards that can stand on this side of a piece, outermost first.
-fn Side.shortest(self, piece: Piece, plan: Plan, times: [Int], room: Stretch) -> List<Piece> {
+fn Side.shortest(self, piece: Piece, plan: Plan, times: [Int], clear: Stretch) -> List<Piece> {
   outward = @outward_wildcards(plan)
   var stops: List<Stop> = [@stop_at(piece, plan)]
   var at = stops[0].at, queued: Size = 0
@@ -50,8 +50,8 @@ fn Side.shortest(self, piece: Piece, plan: Plan, times: [Int], room: Stretch) ->
       while queues[step].first() is some(previous) {
         duration = (times[at] - times[stops[previous].at]).abs()
         if duration <= part.max_duration {
-          has_room = part.is_context or room.first <= at <= room.last
-          if has_room and duration >= part.min_duration { stops.push(Stop { step, at, previous }) }
+          may_stop = part.is_context or clear.first <= at <= clear.last
+          if may_stop and duration >= part.min_duration { stops.push(Stop { step, at, previous }) }
           break
         }
 

@@ -17,7 +17,7 @@ fn changed(series: Series, change: fn(F64) -> F64) -> Series {
 }
 
 // The most that any two of a segment's readings differ by.
-fn span_of(segment: Segment, series: Series) -> F64 {
+fn range_of(segment: Segment, series: Series) -> F64 {
   readings = series.values[segment.first..segment.last + 1]
   readings.flat_map(a => readings.map(b => a - b)).max() else panic("a segment has readings")
 }
@@ -146,7 +146,7 @@ test "a move that falls short earns nothing, and one that reaches its amount los
   for at, segment in found.segments {
     Part { trend, min_change, .. } = shape.parts[segment.part]
     direction = if trend is :fall(_) { -1.0 } else { 1.0 }
-    change = min(direction * (segment.end_value - segment.start_value), span_of(segment, series))
+    change = min(direction * (segment.end_value - segment.start_value), range_of(segment, series))
     if min_change == 0.0 or change >= min_change * (1.0 - 1e-12) {
       expect segment.score == plain.segments[at + Int(first > 0)].score
     } else if change <= min_change * 0.999999 {
@@ -156,7 +156,9 @@ test "a move that falls short earns nothing, and one that reaches its amount los
 }
 
 // Readings on a few levels have sharp corners, so that many lines overshoot them.
-test "no segment earns anything for an amount that's more than its readings span" (seed: Int) {
+test "no segment earns anything for an amount that's more than the range of its readings" (
+  seed: Int,
+) {
   Case { groups, series, options } = with_amounts(random_case(seed, 24), seed)
   shape = Shape.new(groups)
   step = each(0.45, 0.9, 1.4)
@@ -166,7 +168,7 @@ test "no segment earns anything for an amount that's more than its readings span
 
   for segment in segments {
     amount = shape.parts[segment.part].min_change
-    if amount > 0.0 and span_of(segment, stepped) <= 0.999999 * amount {
+    if amount > 0.0 and range_of(segment, stepped) <= 0.999999 * amount {
       expect segment.score == 0.0
     }
   }

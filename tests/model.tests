@@ -132,13 +132,13 @@ fn compared_with(parts: [Part], at: Int, wish: Comparison) -> Int? {
   parts[..at].find_last_where(part => part.name == wish.than)
 }
 
-// Every order of at most `room` parts that the groups allow. Their first part is at `place`.
-fn orders(groups: [Group], room: Int, place: Int = 0) -> List<List<Turn>> {
+// Every order of at most `most_parts` parts that the groups allow. Their first part is at `place`.
+fn orders(groups: [Group], most_parts: Int, place: Int = 0) -> List<List<Turn>> {
   [group, ..] = groups else return [[]]
   var found = List<List<Turn>>(), repeated = List<Turn>(), rounds = 0
-  while rounds <= group.max_rounds and repeated.size <= room {
+  while rounds <= group.max_rounds and repeated.size <= most_parts {
     if rounds >= group.min_rounds {
-      for rest in orders(groups[1..], room - repeated.size, place + group.parts.size) {
+      for rest in orders(groups[1..], most_parts - repeated.size, place + group.parts.size) {
         found.push(repeated + rest)
       }
     }
@@ -266,8 +266,8 @@ fn Picture.score_uncompared(self, part: Part, first: Int, last: Int) -> F64 {
 
   direction = if part.trend is :rise(_) { 1.0 } else { -1.0 }
   readings = @values[first..last + 1].sorted()
-  span = readings[readings.size - 1] - readings[0]
-  change = min(direction * line.slope * line.width * @height, span)
+  range = readings[readings.size - 1] - readings[0]
+  change = min(direction * line.slope * line.width * @height, range)
   shortfall = (part.min_change - change) / part.min_change
   if shortfall <= 4e-7 { return score }
   if shortfall >= 8e-7 { return 0.0 }

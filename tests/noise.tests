@@ -13,23 +13,25 @@ fn told(found: [Occurrence]) -> List<Text> {
 fn short_peak() -> Shape { Shape.of([rise().at_most(10), fall().at_most(10)]) }
 
 test "a reading that was rounded up is no peak, once the noise is stated" {
-  room = Series.evenly_spaced("a", List.filled_by(100, at => 20.0 + F64(Int(at % 20 == 10))))
+  temperatures =
+    Series.evenly_spaced("a", List.filled_by(100, at => 20.0 + F64(Int(at % 20 == 10))))
   blips = List.filled_by(5, at => [9, 10, 11].map(time => 20 * at + time))
-  expect told(occurrences_in(short_peak(), room, 0.85, Options { time_scale: 20 }))
+  expect told(occurrences_in(short_peak(), temperatures, 0.85, Options { time_scale: 20 }))
     == blips.map(times => "1.00 at {times}")
 
   stated = Options { time_scale: 20, noise: 0.3 }
-  expect occurrences_in(short_peak(), room, 0.85, stated).is_empty()
-  expect told(occurrences_in(short_peak(), room, 0.4, stated))
+  expect occurrences_in(short_peak(), temperatures, 0.85, stated).is_empty()
+  expect told(occurrences_in(short_peak(), temperatures, 0.4, stated))
     == blips.map(times => "0.48 at {times}")
 }
 
-test "a steady room has no peaks if it's rounded or long idle, once the noise is stated" {
+test "a steady temperature has no peaks if it's rounded or long idle, once the noise is stated" {
   readings = with_noise(through([(0, 20.0), (1999, 20.0)]), 0.3, 1).values
   logged = each(readings.map(value => value.round()), List.filled(3000, 20.0) + readings)
-  room = Series.evenly_spaced("a", logged)
-  expect occurrences_in(short_peak(), room, 0.85, Options { time_scale: 20 }).size > 90
-  expect occurrences_in(short_peak(), room, 0.85, Options { time_scale: 20, noise: 0.3 }).is_empty()
+  temperatures = Series.evenly_spaced("a", logged)
+  expect occurrences_in(short_peak(), temperatures, 0.85, Options { time_scale: 20 }).size > 90
+  expect occurrences_in(short_peak(), temperatures, 0.85, Options { time_scale: 20, noise: 0.3 })
+    .is_empty()
 }
 
 test "a real hill outranks a stray reading, once the noise is stated" {
