@@ -1,21 +1,12 @@
 // Times searches of random walks, for the figures in README.md.
 
 import random
-import trends { Group, Options, Series, Shape, fall, flat, once, repeat, rise, wildcard }
-
-fn walks(count: Size, size: Size) -> List<Series> {
-  var rng = random.new(1), found = List<Series>()
-  for at in 0..count {
-    var values: List<F64> = [0.0]
-    while values.size < size { values.push(values[values.size - 1] + rng.normal()) }
-    found.push(Series.evenly_spaced("walk {at}", values))
-  }
-
-  found
-}
+import trends { Group, Options, Shape, fall, flat, once, repeat, rise, wildcard }
+import ../tests/samples { random_walk }
 
 fn time(title: Str, shape: Shape, count: Size, size: Size, options: Options = Options {}) {
-  all_series = walks(count, size)
+  var rng = random.new(1)
+  all_series = List.filled_by(count, _ => random_walk(edit rng, size))
   start = Clock.monotonic()
   found = trends.search(shape, all_series, options)
   elapsed = Clock.monotonic() - start

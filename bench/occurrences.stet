@@ -1,18 +1,10 @@
 // Times searches for occurrences in long records, for the figures in README.md.
 
-import random
 import trends { Group, Options, Series, Shape, fall, flat, once, repeat, rise }
+import ../tests/samples { growing_tank, with_noise }
 
-// Every 200 readings, a tank fills, stays full and drains. Each event is `growth` taller than the
-// one before.
 fn cycles(events: Size, noise: F64, growth: F64 = 0.0) -> Series {
-  var rng = random.new(1)
-  values = List.filled_by(200 * events, at => {
-    level = F64(min(at % 200 - 20, 180 - at % 200).clamp(0, 50)) / 50.0
-    level * (1.0 + growth * F64(at / 200)) + noise * rng.normal()
-  })
-
-  Series.evenly_spaced("tank", values)
+  with_noise(growing_tank(events, growth), noise, 1)
 }
 
 fn time(title: Str, groups: [Group], series: Series) {

@@ -2,16 +2,12 @@
 // repeat among other parts. Build it with `stet build`, so that it's optimized.
 
 import random
-import trends { Series, Shape, fall, flat, once, repeat, rise }
+import trends { Shape, fall, flat, once, repeat, rise }
+import ../tests/samples { random_walk }
 
 fn main() {
   var rng = random.new(1)
-  walks = List.filled_by(1000, _ => {
-    var values: List<F64> = [0.0]
-    while values.size < 365 { values.push(values[values.size - 1] + rng.normal()) }
-    Series.evenly_spaced("a", values)
-  })
-
+  walks = List.filled_by(1000, _ => random_walk(edit rng, 365))
   (peaks, level) = (repeat([rise(), fall()], 2), once([flat()]))
   for shape in [Shape.new([peaks, level]), Shape.new([level, peaks, level])] {
     start = Clock.monotonic()

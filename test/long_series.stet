@@ -3,20 +3,7 @@
 
 import random
 import trends { Match, Options, Series, Shape, fall, flat, once, repeat, rise, wildcard }
-
-// Readings at the times 0, 1, 2 and so on, along straight lines between (time, value) corners.
-fn through(corners: [(Int, F64)]) -> Series {
-  var values: List<F64> = [corners[0].1]
-  for at in 1..corners.size {
-    (start, from) = corners[at - 1]
-    (end, to) = corners[at]
-    for step in 1..=end - start {
-      values.push(from + (to - from) * F64(step) / F64(end - start))
-    }
-  }
-
-  Series.evenly_spaced("a", values)
-}
+import ../tests/samples { through }
 
 fn only_match(shape: Shape, series: Series, options: Options = Options {}) -> Match {
   [found] = trends.search(shape, [series], options) else panic("the series should fit")

@@ -1,17 +1,11 @@
 // Keeps the small events out of 1,000,000 readings with an amount, in a shape that also has a
 // comparison. That has to take under a minute, with or without noise.
 
-import random
-import trends { Options, Series, Shape, fall, flat, rise }
+import trends { Options, Shape, fall, flat, rise }
+import ../tests/samples { tall_and_short_tank, with_noise }
 
 fn expect_tall_events(noise: F64, within: F64) {
-  var rng = random.new(1)
-  values = List.filled_by(1_000_000, at => {
-    height = if at % 400 < 200 { 1.0 } else { 0.5 }
-    height * F64(min(at % 200 - 20, 180 - at % 200).clamp(0, 50)) / 50.0 + noise * rng.normal()
-  })
-
-  tank = Series.evenly_spaced("tank", values)
+  tank = with_noise(tall_and_short_tank(5000), noise, 1)
   up = rise().named("up").at_most(100).by_at_least(0.8)
   shape = Shape.of([up, flat().at_most(100), fall().at_most(100).as_steep_as("up", within)])
   start = Clock.monotonic()

@@ -3,11 +3,8 @@
 import trends {
   Match, Occurrence, Options, Series, Shape, fall, flat, occurrences_in, repeat, rise, search,
 }
-import ./helpers { match_of, through }
-
-fn series_of(values: [Int], name: Str = "a") -> Series {
-  Series.evenly_spaced(name, values.map(value => F64(value)))
-}
+import ./helpers { match_of }
+import ./samples { series_of, through }
 
 fn summary(found: Match) -> Text { "{found.score.to_fixed(2)} at {found.breakpoints()}" }
 

@@ -1,6 +1,7 @@
 import random
 import trends { Options, Part, Series, Shape, fall, flat, once, repeat, rise, search }
-import ./helpers { match_of, through }
+import ./helpers { match_of }
+import ./samples { through }
 
 // A peak that takes `up` to rise and `down` to fall.
 fn peak(up: Int, down: Int) -> Series {

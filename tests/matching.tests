@@ -1,5 +1,6 @@
 import trends { Series, Shape, best_match, fall, flat, rise, wildcard }
-import ./helpers { match_of, through, with_noise }
+import ./helpers { match_of }
+import ./samples { through, with_noise }
 
 fn mesa() -> Series { through([(0, 10.0), (50, 60.0), (90, 60.0), (100, 10.0)]) }
 

@@ -1,10 +1,11 @@
 // The caller may state the noise, since the readings alone can't always show it.
 
 import trends {
-  Occurrence, Options, Series, Shape, fall, flat, best_match, occurrences, occurrences_in, rise,
+  Occurrence, Options, Series, Shape, best_match, fall, flat, occurrences, occurrences_in, rise,
   search,
 }
-import ./helpers { match_of, through, with_noise }
+import ./helpers { match_of }
+import ./samples { through, with_noise }
 
 fn told(found: [Occurrence]) -> List<Text> {
   found.sorted_by(it => it.core_start).map(it => "{it.score.to_fixed(2)} at {it.breakpoints()}")

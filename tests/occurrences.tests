@@ -2,13 +2,9 @@ import trends {
   Group, Occurrence, Options, Series, Shape, best_match, fall, flat, occurrences, occurrences_in,
   once, repeat, rise, wildcard,
 }
-import ./helpers { through }
+import ./samples { series_of, tank }
 
 fn peak() -> Shape { Shape.of([rise(), fall()]) }
-
-fn series_of(values: [Int], name: Str = "a") -> Series {
-  Series.evenly_spaced(name, values.map(value => F64(value)))
-}
 
 fn told(found: [Occurrence]) -> List<Text> {
   found.map(it => "{it.score.to_fixed(2)} at {it.breakpoints()}")
@@ -46,8 +42,8 @@ test "a repeat that needs more than its fewest rounds is found wherever it lies"
 }
 
 test "one bad reading hides every event, unless the value scale is set" {
-  event = through([(0, 0.0), (20, 0.0), (70, 1.0), (130, 1.0), (180, 0.0), (199, 0.0)]).values
-  logged = List.filled_by(3000, at => if at == 1000 { -9999.0 } else { event[at % 200] })
+  var logged = copy tank(15, _ => 1.0).values
+  logged[1000] = -9999.0
   series = Series.evenly_spaced("a", logged)
   shape = Shape.of([rise().at_most(100), flat().at_most(100), fall().at_most(100)])
   expect occurrences_in(shape, series, 0.85, Options { time_scale: 200 }).is_empty()

@@ -1,5 +1,6 @@
 import trends { Options, Series, Shape, best_match, fall, flat, rise, wildcard }
-import ./helpers { match_of, through, with_noise }
+import ./helpers { match_of }
+import ./samples { through, with_noise }
 
 // A big peak with a gap of 10 in its rise, and then a small one.
 fn interrupted() -> Series {

@@ -1,5 +1,5 @@
 import trends { Options, Series, Shape, fall, flat, rise, search }
-import ./helpers { through, with_noise }
+import ./samples { through, with_noise }
 
 test "the described series comes before its look-alikes" {
   clean = [

@@ -1,5 +1,6 @@
 import trends { Series, Shape, best_match, fall, flat, once, repeat, rise }
-import ./helpers { match_of, through, with_noise }
+import ./helpers { match_of }
+import ./samples { through, with_noise }
 
 // Peaks that each take 10, and then a level stretch of 20.
 fn peaks(count: Size) -> Series {

@@ -5,13 +5,10 @@ import trends {
   Group, Match, Options, Part, Series, Shape, best_match, fall, flat, once, repeat, rise, search,
   wildcard,
 }
-import ./cases { Case, expect_best, random_case, random_series }
-import ./helpers { match_of, through, with_noise }
+import ./cases { Case, expect_best, random_case }
+import ./helpers { match_of }
 import ./model
-
-fn series_of(values: [Int], name: Str = "a") -> Series {
-  Series.evenly_spaced(name, values.map(value => F64(value)))
-}
+import ./samples { series_of, through, with_noise }
 
 fn line() -> Series { series_of([0, 1, 2, 3, 4, 5, 6, 7, 8, 9, 10], "line") }
 

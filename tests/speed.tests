@@ -5,7 +5,8 @@ import math { tau }
 import trends {
   Group, Options, Part, Series, Shape, fall, flat, occurrences_in, once, repeat, rise, wildcard,
 }
-import ./helpers { match_of, with_noise }
+import ./helpers { match_of }
+import ./samples { tall_and_short_tank, with_noise }
 
 fn sawtooth(size: Size, start: Int = 0) -> Series {
   Series.evenly_spaced("a", List.filled_by(size, at => F64((start + at) % 4)))
@@ -87,13 +88,6 @@ test "a repeat by itself needs no limit on its rounds for its occurrences to be 
   expect 10_000 / 3 <= found.size <= 10_000 / 2
 }
 
-// Every second event is half as high. Each falls as steeply as it rises.
-fn tall_and_short(size: Size) -> Series {
-  Series.evenly_spaced("a", List.filled_by(size, at => {
-    F64(min(at % 200 - 20, 180 - at % 200).clamp(0, 50)) / if at % 400 < 200 { 50.0 } else { 100.0 }
-  }))
-}
-
 test "an amount keeps small events out quickly, in a shape with a comparison" {
   up = rise().named("up").at_most(100).by_at_least(0.8)
   down = fall().at_most(100)
@@ -104,7 +98,7 @@ test "an amount keeps small events out quickly, in a shape with a comparison" {
   )
 
   shape = Shape.of([up, flat().at_most(100), compared])
-  found = occurrences_in(shape, tall_and_short(100_000), 0.85, Options { time_scale: 200 })
+  found = occurrences_in(shape, tall_and_short_tank(500), 0.85, Options { time_scale: 200 })
   expect found.map(it => "{it.score.to_fixed(2)} at {it.breakpoints()}")
     == List.filled_by(250, at => "1.00 at {[20, 70, 130, 180].map(time => 400 * at + time)}")
 }
@@ -113,7 +107,7 @@ test "that also holds in a repeat, by itself or beside another part" {
   (up, level) = (rise().named("up").at_most(100).by_at_least(0.8), flat().at_most(100))
   events = repeat([up, level, fall().at_most(100).as_steep_as("up")], 1, 2)
   shape = Shape.new(each<List<Group>>([events], [events, once([level.as_context()])]))
-  found = occurrences_in(shape, tall_and_short(20_000), 0.85, Options { time_scale: 200 })
+  found = occurrences_in(shape, tall_and_short_tank(100), 0.85, Options { time_scale: 200 })
   expect found.map(it => (it.core_start, it.core_end)).sorted()
     == List.filled_by(50, at => (400 * at + 20, 400 * at + 180))
 }

@@ -5,8 +5,9 @@ import math { tau }
 import random { Rng }
 import trends { Group, Options, Series, Shape, fall, flat, once, repeat, rise, wildcard }
 import ./cases { Case, expect_best }
-import ./helpers { match_of, with_noise }
+import ./helpers { match_of }
 import ./model
+import ./samples { with_noise }
 
 // A wave from -1 to 1, which may start anywhere, and speed up or slow down.
 fn wave(edit rng: Rng, size: Size) -> Series {

@@ -3,8 +3,9 @@
 import random
 import trends { Group, Options, Part, Series, Shape, fall, flat, once, repeat, rise, wildcard }
 import ./cases { Case, expect_best, random_case }
-import ./helpers { match_of, through, with_noise }
+import ./helpers { match_of }
 import ./model
+import ./samples { random_walk, through, with_noise }
 
 // Its best divisions have a segment that takes most of the year.
 fn late_crash() -> Series {
@@ -13,10 +14,9 @@ fn late_crash() -> Series {
 
 // A random walk with no readings at weekends, or for the three weeks from day 100.
 fn working_days() -> Series {
-  var rng = random.new(2), values: List<F64> = [0.0]
+  var rng = random.new(2)
   days = List.filled_by(365, day => day).filter(day => day % 7 < 5 and not (100 <= day < 121))
-  while values.size < days.size { values.push(values[values.size - 1] + rng.normal()) }
-  Series.new("a", days, values)
+  Series.new("a", days, random_walk(edit rng, days.size).values)
 }
 
 fn expect_same_as_model(groups: [Group], series: Series, options: Options = Options {}) {
