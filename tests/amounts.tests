@@ -1,20 +1,8 @@
 // A rise or a fall may have to move by at least some amount.
 
-import trends {
-  Match, Occurrence, Options, Series, Shape, fall, flat, occurrences_in, repeat, rise, search,
-}
-import ./helpers { match_of }
+import trends { Options, Series, Shape, fall, flat, occurrences_in, repeat, rise, search }
+import ./helpers { match_of, segment_scores, summaries, summary }
 import ./samples { series_of, through }
-
-fn summary(found: Match) -> Text { "{found.score.to_fixed(2)} at {found.breakpoints()}" }
-
-fn segment_scores(found: Match) -> Text {
-  found.segments.map(segment => segment.score.to_fixed(2)).join(" ")
-}
-
-fn told(found: [Occurrence]) -> List<Text> {
-  found.map(it => "{it.score.to_fixed(2)} at {it.breakpoints()}")
-}
 
 fn rise_by(amount: F64) -> Shape { Shape.of([rise().by_at_least(amount)]) }
 
@@ -49,7 +37,7 @@ test "an oven that dips by 16 degrees doesn't fall by 20" {
   (amount, expected) = each<(F64, List<Text>)>((20.0, []), (16.0, ["1.00 at [70, 90, 130, 160]"]))
   (down, up) = (fall().at_most(60).by_at_least(amount), rise().at_most(60).by_at_least(amount))
   dip = Shape.of([down, flat().at_most(80), up])
-  expect told(occurrences_in(dip, oven, 0.85, Options { time_scale: 100 })) == expected
+  expect summaries(occurrences_in(dip, oven, 0.85, Options { time_scale: 100 })) == expected
 }
 
 test "a move in the other direction doesn't count, however far it goes" {
@@ -72,10 +60,10 @@ test "the best stretch is the best with the amount counted" {
 test "an occurrence whose move falls short keeps its other parts' scores" {
   shape = Shape.of([rise(), fall().by_at_least(8.0)])
   series = series_of([0, 6, 0, 10, 20, 10, 0, 1, 0])
-  expect told(occurrences_in(shape, series, 0.6)) == ["1.00 at [2, 4, 6]"]
+  expect summaries(occurrences_in(shape, series, 0.6)) == ["1.00 at [2, 4, 6]"]
 
   found = occurrences_in(shape, series, 0.4)
-  expect told(found) == ["1.00 at [2, 4, 6]", "0.50 at [0, 1, 2]"]
+  expect summaries(found) == ["1.00 at [2, 4, 6]", "0.50 at [0, 1, 2]"]
   expect found[1].segments[1].score == 0.0
 }
 
@@ -83,7 +71,7 @@ test "a small step between flats is no occurrence" {
   times = [0, 10, 20, 25, 40, 50, 60, 70, 80]
   stairs = Series.new("a", times, [0.0, 0.0, 0.0, 5.0, 5.0, 5.0, 6.0, 6.0, 6.0])
   level = flat().as_context()
-  expect told(occurrences_in(Shape.of([level, rise().by_at_least(3.0), level]), stairs, 0.9))
+  expect summaries(occurrences_in(Shape.of([level, rise().by_at_least(3.0), level]), stairs, 0.9))
     == ["1.00 at [0, 20, 25, 50]"]
   expect occurrences_in(Shape.of([level, rise(), level]), stairs, 0.9).size == 2
 }
@@ -91,7 +79,7 @@ test "a small step between flats is no occurrence" {
 test "context is measured like any other part" {
   series = series_of([12, 8, 4, 0, 4, 8, 5, 10])
   before = fall().as_context()
-  expect told(occurrences_in(Shape.of([before.by_at_least(8.0), rise()]), series, 0.9))
+  expect summaries(occurrences_in(Shape.of([before.by_at_least(8.0), rise()]), series, 0.9))
     == ["1.00 at [0, 3, 5]"]
   expect occurrences_in(Shape.of([before, rise()]), series, 0.9).size == 2
 }

@@ -6,7 +6,7 @@ import trends {
 }
 import ./model { Cut, Picture }
 
-pub data Case { groups: List<Group>, series: Series, options: Options }
+pub data Case { groups: List<Group>, series: Series, options: Options = Options {} }
 
 pub fn random_case(seed: Int, most_readings: Int) -> Case {
   var rng = random.new(seed)
@@ -62,6 +62,13 @@ fn with_comparisons(take groups: List<Group>, edit rng: Rng) -> List<Group> {
   }
 
   groups
+}
+
+pub fn without_comparisons(groups: [Group]) -> List<Group> {
+  groups.map(group => Group {
+    ..group,
+    parts: group.parts.map(part => Part { ..part, comparisons: [] }),
+  })
 }
 
 // Marks some parts at each end as context, where the shape allows that.
@@ -133,9 +140,19 @@ pub fn random_series(edit rng: Rng, most_readings: Int) -> Series {
   Series.new("a", times, values) catch e { panic("{e}") }
 }
 
+// Compares the match with the model that tries every division, which needs a very short series.
+pub fn expect_best_of_all(example: Case) {
+  expect_best(example, model.best_score(example.groups, example.series, example.options))
+}
+
+// Compares the match with the model that adds a part at a time.
+pub fn expect_best_by_parts(example: Case) {
+  expect_best(example, model.best_score_by_parts(example.groups, example.series, example.options))
+}
+
 // The match has to have the score `expected`, and the scores and lines that the model gives its
 // segments.
-pub fn expect_best(example: Case, expected: F64?) {
+fn expect_best(example: Case, expected: F64?) {
   Case { groups, series, options } = example
   found = best_match(Shape.new(groups), series, options)
   expect_scores(found, example, expected)

@@ -6,15 +6,12 @@ import trends {
   once, repeat, rise, wildcard,
 }
 import ./cases {
-  Case, expect_best, random_case, random_series, with_amounts, with_context,
-  with_or_without_amounts, with_stated_noise,
+  Case, expect_best_by_parts, expect_best_of_all, random_case, random_series, with_amounts,
+  with_context, with_or_without_amounts, with_stated_noise,
 }
 import ./helpers { match_of }
 import ./model
-
-fn changed(series: Series, change: fn(F64) -> F64) -> Series {
-  Series.new(series.name, series.times, series.values.map(value => change(value)))
-}
+import ./samples { changed }
 
 // The most that any two of a segment's readings differ by.
 fn range_of(segment: Segment, series: Series) -> F64 {
@@ -22,18 +19,12 @@ fn range_of(segment: Segment, series: Series) -> F64 {
   readings.flat_map(a => readings.map(b => a - b)).max() else panic("a segment has readings")
 }
 
-fn expect_same_as_model(example: Case) {
-  Case { groups, series, options } = example
-  expected = model.best_score(groups, series, options)
-  expect_best(example, expected)
-}
-
 test "the match is the best of all divisions, and is missing only if there are none" (seed: Int) {
-  expect_same_as_model(random_case(seed, 8))
+  expect_best_of_all(random_case(seed, 8))
 }
 
 test "that also holds of series that are long enough to have noise" {
-  for seed in 0..60 { expect_same_as_model(random_case(seed, 13)) }
+  for seed in 0..60 { expect_best_of_all(random_case(seed, 13)) }
 }
 
 // These have enough readings for many partial divisions to compete on one frontier.
@@ -51,13 +42,12 @@ test "that also holds where comparisons pull against the best division without t
 
   var rng = random.new(7)
   for _ in 0..25 {
-    expect_same_as_model(Case { groups, series: random_series(edit rng, 18), options: Options {} })
+    expect_best_of_all(Case { groups, series: random_series(edit rng, 18) })
   }
 }
 
 test "that also holds of comparisons in a random shape, on up to 14 readings" (seed: Int) {
-  example = random_case(seed, 14)
-  expect_best(example, model.best_score_by_parts(example.groups, example.series, example.options))
+  expect_best_by_parts(random_case(seed, 14))
 }
 
 test "that also holds of comparisons across wildcards with any limits, on up to 30 readings" (
@@ -79,21 +69,17 @@ test "that also holds of comparisons across wildcards with any limits, on up to 
     [once([up]), repeat([a, down], 1, 2), once([b])],
   )
 
-  expect_best(Case { groups, series, options }, model.best_score_by_parts(groups, series, options))
+  expect_best_by_parts(Case { groups, series, options })
 }
 
 test "that also holds with amounts" (seed: Int) {
-  expect_same_as_model(with_amounts(random_case(seed, 8), seed))
-
-  example = with_amounts(random_case(seed, 14), seed)
-  expect_best(example, model.best_score_by_parts(example.groups, example.series, example.options))
+  expect_best_of_all(with_amounts(random_case(seed, 8), seed))
+  expect_best_by_parts(with_amounts(random_case(seed, 14), seed))
 }
 
 test "that also holds with a stated noise" (seed: Int) {
-  expect_same_as_model(with_stated_noise(with_or_without_amounts(random_case(seed, 8), seed), seed))
-
-  example = with_stated_noise(with_amounts(random_case(seed, 14), seed), seed)
-  expect_best(example, model.best_score_by_parts(example.groups, example.series, example.options))
+  expect_best_of_all(with_stated_noise(with_or_without_amounts(random_case(seed, 8), seed), seed))
+  expect_best_by_parts(with_stated_noise(with_amounts(random_case(seed, 14), seed), seed))
 }
 
 // This doesn't go by the model. The other readings come after a gap that no segment may bridge.

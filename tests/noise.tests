@@ -1,15 +1,10 @@
 // The caller may state the noise, since the readings alone can't always show it.
 
 import trends {
-  Occurrence, Options, Series, Shape, best_match, fall, flat, occurrences, occurrences_in, rise,
-  search,
+  Options, Series, Shape, best_match, fall, flat, occurrences, occurrences_in, rise, search,
 }
-import ./helpers { match_of }
+import ./helpers { match_of, summaries, summary }
 import ./samples { through, with_noise }
-
-fn told(found: [Occurrence]) -> List<Text> {
-  found.sorted_by(it => it.core_start).map(it => "{it.score.to_fixed(2)} at {it.breakpoints()}")
-}
 
 fn short_peak() -> Shape { Shape.of([rise().at_most(10), fall().at_most(10)]) }
 
@@ -17,12 +12,12 @@ test "a reading that was rounded up is no peak, once the noise is stated" {
   temperatures =
     Series.evenly_spaced("a", List.filled_by(100, at => 20.0 + F64(Int(at % 20 == 10))))
   blips = List.filled_by(5, at => [9, 10, 11].map(time => 20 * at + time))
-  expect told(occurrences_in(short_peak(), temperatures, 0.85, Options { time_scale: 20 }))
+  expect summaries(occurrences_in(short_peak(), temperatures, 0.85, Options { time_scale: 20 }))
     == blips.map(times => "1.00 at {times}")
 
   stated = Options { time_scale: 20, noise: 0.3 }
   expect occurrences_in(short_peak(), temperatures, 0.85, stated).is_empty()
-  expect told(occurrences_in(short_peak(), temperatures, 0.4, stated))
+  expect summaries(occurrences_in(short_peak(), temperatures, 0.4, stated))
     == blips.map(times => "0.48 at {times}")
 }
 
@@ -43,7 +38,7 @@ test "a real hill outranks a stray reading, once the noise is stated" {
 
   peak = Shape.of([rise(), fall()])
   found = search(peak, all_series, Options { extent: :anywhere, noise: 0.3 })
-  expect found.map(it => "{it.name}: {it.score.to_fixed(2)} at {it.breakpoints()}")
+  expect found.map(it => "{it.name}: {summary(it)}")
     == ["B: 0.99 at [0, 4, 8]", "A: 0.48 at [2, 3, 4]"]
   expect search(peak, all_series, Options { extent: :anywhere }).map(it => it.score.to_fixed(2))
     == ["1.00", "1.00"]
@@ -53,7 +48,7 @@ test "every week of a clean cycle is found, with a noise of 0" {
   weeks = each(52, 1000)
   days = Series.evenly_spaced("a", List.filled_by(7 * weeks + 1, at => 10.0 * F64(Int(at % 7 < 5))))
   week = Shape.of([flat().at_most(5), fall().at_most(2), flat().at_most(3), rise().at_most(2)])
-  expect told(occurrences_in(week, days, 0.85, Options { time_scale: 7, noise: 0.0 }))
+  expect summaries(occurrences_in(week, days, 0.85, Options { time_scale: 7, noise: 0.0 }))
     == List.filled_by(weeks, at => "1.00 at {[0, 4, 5, 6, 7].map(day => 7 * at + day)}")
   expect occurrences_in(week, days, 0.85, Options { time_scale: 7 }).is_empty()
 }

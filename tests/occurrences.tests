@@ -2,20 +2,17 @@ import trends {
   Group, Occurrence, Options, Series, Shape, best_match, fall, flat, occurrences, occurrences_in,
   once, repeat, rise, wildcard,
 }
+import ./helpers { summaries }
 import ./samples { series_of, tank }
 
 fn peak() -> Shape { Shape.of([rise(), fall()]) }
-
-fn told(found: [Occurrence]) -> List<Text> {
-  found.map(it => "{it.score.to_fixed(2)} at {it.breakpoints()}")
-}
 
 fn cores(found: [Occurrence]) -> List<(Int, Int)> { found.map(it => (it.core_start, it.core_end)) }
 
 test "occurrences come best first, and stop below the least score or at the limit" {
   series = series_of([0, 6, 0, 10, 20, 10, 0, 1, 0])
   found = occurrences_in(peak(), series, 0.4, Options { extent: each(:whole, :anywhere) })
-  expect told(found) == ["1.00 at [2, 4, 6]", "1.00 at [0, 1, 2]", "0.50 at [6, 7, 8]"]
+  expect summaries(found) == ["1.00 at [2, 4, 6]", "1.00 at [0, 1, 2]", "0.50 at [6, 7, 8]"]
   expect occurrences_in(peak(), series, 0.6) == found[..2]
   expect occurrences_in(peak(), series, 0.4, limit: 2) == found[..2]
   expect occurrences_in(peak(), series, found[2].score) == found
@@ -24,21 +21,21 @@ test "occurrences come best first, and stop below the least score or at the limi
 
 test "a perfect event scores just under 1, so a least score of 1 misses it" {
   expect occurrences_in(peak(), series_of([0, 1, 0]), 1.0).is_empty()
-  expect told(occurrences_in(peak(), series_of([0, 1, 0]), 0.9999)) == ["1.00 at [0, 1, 2]"]
+  expect summaries(occurrences_in(peak(), series_of([0, 1, 0]), 0.9999)) == ["1.00 at [0, 1, 2]"]
 }
 
 test "a short event is found wherever it lies in a record" {
   time = each(1..199)
   spike = series_of(List.filled_by(200, at => Int(at == time)))
   found = occurrences_in(Shape.of([rise().at_most(1), fall().at_most(1)]), spike, 0.85)
-  expect told(found) == ["1.00 at {[time - 1, time, time + 1]}"]
+  expect summaries(found) == ["1.00 at {[time - 1, time, time + 1]}"]
 }
 
 test "a repeat that needs more than its fewest rounds is found wherever it lies" {
   zeros = each(0..13)
   series = series_of(List.filled(zeros, 0) + [0, 50, 51, 52, 100])
   found = occurrences_in(Shape.new([repeat([rise().at_most(1)], 3)]), series, 0.5)
-  expect told(found) == ["0.55 at {[0, 1, 2, 3, 4].map(time => zeros + time)}"]
+  expect summaries(found) == ["0.55 at {[0, 1, 2, 3, 4].map(time => zeros + time)}"]
 }
 
 test "one bad reading hides every event, unless the value scale is set" {
@@ -49,7 +46,7 @@ test "one bad reading hides every event, unless the value scale is set" {
   expect occurrences_in(shape, series, 0.85, Options { time_scale: 200 }).is_empty()
 
   found = occurrences_in(shape, series, 0.85, Options { time_scale: 200, value_scale: 1.0 })
-  expect told(found)
+  expect summaries(found)
     == List.filled_by(15, at => "1.00 at {[20, 70, 130, 180].map(time => 200 * at + time)}")
 }
 
@@ -67,11 +64,11 @@ test "a long staircase's steps are found only if the value scale is set" {
 test "two steps can share a flat only if it's context" {
   stairs = series_of([0, 0, 0, 2, 2, 2, 3, 3, 3])
   plain = occurrences_in(Shape.of([flat(), rise(), flat()]), stairs, 0.9)
-  expect told(plain) == ["1.00 at [0, 2, 3, 5]"] and cores(plain) == [(0, 5)]
+  expect summaries(plain) == ["1.00 at [0, 2, 3, 5]"] and cores(plain) == [(0, 5)]
 
   level = flat().as_context()
   found = occurrences_in(Shape.of([level, rise(), level]), stairs, 0.9)
-  expect told(found) == ["1.00 at [0, 2, 3, 5]", "1.00 at [3, 5, 6, 8]"]
+  expect summaries(found) == ["1.00 at [0, 2, 3, 5]", "1.00 at [3, 5, 6, 8]"]
   expect cores(found) == [(2, 3), (5, 6)]
 }
 
@@ -79,7 +76,7 @@ test "context on one side is outside the core, and changes no match" {
   series = series_of([9, 6, 3, 0, 4, 8, 2, 7])
   marked = Shape.of([fall().as_context(), rise()])
   found = occurrences_in(marked, series, 0.9)
-  expect told(found) == ["1.00 at [0, 3, 5]", "1.00 at [5, 6, 7]"]
+  expect summaries(found) == ["1.00 at [0, 3, 5]", "1.00 at [5, 6, 7]"]
   expect cores(found) == [(3, 5), (6, 7)]
 
   options = Options { extent: each(:whole, :anywhere) }
@@ -90,15 +87,15 @@ test "context on one side is outside the core, and changes no match" {
 test "context may lie in another occurrence's core" {
   shape = Shape.of([fall().as_context(), rise(), fall()])
   found = occurrences_in(shape, series_of([9, 0, 9, 0, 7, 0]), 0.9)
-  expect told(found) == ["1.00 at [0, 1, 2, 3]", "1.00 at [2, 3, 4, 5]"]
+  expect summaries(found) == ["1.00 at [0, 1, 2, 3]", "1.00 at [2, 3, 4, 5]"]
 }
 
 test "no occurrence bridges a long gap, and positions are the whole series'" {
   series = Series.new("a", [0, 1, 2, 3, 10, 11, 12], [0.0, 4.0, 0.0, 4.0, 0.0, 3.0, 0.0])
   found = occurrences_in(peak(), series, 0.0, Options { max_gap: 5 })
-  expect told(found) == ["1.00 at [0, 1, 2]", "1.00 at [10, 11, 12]"]
+  expect summaries(found) == ["1.00 at [0, 1, 2]", "1.00 at [10, 11, 12]"]
   expect found[1].segments[0].first == 4
-  expect told(occurrences_in(peak(), series, 0.0))
+  expect summaries(occurrences_in(peak(), series, 0.0))
     == ["1.00 at [0, 1, 2]", "1.00 at [2, 3, 10]", "1.00 at [10, 11, 12]"]
 }
 
@@ -113,12 +110,13 @@ test "several series make one list, and each is judged on its whole chart" {
   found = occurrences(peak(), all_series, 0.1)
   expect found.map(it => it.name).join("") == "ACDCDA"
   expect found.map(it => it.index) == [0, 2, 3, 2, 3, 0]
-  expect told(found[..3]).all(line => line == "1.00 at [0, 1, 2]")
-  expect told(found[3..]) == ["0.75 at [3, 4, 5]", "0.75 at [3, 4, 5]", "0.20 at [3, 4, 5]"]
+  expect summaries(found[..3]).all(line => line == "1.00 at [0, 1, 2]")
+  expect summaries(found[3..]) == ["0.75 at [3, 4, 5]", "0.75 at [3, 4, 5]", "0.20 at [3, 4, 5]"]
   expect occurrences(peak(), all_series, 0.1, limit: 1) == found[..3]
 
   scaled = occurrences(peak(), all_series, 0.1, Options { value_scale: 10.0 })
-  expect told(scaled.filter(it => it.name == "A")) == ["1.00 at [0, 1, 2]", "1.00 at [3, 4, 5]"]
+  expect summaries(scaled.filter(it => it.name == "A"))
+    == ["1.00 at [0, 1, 2]", "1.00 at [3, 4, 5]"]
 }
 
 test "equal scores go by series, and then by the core's start" {
@@ -131,7 +129,7 @@ test "equal scores go by series, and then by the core's start" {
 test "the wildcards at an occurrence's ends are as short as they can be" {
   shape = Shape.of([wildcard(), rise(), fall(), wildcard().at_least(2)])
   found = occurrences_in(shape, series_of([0, 0, 0, 5, 0, 0, 0, 0, 4, 0, 0, 0, 0]), 0.9)
-  expect told(found) == ["1.00 at [1, 2, 3, 4, 6]", "1.00 at [6, 7, 8, 9, 11]"]
+  expect summaries(found) == ["1.00 at [1, 2, 3, 4, 6]", "1.00 at [6, 7, 8, 9, 11]"]
 }
 
 test "that holds of optional wildcards, repeated ones and context" {
@@ -148,7 +146,7 @@ test "that holds of optional wildcards, repeated ones and context" {
   )
 
   found = occurrences_in(Shape.new(groups), series_of([0, 0, 0, 0, 0, 5, 5, 5, 5, 5]), 0.9)
-  expect told(found) == [expected] and cores(found) == [core]
+  expect summaries(found) == [expected] and cores(found) == [core]
 }
 
 test "a wildcard is longer where the next one couldn't otherwise keep its limits" {
@@ -156,7 +154,7 @@ test "a wildcard is longer where the next one couldn't otherwise keep its limits
   series = Series.new("a", times, times.map(time => F64(Int(time > 6))))
   exact = wildcard().lasting(3, 3)
   found = occurrences_in(Shape.of([exact, wildcard(), rise(), wildcard(), exact]), series, 0.9)
-  expect told(found) == ["1.00 at [1, 4, 6, 7, 9, 12]"]
+  expect summaries(found) == ["1.00 at [1, 4, 6, 7, 9, 12]"]
 }
 
 test "the shortest wildcards are those that keep the core clear" {
@@ -169,10 +167,10 @@ test "the shortest wildcards are those that keep the core clear" {
 
   times = [0, 1, 2, 5, 8]
   alone = occurrences_in(shape, Series.new("a", times, [0.0, 9.0, 9.0, 9.0, 9.0]), 0.9)
-  expect told(alone) == ["1.00 at [0, 1, 2, 5]"] and cores(alone) == [(0, 2)]
+  expect summaries(alone) == ["1.00 at [0, 1, 2, 5]"] and cores(alone) == [(0, 2)]
 
   crowded = occurrences_in(shape, Series.new("a", times, [0.0, 1.0, 9.0, 9.0, 9.0]), 0.9)
-  expect told(crowded) == ["1.00 at [1, 2, 5]", "1.00 at [0, 1, 5, 8]"]
+  expect summaries(crowded) == ["1.00 at [1, 2, 5]", "1.00 at [0, 1, 5, 8]"]
 }
 
 test "an occurrence isn't hidden by one that's below the least score by a rounding error" {
@@ -188,14 +186,14 @@ test "an occurrence isn't hidden by one that's below the least score by a roundi
 test "rounds and comparisons start afresh in each occurrence" {
   shape = Shape.new([repeat([rise().named("up").steeper_than("up", 2.0)], 2)])
   found = occurrences_in(shape, series_of([0, 2, 6, 14, 0, 2, 8]), 0.9)
-  expect told(found) == ["1.00 at [1, 2, 3]", "1.00 at [4, 5, 6]"]
+  expect summaries(found) == ["1.00 at [1, 2, 3]", "1.00 at [4, 5, 6]"]
   expect found.all(it => it.segments.map(segment => segment.round) == [0, 1])
 }
 
 test "optional context is outside the core, whether or not it's there" {
   shape = Shape.new([repeat([flat().as_context()], 0, 1), once([rise()])])
   found = occurrences_in(shape, series_of([0, 5, 5, 5, 5, 5, 5, 5, 5, 6]), 0.9)
-  expect told(found) == ["1.00 at [0, 1]", "1.00 at [1, 8, 9]"]
+  expect summaries(found) == ["1.00 at [0, 1]", "1.00 at [1, 8, 9]"]
   expect cores(found) == [(0, 1), (8, 9)]
 }
 

@@ -10,6 +10,7 @@ import ./cases {
   with_context, with_or_without_amounts, with_stated_noise,
 }
 import ./model { Core, Cut, Picture }
+import ./samples { changed }
 
 fn marked_case(seed: Int, most_readings: Int) -> Case {
   Case { groups, series, options } = random_case(seed, most_readings)
@@ -58,6 +59,15 @@ fn expect_each_best(example: Case, least_score: F64, best_beside: fn([Core]) -> 
   if best_beside(taken) is some(left) { expect least_score > 0.0 and left < least_score + 1e-9 }
 }
 
+fn expect_each_best_by_parts(example: Case, least_score: F64) {
+  Case { groups, series, options } = example
+  expect_each_best(
+    example,
+    least_score,
+    taken => model.best_score_by_parts(groups, series, options, taken),
+  )
+}
+
 test "each occurrence is the best of all divisions that are left, and none is missed" (seed: Int) {
   example = with_or_without_amounts(marked_case(seed, 9), seed)
   Case { groups, series, options } = example
@@ -75,28 +85,22 @@ test "each occurrence is the best of all divisions that are left, and none is mi
 }
 
 test "that also holds on up to 14 readings, which is enough to have noise" (seed: Int) {
-  example = marked_case(seed, 14)
-  Case { groups, series, options } = example
-  expect_each_best(example, 0.0, taken => model.best_score_by_parts(groups, series, options, taken))
+  expect_each_best_by_parts(marked_case(seed, 14), 0.0)
 }
 
 test "that also holds of short shapes, on up to 48 readings" (seed: Int) {
-  example = short_case(seed, 48)
-  Case { groups, series, options } = example
-  expect_each_best(example, 0.3, taken => model.best_score_by_parts(groups, series, options, taken))
+  expect_each_best_by_parts(short_case(seed, 48), 0.3)
 }
 
 test "that also holds with amounts, on as many readings" (seed: Int) {
   example = with_amounts(each(marked_case(seed, 14), short_case(seed, 48)), seed)
-  Case { groups, series, options } = example
-  expect_each_best(example, 0.3, taken => model.best_score_by_parts(groups, series, options, taken))
+  expect_each_best_by_parts(example, 0.3)
 }
 
 test "that also holds with a stated noise, on as many readings" (seed: Int) {
   plain = each(marked_case(seed, 14), short_case(seed, 48))
   example = with_stated_noise(with_or_without_amounts(plain, seed), seed)
-  Case { groups, series, options } = example
-  expect_each_best(example, 0.3, taken => model.best_score_by_parts(groups, series, options, taken))
+  expect_each_best_by_parts(example, 0.3)
 }
 
 test "that also holds of a short repeat by itself, with no limit on its rounds" (seed: Int) {
@@ -104,9 +108,7 @@ test "that also holds of a short repeat by itself, with no limit on its rounds" 
   parts = groups[0].parts.map(part => Part { ..part, is_context: false })
   alone: List<Group> = [repeat(parts, each(1, 2, 3))]
   _ = Shape.new(alone) catch :nothing_to_score { return }
-  expect_each_best(Case { groups: alone, series, options }, 0.3, taken => {
-    model.best_score_by_parts(alone, series, options, taken)
-  })
+  expect_each_best_by_parts(Case { groups: alone, series, options }, 0.3)
 }
 
 // The middle round is poor, so both pairs are worse than all three together.
@@ -192,8 +194,7 @@ test "a limit keeps the best occurrences" (seed: Int) {
 
 test "adding a constant without rounding changes no occurrence" (seed: Int, shift: i32) {
   example = with_or_without_amounts(marked_case(seed, 24), seed)
-  values = example.series.values.map(value => value + F64(shift))
-  shifted = Case { ..example, series: Series.new("a", example.series.times, values) }
+  shifted = Case { ..example, series: changed(example.series, value => value + F64(shift)) }
   expect shifted.find(0.3).map(it => (it.score, it.breakpoints(), it.core_start, it.core_end))
     == example.find(0.3).map(it => (it.score, it.breakpoints(), it.core_start, it.core_end))
 }

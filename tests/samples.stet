@@ -50,11 +50,12 @@ pub fn random_walk(edit rng: Rng, size: Size) -> Series {
   Series.evenly_spaced("a", values)
 }
 
+// The same times, with each value changed.
+pub fn changed(series: Series, change: fn(F64) -> F64) -> Series {
+  Series.new(series.name, series.times, series.values.map(value => change(value)))
+}
+
 pub fn with_noise(series: Series, deviation: F64, seed: Int) -> Series {
   var rng = random.new(seed)
-  Series.new(
-    series.name,
-    series.times,
-    series.values.map(value => value + deviation * rng.normal()),
-  )
+  changed(series, value => value + deviation * rng.normal())
 }

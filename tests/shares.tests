@@ -1,24 +1,14 @@
 // Each part of a shape has an equal share of the score, however many rounds it takes.
 
 import random
-import trends {
-  Group, Match, Options, Part, Series, Shape, best_match, fall, flat, once, repeat, rise, search,
-  wildcard,
-}
-import ./cases { Case, expect_best, random_case }
-import ./helpers { match_of }
-import ./model
+import trends { Group, Series, Shape, best_match, fall, flat, once, repeat, rise, search, wildcard }
+import ./cases { Case, expect_best_by_parts, random_case, without_comparisons }
+import ./helpers { match_of, segment_scores, summary }
 import ./samples { series_of, through, with_noise }
 
 fn line() -> Series { series_of([0, 1, 2, 3, 4, 5, 6, 7, 8, 9, 10], "line") }
 
 fn rises_then_fall() -> Shape { Shape.new([repeat([rise()], 1), once([fall()])]) }
-
-fn summary(found: Match) -> Text { "{found.score.to_fixed(2)} at {found.breakpoints()}" }
-
-fn segment_scores(found: Match) -> Text {
-  found.segments.map(segment => segment.score.to_fixed(2)).join(" ")
-}
 
 test "a real peak ranks above a line that never falls" {
   peak = series_of([0, 4, 2, 6, 4, 8, 10, 6, 7, 2, 3], "peak")
@@ -100,7 +90,7 @@ test "the match is the best of all divisions where several repeats compete" (see
     [once([up]), repeat([fall().as_steep_as("up").steeper_than("up", 0.9)], 1), once([flat()])],
   )
 
-  expect_best(Case { groups, series, options }, model.best_score_by_parts(groups, series, options))
+  expect_best_by_parts(Case { groups, series, options })
 }
 
 test "that also holds where the best division has many rounds" {
@@ -108,19 +98,14 @@ test "that also holds where the best division has many rounds" {
   zigzag = through([(0, 0.0)] + corners.map(((time, value)) => (time + 8, value)) + [(64, 0.0)])
   series = with_noise(zigzag, 0.1, each(0..4))
   groups: List<Group> = [once([flat()]), repeat([rise(), fall()], 2), once([flat()])]
-  options = Options {}
-  expect_best(Case { groups, series, options }, model.best_score_by_parts(groups, series, options))
+  expect_best_by_parts(Case { groups, series })
   expect match_of(Shape.new(groups), series).segments.size > 20
 }
 
 // With so many rounds, these series are too long for the model.
 test "a repeat scores the best that any one of its counts does" (seed: Int) {
   Case { groups, series, options } = random_case(seed, 60)
-  plain = groups.map(group => Group {
-    ..group,
-    parts: group.parts.map(part => Part { ..part, comparisons: [] }),
-  })
-
+  plain = without_comparisons(groups)
   found = best_match(Shape.new(plain), series, options)
   for at, group in plain {
     var scores = List<F64>()

@@ -5,7 +5,7 @@ import math { tau }
 import trends {
   Group, Options, Part, Series, Shape, fall, flat, occurrences_in, once, repeat, rise, wildcard,
 }
-import ./helpers { match_of }
+import ./helpers { match_of, segment_scores, summaries }
 import ./samples { tall_and_short_tank, with_noise }
 
 fn sawtooth(size: Size, start: Int = 0) -> Series {
@@ -99,7 +99,7 @@ test "an amount keeps small events out quickly, in a shape with a comparison" {
 
   shape = Shape.of([up, flat().at_most(100), compared])
   found = occurrences_in(shape, tall_and_short_tank(500), 0.85, Options { time_scale: 200 })
-  expect found.map(it => "{it.score.to_fixed(2)} at {it.breakpoints()}")
+  expect summaries(found)
     == List.filled_by(250, at => "1.00 at {[20, 70, 130, 180].map(time => 400 * at + time)}")
 }
 
@@ -118,5 +118,5 @@ test "a smooth year is quick, though its rise falls short of the amount" {
   shape = Shape.of([up, wildcard(), fall().as_steep_as("up", each(1.25, 1.0))])
   found = match_of(shape, Series.evenly_spaced("a", temperatures), Options { extent: :anywhere })
   expect found.score.to_fixed(2) == "0.50"
-  expect found.segments.map(it => it.score.to_fixed(2)) == ["0.00", "1.00", "1.00"]
+  expect segment_scores(found) == "0.00 1.00 1.00"
 }

@@ -4,9 +4,8 @@
 import math { tau }
 import random { Rng }
 import trends { Group, Options, Series, Shape, fall, flat, once, repeat, rise, wildcard }
-import ./cases { Case, expect_best }
+import ./cases { Case, expect_best_by_parts }
 import ./helpers { match_of }
-import ./model
 import ./samples { with_noise }
 
 // A wave from -1 to 1, which may start anywhere, and speed up or slow down.
@@ -50,7 +49,7 @@ test "the best of the segments that fall short is found" (seed: Int) {
   groups = all_shapes[rng.below(all_shapes.size)]
   series = wave(edit rng, 20)
   options = Options { extent: if rng.chance(0.7) { :anywhere } else { :whole } }
-  expect_best(Case { groups, series, options }, model.best_score_by_parts(groups, series, options))
+  expect_best_by_parts(Case { groups, series, options })
 }
 
 // These have enough rises for the search to be split into bands.
@@ -59,10 +58,7 @@ test "that also holds where few of them can stand in for another" {
   var rng = random.new(1)
   for _ in 0..3 {
     (series, options) = (wave(edit rng, 40), Options { extent: :anywhere })
-    expect_best(
-      Case { groups, series, options },
-      model.best_score_by_parts(groups, series, options),
-    )
+    expect_best_by_parts(Case { groups, series, options })
   }
 }
 
@@ -73,7 +69,7 @@ test "that also holds across a wildcard with any limit" (seed: Int) {
   down = fall().as_steep_as("up", 1.1 + 0.5 * rng.float()).at_most(6)
   groups: List<Group> = [once([up, wildcard().at_most(each(3, 5, 8)), down])]
   (series, options) = (wave(edit rng, 30), Options { extent: :anywhere })
-  expect_best(Case { groups, series, options }, model.best_score_by_parts(groups, series, options))
+  expect_best_by_parts(Case { groups, series, options })
 }
 
 // A search that tried them in pairs would run out of steps.

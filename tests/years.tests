@@ -1,11 +1,10 @@
 // Series of an ordinary length, a year of days, compared with the model.
 
 import random
-import trends { Group, Options, Part, Series, Shape, fall, flat, once, repeat, rise, wildcard }
-import ./cases { Case, expect_best, random_case }
+import trends { Group, Options, Series, Shape, fall, flat, once, repeat, rise, wildcard }
+import ./cases { Case, expect_best_by_parts, random_case, without_comparisons }
 import ./helpers { match_of }
-import ./model
-import ./samples { random_walk, through, with_noise }
+import ./samples { changed, random_walk, through, with_noise }
 
 // Its best divisions have a segment that takes most of the year.
 fn late_crash() -> Series {
@@ -19,10 +18,6 @@ fn working_days() -> Series {
   Series.new("a", days, random_walk(edit rng, days.size).values)
 }
 
-fn expect_same_as_model(groups: [Group], series: Series, options: Options = Options {}) {
-  expect_best(Case { groups, series, options }, model.best_score_by_parts(groups, series, options))
-}
-
 test "a year's match is the best of all divisions" {
   groups: List<Group> = each(
     [once([rise(:slow), flat(), fall(:sharp)])],
@@ -30,7 +25,7 @@ test "a year's match is the best of all divisions" {
     [repeat([fall().at_least(30)], 0, 1), repeat([rise().at_least(70), flat().at_least(20)], 1)],
   )
 
-  expect_same_as_model(groups, each(late_crash(), working_days()))
+  expect_best_by_parts(Case { groups, series: each(late_crash(), working_days()) })
 }
 
 test "that also holds anywhere between gaps, and on a chart of another size" {
@@ -42,7 +37,7 @@ test "that also holds anywhere between gaps, and on a chart of another size" {
   )
 
   groups: List<Group> = [repeat([rise(), wildcard().at_most(30), fall(:sharp)], 1, 2)]
-  expect_same_as_model(groups, working_days(), options)
+  expect_best_by_parts(Case { groups, series: working_days(), options })
 }
 
 // The limits keep the model quick.
@@ -62,7 +57,7 @@ test "that also holds with comparisons" {
     ],
   )
 
-  expect_same_as_model(groups, each(late_crash(), working_days()))
+  expect_best_by_parts(Case { groups, series: each(late_crash(), working_days()) })
 }
 
 test "that also holds with comparisons, anywhere in the year" {
@@ -70,20 +65,16 @@ test "that also holds with comparisons, anywhere in the year" {
   down = each(fall().steeper_than("up", 3.0), fall().gentler_than("up", 3.0))
   options = Options { extent: :anywhere, max_gap: 3, time_scale: each(none, 40) }
   groups: List<Group> = [once([up, down.at_most(25)])]
-  expect_same_as_model(groups, each(late_crash(), working_days()), options)
+  expect_best_by_parts(Case { groups, series: each(late_crash(), working_days()), options })
 }
 
 test "that also holds of random shapes, on series of up to 120 readings" (seed: Int) {
   Case { groups, series, options } = random_case(seed, 120)
 
   // Comparisons and long repeats would make the model too slow here.
-  plain = groups.map(group => Group {
-    parts: group.parts.map(part => Part { ..part, comparisons: [] }),
-    min_rounds: group.min_rounds,
-    max_rounds: min(group.max_rounds, 2),
-  })
-
-  expect_same_as_model(plain, series, options)
+  plain = without_comparisons(groups)
+    .map(group => Group { ..group, max_rounds: min(group.max_rounds, 2) })
+  expect_best_by_parts(Case { groups: plain, series, options })
 }
 
 test "adding a constant changes a year's score by no more than rounding" {
@@ -96,7 +87,7 @@ test "adding a constant changes a year's score by no more than rounding" {
   options = Options { value_scale: each(none, 25.0) }
   before = match_of(shape, series, options).score
   for shift in [-273.15, 0.1, 1e6] {
-    shifted = Series.new("a", series.times, series.values.map(value => value + shift))
+    shifted = changed(series, value => value + shift)
     expect match_of(shape, shifted, options).score.is_near(before, 1e-9)
   }
 }
