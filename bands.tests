@@ -25,7 +25,9 @@ test "the best total is the same however often the search is split" (seed: Int) 
   expect_same_in_any_crowd(with_or_without_amounts(random_case(seed, 14), seed))
 }
 
-test "that also holds where several parts are compared, or one may be missing" (seed: Int) {
+test "splitting keeps the best total where several parts are compared, or one may be missing" (
+  seed: Int,
+) {
   var rng = random.new(seed)
   (up, down) = (rise().named("up"), fall().named("down"))
   like_up = down.as_steep_as("up", 1.0 + 0.3 * rng.float())

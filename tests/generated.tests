@@ -23,12 +23,12 @@ test "the match is the best of all divisions, and is missing only if there are n
   expect_best_of_all(random_case(seed, 8))
 }
 
-test "that also holds of series that are long enough to have noise" {
+test "the match is the best of all divisions on series that are long enough to have noise" {
   for seed in 0..60 { expect_best_of_all(random_case(seed, 13)) }
 }
 
 // These have enough readings for many partial divisions to compete on one frontier.
-test "that also holds where comparisons pull against the best division without them" {
+test "the match is the best where comparisons pull against the best division without them" {
   up = rise().named("up")
   down = fall().named("down")
   groups: List<Group> = each(
@@ -46,13 +46,11 @@ test "that also holds where comparisons pull against the best division without t
   }
 }
 
-test "that also holds of comparisons in a random shape, on up to 14 readings" (seed: Int) {
+test "the match is the best for a random shape with comparisons, on up to 14 readings" (seed: Int) {
   expect_best_by_parts(random_case(seed, 14))
 }
 
-test "that also holds of comparisons across wildcards with any limits, on up to 30 readings" (
-  seed: Int,
-) {
+test "the match is the best with comparisons across wildcards, on up to 30 readings" (seed: Int) {
   Case { series, options, .. } = random_case(seed, 30)
   var rng = random.new(seed)
   [a, b] = List.filled_by(2, _ => {
@@ -72,12 +70,12 @@ test "that also holds of comparisons across wildcards with any limits, on up to 
   expect_best_by_parts(Case { groups, series, options })
 }
 
-test "that also holds with amounts" (seed: Int) {
+test "the match is the best with amounts counted" (seed: Int) {
   expect_best_of_all(with_amounts(random_case(seed, 8), seed))
   expect_best_by_parts(with_amounts(random_case(seed, 14), seed))
 }
 
-test "that also holds with a stated noise" (seed: Int) {
+test "the match is the best with a stated noise counted" (seed: Int) {
   expect_best_of_all(with_stated_noise(with_or_without_amounts(random_case(seed, 8), seed), seed))
   expect_best_by_parts(with_stated_noise(with_amounts(random_case(seed, 14), seed), seed))
 }
@@ -198,7 +196,10 @@ test "adding any constant changes a score by no more than rounding" (seed: Int, 
 }
 
 // In thirds, a move that just reaches its amount is left a little to either side of it.
-test "that also holds with amounts that are just reached" (seed: Int, tenths: i16) {
+test "adding a constant changes a score only by rounding, with amounts that are just reached" (
+  seed: Int,
+  tenths: i16,
+) {
   var example = with_amounts(random_case(seed, 24), seed)
   for edit group in example.groups {
     for edit part in group.parts { part.min_change /= 3.0 }
@@ -212,7 +213,10 @@ test "that also holds with amounts that are just reached" (seed: Int, tenths: i1
   expect (before?.score else -1.0).is_near(after?.score else -1.0, 1e-9)
 }
 
-test "that also holds with a stated noise, even on a constant series" (seed: Int, tenths: i16) {
+test "with a stated noise, a constant changes a score only by rounding, even on equal readings" (
+  seed: Int,
+  tenths: i16,
+) {
   Case { groups, series, options } = with_stated_noise(random_case(seed, 24), seed)
   factor = each(1.0 / 3.0, 0.0)
   uneven = changed(series, value => factor * value)

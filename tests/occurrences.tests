@@ -132,7 +132,7 @@ test "the wildcards at an occurrence's ends are as short as they can be" {
   expect summaries(found) == ["1.00 at [1, 2, 3, 4, 6]", "1.00 at [6, 7, 8, 9, 11]"]
 }
 
-test "that holds of optional wildcards, repeated ones and context" {
+test "end wildcards that are optional, repeated or context are as short as they can be" {
   (rest, edge) = (wildcard(), wildcard().as_context())
   (groups, expected, core) = each<(List<Group>, Str, (Int, Int))>(
     ([repeat([rest], 0), once([rise()]), repeat([rest], 0, 1)], "1.00 at [4, 5]", (4, 5)),
@@ -208,7 +208,7 @@ test "a least score or a limit that makes no sense fails, even with no series" {
   expect occurrences(peak(), [], each(0.0, 1.0), limit: 1).is_empty()
 }
 
-test "what fails a search fails this too" {
+test "options that fail a search also fail a search for occurrences" {
   expect occurrences(peak(), [], 0.5, Options { max_gap: 0 }) fails :bad_max_gap
   expect occurrences_in(peak(), series_of([]), 0.5, Options { time_scale: 0 }) fails :bad_time_scale
 

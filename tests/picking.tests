@@ -84,26 +84,28 @@ test "each occurrence is the best of all divisions that are left, and none is mi
   })
 }
 
-test "that also holds on up to 14 readings, which is enough to have noise" (seed: Int) {
+test "each occurrence is the best that's left on up to 14 readings, which can have noise" (
+  seed: Int,
+) {
   expect_each_best_by_parts(marked_case(seed, 14), 0.0)
 }
 
-test "that also holds of short shapes, on up to 48 readings" (seed: Int) {
+test "each occurrence of a short shape is the best that's left, on up to 48 readings" (seed: Int) {
   expect_each_best_by_parts(short_case(seed, 48), 0.3)
 }
 
-test "that also holds with amounts, on as many readings" (seed: Int) {
+test "each occurrence is the best that's left with amounts counted" (seed: Int) {
   example = with_amounts(each(marked_case(seed, 14), short_case(seed, 48)), seed)
   expect_each_best_by_parts(example, 0.3)
 }
 
-test "that also holds with a stated noise, on as many readings" (seed: Int) {
+test "each occurrence is the best that's left with a stated noise counted" (seed: Int) {
   plain = each(marked_case(seed, 14), short_case(seed, 48))
   example = with_stated_noise(with_or_without_amounts(plain, seed), seed)
   expect_each_best_by_parts(example, 0.3)
 }
 
-test "that also holds of a short repeat by itself, with no limit on its rounds" (seed: Int) {
+test "each occurrence of a lone repeat with no maximum is the best that's left" (seed: Int) {
   Case { groups, series, options } = with_or_without_amounts(short_case(seed, 30), seed)
   parts = groups[0].parts.map(part => Part { ..part, is_context: false })
   alone: List<Group> = [repeat(parts, each(1, 2, 3))]
@@ -147,7 +149,7 @@ test "no division that differs only in its end wildcards is shorter" (seed: Int)
   expect_shortest(each(marked_case(seed, 9), short_case(seed, 14)))
 }
 
-test "that also holds of several wildcards in a row, with tight limits" (seed: Int) {
+test "several end wildcards in a row, with tight limits, are as short as they can be" (seed: Int) {
   var rng = random.new(seed)
   var groups = List.filled_by(3, _ => {
     (min_rounds, max_rounds) =

@@ -43,7 +43,7 @@ test "the best division may have more rounds than the one with the best mean ove
   expect segment_scores(found) == "0.60 1.00 1.00 1.00"
 }
 
-test "it may also have fewer" {
+test "the best division may have fewer rounds than the one with the best mean over segments" {
   shape = Shape.new([repeat([rise(), fall()], 1), once([flat()])])
   expect summary(match_of(shape, series_of([1, 4, 1, 0, 2, 0, 2, 1]))) == "0.75 at [0, 1, 2, 7]"
 }
@@ -93,7 +93,7 @@ test "the match is the best of all divisions where several repeats compete" (see
   expect_best_by_parts(Case { groups, series, options })
 }
 
-test "that also holds where the best division has many rounds" {
+test "the match is the best of all divisions where that takes many rounds" {
   corners = List.filled_by(25, at => (2 * at, F64(at % 2)))
   zigzag = through([(0, 0.0)] + corners.map(((time, value)) => (time + 8, value)) + [(64, 0.0)])
   series = with_noise(zigzag, 0.1, each(0..4))

@@ -59,7 +59,7 @@ test "a comparison can reach across a wildcard in a long series" {
   expect match_of(shape, even_peaks(30_000), Options { extent: :anywhere }).score > 0.5
 }
 
-test "a wildcard is also quick in a shape with a comparison" {
+test "a wildcard is quick in a shape with a comparison" {
   size = 30_000
   rest = each(wildcard(), wildcard().at_most(size / 2), wildcard().lasting(size / 8, size / 2))
   up = rise().named("up").at_most(6)
@@ -103,7 +103,7 @@ test "an amount keeps small events out quickly, in a shape with a comparison" {
     == List.filled_by(250, at => "1.00 at {[20, 70, 130, 180].map(time => 400 * at + time)}")
 }
 
-test "that also holds in a repeat, by itself or beside another part" {
+test "an amount keeps small events out quickly in a repeat, by itself or beside another part" {
   (up, level) = (rise().named("up").at_most(100).by_at_least(0.8), flat().at_most(100))
   events = repeat([up, level, fall().at_most(100).as_steep_as("up")], 1, 2)
   shape = Shape.new(each<List<Group>>([events], [events, once([level.as_context()])]))

@@ -53,7 +53,7 @@ test "the best of the segments that fall short is found" (seed: Int) {
 }
 
 // These have enough rises for the search to be split into bands.
-test "that also holds where few of them can stand in for another" {
+test "the best of the segments that fall short is found where few can stand in for another" {
   groups = each(exacting_shapes(3.0))
   var rng = random.new(1)
   for _ in 0..3 {
@@ -63,7 +63,9 @@ test "that also holds where few of them can stand in for another" {
 }
 
 // A segment that's flanked may still be the only one that a short wildcard can reach from.
-test "that also holds across a wildcard with any limit" (seed: Int) {
+test "the best of the segments that fall short is found across a wildcard with any limit" (
+  seed: Int,
+) {
   var rng = random.new(seed)
   up = rise().named("up").by_at_least(3.0).at_most(1 + rng.below(6))
   down = fall().as_steep_as("up", 1.1 + 0.5 * rng.float()).at_most(6)

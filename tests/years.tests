@@ -28,7 +28,7 @@ test "a year's match is the best of all divisions" {
   expect_best_by_parts(Case { groups, series: each(late_crash(), working_days()) })
 }
 
-test "that also holds anywhere between gaps, and on a chart of another size" {
+test "a year's match is the best anywhere between gaps, and on a chart of another size" {
   options = each(
     Options { extent: :anywhere },
     Options { extent: :anywhere, max_gap: 3 },
@@ -41,7 +41,7 @@ test "that also holds anywhere between gaps, and on a chart of another size" {
 }
 
 // The limits keep the model quick.
-test "that also holds with comparisons" {
+test "a year's match is the best with comparisons" {
   up = rise().named("up")
   down = fall().named("down")
   groups: List<Group> = each(
@@ -60,7 +60,7 @@ test "that also holds with comparisons" {
   expect_best_by_parts(Case { groups, series: each(late_crash(), working_days()) })
 }
 
-test "that also holds with comparisons, anywhere in the year" {
+test "a match anywhere in a year is the best with comparisons" {
   up = rise().named("up").at_most(25)
   down = each(fall().steeper_than("up", 3.0), fall().gentler_than("up", 3.0))
   options = Options { extent: :anywhere, max_gap: 3, time_scale: each(none, 40) }
@@ -68,7 +68,7 @@ test "that also holds with comparisons, anywhere in the year" {
   expect_best_by_parts(Case { groups, series: each(late_crash(), working_days()), options })
 }
 
-test "that also holds of random shapes, on series of up to 120 readings" (seed: Int) {
+test "the match is the best for a random shape, on up to 120 readings" (seed: Int) {
   Case { groups, series, options } = random_case(seed, 120)
 
   // Comparisons and long repeats would make the model too slow here.
