@@ -228,7 +228,7 @@ None of that says that the best match or every occurrence is found, or that a va
 
 **Only tested:**
 - **The match is the best of all divisions, and a series is left out only if it can't fit.** These are compared with two plain searches (tests/model.tests). One tries every division, on up to 18 readings. The other goes to 365 readings on chosen shapes, and on random ones to 120, or 14 with comparisons (30 for a few shapes with wildcards). Random shapes get at most two rounds on the longer series, so a repeat is also compared with the best of its fixed counts, on up to 60 readings and without comparisons. Beyond that there are only a few drawn examples, of up to 1,000,000 readings (test/long_series.stet).
-- **Each occurrence is the best that the earlier ones left room for, none is missed, and its end wildcards are the shortest.** Random shapes with context are compared with the same two searches, on up to 14 readings, or 48 for shapes with short limits (tests/picking.tests). That covers their scores and lines too. The wildcards are compared on up to 16 readings. Beyond that there are drawn examples, of up to 5,000 events in 1,000,000 readings, and slow/long_records.stet checks that those take under a minute. It's also only tested that marking context changes no match.
+- **Each occurrence is the best that the earlier ones left room for, none is missed, and its end wildcards are the shortest.** Random shapes with context are compared with the same two searches, on up to 14 readings, or 48 for shapes with short limits (tests/best_occurrences.tests). That covers their scores and lines too. The wildcards are compared on up to 16 readings. Beyond that there are drawn examples, of up to 5,000 events in 1,000,000 readings, and slow/long_records.stet checks that those take under a minute. It's also only tested that marking context changes no match.
 - **The scores follow the formulas above, with an equal share for each part, and each line is the least-squares one,** in the series' own units. They're compared with the model in the same cases, except the drawn ones, and on short series with one far-off reading. The segments' names and `breakpoints()` are only tested too.
 - **A move that falls short of its amount earns nothing, one that reaches it loses nothing, and the search counts that.** Random shapes with amounts are compared with the two searches, on up to 14 readings, or 48 for the occurrences of short shapes. On up to 24, each segment of a match is also compared with its score without the amount, and matches and occurrences are checked against their readings' spans. Comparisons with a rise that falls short are compared with the model on up to 40 (tests/ties.tests). Beyond that there are drawn examples, such as 5,000 noisy steps in 1,000,000 readings.
 - **A stated noise is the only one allowed for, and the search counts it.** Random shapes are compared with the two searches, on the same sizes as for amounts. On up to 24 readings, it's also tested that with the scales stated too, readings beyond a gap change no score.

@@ -1,8 +1,12 @@
 // A rise or a fall may have to move by at least some amount.
 
-import trends { Options, Series, Shape, fall, flat, occurrences_in, repeat, rise, search }
+import trends {
+  Comparison, Options, Part, Segment, Series, Shape, best_match, fall, flat, occurrences_in, repeat,
+  rise, search, wildcard,
+}
+import ./cases { Case, random_case, with_amounts }
 import ./helpers { match_of, segment_scores, summaries, summary }
-import ./samples { series_of, through }
+import ./samples { changed, series_of, through }
 
 fn rise_by(amount: F64) -> Shape { Shape.of([rise().by_at_least(amount)]) }
 
@@ -140,4 +144,70 @@ test "the largest and smallest moves are measured too" {
   plain = match_of(Shape.of([rise()]), series).score
   expect match_of(rise_by(amount), series).score == if change >= amount { plain } else { 0.0 }
   expect match_of(rise_by(amount), Series.evenly_spaced("a", [change, change])).score == 0.0
+}
+
+// The most that any two of a segment's readings differ by.
+fn range_of(segment: Segment, series: Series) -> F64 {
+  readings = series.values[segment.first..segment.last + 1]
+  readings.flat_map(a => readings.map(b => a - b)).max() else panic("a segment has readings")
+}
+
+// This goes by the readings and the line that the user is shown, and not by the model.
+test "a move that falls short earns nothing, and one that reaches its amount loses nothing" (
+  seed: Int,
+) {
+  Case { groups, series, options } = with_amounts(random_case(seed, 24), seed)
+  shape = Shape.new(groups)
+  found = best_match(shape, series, options) else return
+
+  // The same division, with every duration fixed and no amount.
+  var pinned = List<Part>()
+  for at, segment in found.segments {
+    part = shape.parts[segment.part]
+    duration = segment.end - segment.start
+    comparisons = part.comparisons.filter_map(wish => {
+      earlier = try found.segments[..at].find_last_where(it => it.name == wish.than)
+      Comparison { ..wish, than: "{earlier}" }
+    })
+
+    pinned.push(Part { trend: part.trend, comparisons }.named("{at}").lasting(duration, duration))
+  }
+
+  (first, last) = (found.segments[0].first, found.segments[found.segments.size - 1].last)
+  for (from, to) in [(0, first), (last, series.size() - 1)] {
+    duration = series.times[to] - series.times[from]
+    if duration == 0 { continue }
+    pinned.insert(if from == 0 { 0 } else { pinned.size }, wildcard().lasting(duration, duration))
+  }
+
+  plain = match_of(Shape.of(pinned), series, Options { ..options, max_gap: Int.max_value() })
+  for at, segment in found.segments {
+    Part { trend, min_change, .. } = shape.parts[segment.part]
+    direction = if trend is :fall(_) { -1.0 } else { 1.0 }
+    change = min(direction * (segment.end_value - segment.start_value), range_of(segment, series))
+    if min_change == 0.0 or change >= min_change * (1.0 - 1e-12) {
+      expect segment.score == plain.segments[at + Int(first > 0)].score
+    } else if change <= min_change * 0.999999 {
+      expect segment.score == 0.0
+    }
+  }
+}
+
+// Readings on a few levels have sharp corners, so that many lines overshoot them.
+test "no segment earns anything for an amount that's more than the range of its readings" (
+  seed: Int,
+) {
+  Case { groups, series, options } = with_amounts(random_case(seed, 24), seed)
+  shape = Shape.new(groups)
+  step = each(0.45, 0.9, 1.4)
+  stepped = changed(series, value => step * (value / 2.0).floor())
+  segments = (best_match(shape, stepped, options)?.segments else [])
+    + occurrences_in(shape, stepped, 0.0, options).flat_map(found => found.segments)
+
+  for segment in segments {
+    amount = shape.parts[segment.part].min_change
+    if amount > 0.0 and range_of(segment, stepped) <= 0.999999 * amount {
+      expect segment.score == 0.0
+    }
+  }
 }

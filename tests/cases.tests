@@ -2,7 +2,8 @@
 
 import random { Rng }
 import trends {
-  Group, Match, Options, Part, Segment, Series, Shape, best_match, fall, flat, rise, wildcard,
+  Group, Match, Occurrence, Options, Part, Segment, Series, Shape, best_match, fall, flat,
+  occurrences_in, rise, wildcard,
 }
 import ./model { Cut, Picture }
 
@@ -90,6 +91,17 @@ pub fn with_context(take groups: List<Group>, edit rng: Rng) -> List<Group> {
   groups
 }
 
+// A case for occurrences, which may have context.
+pub fn marked_case(seed: Int, most_readings: Int) -> Case {
+  Case { groups, series, options } = random_case(seed, most_readings)
+  var rng = random.new(seed)
+  Case {
+    groups: with_context(groups, edit rng),
+    series,
+    options: Options { ..options, extent: :anywhere },
+  }
+}
+
 // Gives most of the rises and falls an amount. On a coarse series, many moves just reach theirs.
 pub fn with_amounts(take example: Case, seed: Int) -> Case {
   var rng = random.new(~seed)
@@ -138,6 +150,10 @@ pub fn random_series(edit rng: Rng, most_readings: Int) -> Series {
   }
 
   Series.new("a", times, values) catch e { panic("{e}") }
+}
+
+pub fn Case.find(self, least_score: F64, limit: Int = Int.max_value()) -> List<Occurrence> {
+  occurrences_in(Shape.new(@groups), @series, least_score, @options, limit)
 }
 
 // Compares the match with the model that tries every division, which needs a very short series.

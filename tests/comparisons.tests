@@ -1,3 +1,5 @@
+// A part may be compared in steepness with an earlier one.
+
 import random
 import trends { Options, Part, Series, Shape, fall, flat, once, repeat, rise, search }
 import ./helpers { match_of }

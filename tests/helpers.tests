@@ -1,3 +1,5 @@
+// Finds matches, and describes them in a form that a test can spell out.
+
 import trends { Match, Occurrence, Options, Series, Shape }
 
 pub fn match_of(shape: Shape, series: Series, options: Options = Options {}) -> Match {

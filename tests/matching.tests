@@ -1,3 +1,5 @@
+// A match's segments follow the shape, and obey its limits on duration.
+
 import trends { Series, Shape, best_match, fall, flat, rise, wildcard }
 import ./helpers { match_of }
 import ./samples { through, with_noise }

@@ -3,6 +3,7 @@
 import trends {
   Options, Series, Shape, best_match, fall, flat, occurrences, occurrences_in, rise, search,
 }
+import ./cases { Case, random_case, with_stated_noise }
 import ./helpers { match_of, summaries, summary }
 import ./samples { through, with_noise }
 
@@ -81,4 +82,22 @@ test "a noise that's negative or isn't finite is refused, even with no series" {
   expect occurrences(short_peak(), [], 0.85, options) fails :bad_noise
   expect best_match(short_peak(), series, options) fails :bad_noise
   expect occurrences_in(short_peak(), series, 0.85, options) fails :bad_noise
+}
+
+// This doesn't go by the model. The other readings come after a gap that no segment may bridge.
+test "with the noise and the scales stated, no other reading has a say in a score" (seed: Int) {
+  Case { groups, series, options } = with_stated_noise(random_case(seed, 24), seed)
+  stated = Options { ..options, max_gap: 5, extent: :anywhere, time_scale: 9, value_scale: 4.0 }
+
+  // They're idle, or a short cycle, or wild.
+  swing = each(0.0, 1.0, 1000.0)
+  longer = Series.new(
+    "a",
+    series.times + List.filled_by(100, at => 1000 + 10 * at),
+    series.values + List.filled_by(100, at => swing * F64(at % 2)),
+  )
+
+  alone = best_match(Shape.new(groups), series, stated)
+  among_others = best_match(Shape.new(groups), longer, stated)
+  expect (alone?.score else -1.0).is_near(among_others?.score else -1.0, 1e-12)
 }

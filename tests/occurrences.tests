@@ -1,9 +1,13 @@
+// Drawn examples of occurrences and their context. best_occurrences.tests has random ones.
+
+import random
 import trends {
   Group, Occurrence, Options, Series, Shape, best_match, fall, flat, occurrences, occurrences_in,
   once, repeat, rise, wildcard,
 }
+import ./cases { Case, random_case, with_context }
 import ./helpers { summaries }
-import ./samples { series_of, tank }
+import ./samples { series_of }
 
 fn peak() -> Shape { Shape.of([rise(), fall()]) }
 
@@ -38,18 +42,6 @@ test "a repeat that needs more than its fewest rounds is found wherever it lies"
   expect summaries(found) == ["0.55 at {[0, 1, 2, 3, 4].map(time => zeros + time)}"]
 }
 
-test "one bad reading hides every event, unless the value scale is set" {
-  var logged = copy tank(15, _ => 1.0).values
-  logged[1000] = -9999.0
-  series = Series.evenly_spaced("a", logged)
-  shape = Shape.of([rise().at_most(100), flat().at_most(100), fall().at_most(100)])
-  expect occurrences_in(shape, series, 0.85, Options { time_scale: 200 }).is_empty()
-
-  found = occurrences_in(shape, series, 0.85, Options { time_scale: 200, value_scale: 1.0 })
-  expect summaries(found)
-    == List.filled_by(15, at => "1.00 at {[20, 70, 130, 180].map(time => 200 * at + time)}")
-}
-
 test "a long staircase's steps are found only if the value scale is set" {
   stairs = series_of(List.filled_by(2050, at => at / 50))
   level = flat().at_most(100).as_context()
@@ -82,6 +74,13 @@ test "context on one side is outside the core, and changes no match" {
   options = Options { extent: each(:whole, :anywhere) }
   expect best_match(marked, series, options)
     == best_match(Shape.of([fall(), rise()]), series, options)
+}
+
+test "marking parts as context changes no match" (seed: Int) {
+  Case { groups, series, options } = random_case(seed, 24)
+  var rng = random.new(seed)
+  marked = Shape.new(with_context(groups, edit rng))
+  expect best_match(marked, series, options) == best_match(Shape.new(groups), series, options)
 }
 
 test "context may lie in another occurrence's core" {

@@ -1,3 +1,5 @@
+// The options for gaps, extent and scales.
+
 import trends { Options, Series, Shape, best_match, fall, flat, rise, wildcard }
 import ./helpers { match_of }
 import ./samples { through, with_noise }

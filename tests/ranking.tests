@@ -1,3 +1,5 @@
+// A search of many series puts the better ones first, and leaves out those that can't fit.
+
 import trends { Options, Series, Shape, fall, flat, rise, search }
 import ./samples { through, with_noise }
 

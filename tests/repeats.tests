@@ -1,3 +1,5 @@
+// A group takes as many rounds as suits it, within its limits.
+
 import trends { Series, Shape, best_match, fall, flat, once, repeat, rise }
 import ./helpers { match_of }
 import ./samples { through, with_noise }

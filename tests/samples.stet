@@ -59,3 +59,15 @@ pub fn with_noise(series: Series, deviation: F64, seed: Int) -> Series {
   var rng = random.new(seed)
   changed(series, value => value + deviation * rng.normal())
 }
+
+// A year of days, whose best divisions have a segment that takes most of it.
+pub fn late_crash() -> Series {
+  with_noise(through([(0, 0.0), (290, 40.0), (340, 40.0), (364, 5.0)]), 1.0, 1)
+}
+
+// A random walk with no readings at weekends, or for the three weeks from day 100.
+pub fn working_days() -> Series {
+  var rng = random.new(2)
+  days = List.filled_by(365, day => day).filter(day => day % 7 < 5 and not (100 <= day < 121))
+  Series.new("a", days, random_walk(edit rng, days.size).values)
+}

@@ -1,11 +1,10 @@
 // Once its rises, falls and flats have limits, a search takes time in proportion to the number of
 // readings. These series are long enough that one which took quadratic time would run out of steps.
 
-import math { tau }
 import trends {
   Group, Options, Part, Series, Shape, fall, flat, occurrences_in, once, repeat, rise, wildcard,
 }
-import ./helpers { match_of, segment_scores, summaries }
+import ./helpers { match_of, summaries }
 import ./samples { tall_and_short_tank, with_noise }
 
 fn sawtooth(size: Size, start: Int = 0) -> Series {
@@ -110,13 +109,4 @@ test "an amount keeps small events out quickly in a repeat, by itself or beside 
   found = occurrences_in(shape, tall_and_short_tank(100), 0.85, Options { time_scale: 200 })
   expect found.map(it => (it.core_start, it.core_end)).sorted()
     == List.filled_by(50, at => (400 * at + 20, 400 * at + 180))
-}
-
-test "a smooth year is quick, though its rise falls short of the amount" {
-  temperatures = List.filled_by(365, day => 10.0 - 9.0 * (tau * F64(day) / 365.0).cos())
-  up = rise().named("up").by_at_least(each(30.0, 20.0))
-  shape = Shape.of([up, wildcard(), fall().as_steep_as("up", each(1.25, 1.0))])
-  found = match_of(shape, Series.evenly_spaced("a", temperatures), Options { extent: :anywhere })
-  expect found.score.to_fixed(2) == "0.50"
-  expect segment_scores(found) == "0.00 1.00 1.00"
 }

@@ -1,11 +1,12 @@
 // Segments that fall short of an amount all tie at 0, but differ in steepness, so a later
-// comparison has thousands to choose from. The choice has to be the best one, and be quick.
+// comparison has thousands to choose from. The choice has to be the best one, and be quick,
+// even if no part has a limit on its duration.
 
 import math { tau }
 import random { Rng }
 import trends { Group, Options, Series, Shape, fall, flat, once, repeat, rise, wildcard }
 import ./cases { Case, expect_best_by_parts }
-import ./helpers { match_of }
+import ./helpers { match_of, segment_scores }
 import ./samples { with_noise }
 
 // A wave from -1 to 1, which may start anywhere, and speed up or slow down.
@@ -72,6 +73,15 @@ test "the best of the segments that fall short is found across a wildcard with a
   groups: List<Group> = [once([up, wildcard().at_most(each(3, 5, 8)), down])]
   (series, options) = (wave(edit rng, 30), Options { extent: :anywhere })
   expect_best_by_parts(Case { groups, series, options })
+}
+
+test "a smooth year is quick, though its rise falls short of the amount" {
+  temperatures = List.filled_by(365, day => 10.0 - 9.0 * (tau * F64(day) / 365.0).cos())
+  up = rise().named("up").by_at_least(each(30.0, 20.0))
+  shape = Shape.of([up, wildcard(), fall().as_steep_as("up", each(1.25, 1.0))])
+  found = match_of(shape, Series.evenly_spaced("a", temperatures), Options { extent: :anywhere })
+  expect found.score.to_fixed(2) == "0.50"
+  expect segment_scores(found) == "0.00 1.00 1.00"
 }
 
 // A search that tried them in pairs would run out of steps.

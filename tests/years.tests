@@ -1,22 +1,8 @@
-// Series of an ordinary length, a year of days, compared with the model.
+// A match is the best of all divisions on series of an ordinary length, up to a year of days.
 
-import random
-import trends { Group, Options, Series, Shape, fall, flat, once, repeat, rise, wildcard }
+import trends { Group, Options, fall, flat, once, repeat, rise, wildcard }
 import ./cases { Case, expect_best_by_parts, random_case, without_comparisons }
-import ./helpers { match_of }
-import ./samples { changed, random_walk, through, with_noise }
-
-// Its best divisions have a segment that takes most of the year.
-fn late_crash() -> Series {
-  with_noise(through([(0, 0.0), (290, 40.0), (340, 40.0), (364, 5.0)]), 1.0, 1)
-}
-
-// A random walk with no readings at weekends, or for the three weeks from day 100.
-fn working_days() -> Series {
-  var rng = random.new(2)
-  days = List.filled_by(365, day => day).filter(day => day % 7 < 5 and not (100 <= day < 121))
-  Series.new("a", days, random_walk(edit rng, days.size).values)
-}
+import ./samples { late_crash, working_days }
 
 test "a year's match is the best of all divisions" {
   groups: List<Group> = each(
@@ -75,19 +61,4 @@ test "the match is the best for a random shape, on up to 120 readings" (seed: In
   plain = without_comparisons(groups)
     .map(group => Group { ..group, max_rounds: min(group.max_rounds, 2) })
   expect_best_by_parts(Case { groups: plain, series, options })
-}
-
-test "adding a constant changes a year's score by no more than rounding" {
-  shape = each(
-    Shape.of([rise(:slow), flat(), fall(:sharp)]),
-    Shape.new([repeat([rise().named("up").steeper_than("up"), fall()], 1, 3)]),
-  )
-
-  series = each(late_crash(), working_days())
-  options = Options { value_scale: each(none, 25.0) }
-  before = match_of(shape, series, options).score
-  for shift in [-273.15, 0.1, 1e6] {
-    shifted = changed(series, value => value + shift)
-    expect match_of(shape, shifted, options).score.is_near(before, 1e-9)
-  }
 }

@@ -1,4 +1,5 @@
-// The occurrences of random shapes, compared with the model and with themselves.
+// Each occurrence is the best that the earlier ones left, none is missed, and its end wildcards are
+// the shortest. These compare random cases with the models, and with each other.
 
 import random
 import trends {
@@ -6,21 +7,10 @@ import trends {
   rise, wildcard,
 }
 import ./cases {
-  Case, cuts_of, expect_lines, expect_scores, random_case, random_series, with_amounts,
+  Case, cuts_of, expect_lines, expect_scores, marked_case, random_series, with_amounts,
   with_context, with_or_without_amounts, with_stated_noise,
 }
 import ./model { Core, Cut, Picture }
-import ./samples { changed }
-
-fn marked_case(seed: Int, most_readings: Int) -> Case {
-  Case { groups, series, options } = random_case(seed, most_readings)
-  var rng = random.new(seed)
-  Case {
-    groups: with_context(groups, edit rng),
-    series,
-    options: Options { ..options, extent: :anywhere },
-  }
-}
 
 // A case whose shape is so short that its series is searched in several rooms.
 fn short_case(seed: Int, most_readings: Int) -> Case {
@@ -34,10 +24,6 @@ fn short_case(seed: Int, most_readings: Int) -> Case {
   }
 
   example
-}
-
-fn Case.find(self, least_score: F64, limit: Int = Int.max_value()) -> List<Occurrence> {
-  occurrences_in(Shape.new(@groups), @series, least_score, @options, limit)
 }
 
 // Divisions may tie, so this follows the search's choices. `best_beside` gives the best score of a
@@ -192,11 +178,4 @@ test "a limit keeps the best occurrences" (seed: Int) {
   for at, it in kept {
     expect found.has(it) and it.score.is_near(found[at].score, 1e-12)
   }
-}
-
-test "adding a constant without rounding changes no occurrence" (seed: Int, shift: i32) {
-  example = with_or_without_amounts(marked_case(seed, 24), seed)
-  shifted = Case { ..example, series: changed(example.series, value => value + F64(shift)) }
-  expect shifted.find(0.3).map(it => (it.score, it.breakpoints(), it.core_start, it.core_end))
-    == example.find(0.3).map(it => (it.score, it.breakpoints(), it.core_start, it.core_end))
 }
